@@ -1,0 +1,106 @@
+// The meetings, and the bookmarks that share the book's chapters out among them. Chapters are
+// numbered from 1, as they are in the book, and a meeting is known by its index.
+import json { Json }
+import time
+
+// The bookmark is the number of the last chapter to read for this meeting.
+pub data Meeting { bookmark: Int, date: time.Date? = none, notice: Text = "" }
+pub Meeting is Json
+
+pub type Schedule { pub readonly meetings: List<Meeting> }
+  claim @meetings.size >= 1
+  // Every meeting has at least one chapter to itself.
+  claim every meeting in @meetings { meeting.bookmark >= 1 }
+  // allow(slow-guard): a group has a few dozen meetings at most.
+  claim every later in 0..@meetings.size {
+    every earlier in 0..later { @meetings[earlier].bookmark < @meetings[later].bookmark }
+  }
+
+pub Schedule is Json
+
+// Shares the chapters out as evenly as they'll go.
+pub fn Schedule.new(chapter_count: Int, meeting_count: Int) -> Schedule {
+  require 1 <= meeting_count <= chapter_count
+  claim result.meetings.size == meeting_count and result.last_chapter() == chapter_count
+
+  Schedule {
+    meetings: List.filled_by(meeting_count, index => {
+      Meeting { bookmark: (index + 1) * chapter_count / meeting_count }
+    }),
+  }
+}
+
+pub fn Schedule.last_chapter(self) -> Int { @meetings[@meetings.size - 1].bookmark }
+
+pub fn Schedule.bookmark(self, meeting: Int) -> Int { @meetings[meeting].bookmark }
+
+pub fn Schedule.first_chapter(self, meeting: Int) -> Int {
+  if meeting == 0 { 1 } else { @bookmark(meeting - 1) + 1 }
+}
+
+pub fn Schedule.covers(self, meeting: Int, chapter: Int) -> Bool {
+  @first_chapter(meeting) <= chapter <= @bookmark(meeting)
+}
+
+// Returns the one meeting that a chapter is read for.
+pub fn Schedule.meeting_for(self, chapter: Int) -> Int {
+  require 1 <= chapter <= @last_chapter()
+  claim 0 <= result < @meetings.size
+  claim every meeting in 0..@meetings.size { @covers(meeting, chapter) == (meeting == result) }
+
+  @meetings.find_where(meeting => chapter <= meeting.bookmark) else panic("past the last bookmark")
+}
+
+// Returns the first and the last chapter that a meeting's bookmark can move to. The final bookmark
+// stays at the end of the book, or the questions after it would belong to no meeting.
+pub fn Schedule.reach(self, meeting: Int) -> (Int, Int) {
+  if meeting == @meetings.size - 1 { return (@last_chapter(), @last_chapter()) }
+  (@first_chapter(meeting), @bookmark(meeting + 1) - 1)
+}
+
+// Moves a bookmark as near to the chapter as its neighbours allow.
+pub fn Schedule.move_bookmark(edit self, meeting: Int, chapter: Int) {
+  require 0 <= meeting < @meetings.size
+  claim @meetings.size == old @meetings.size and @last_chapter() == old @last_chapter()
+  claim if (old self).reach(meeting).0 <= chapter <= (old self).reach(meeting).1 {
+    @bookmark(meeting) == chapter
+  }
+
+  claim every other in 0..@meetings.size {
+    other == meeting or @meetings[other] == (old @meetings)[other]
+  }
+
+  (lowest, highest) = @reach(meeting)
+  @meetings[meeting].bookmark = chapter.clamp(lowest, highest)
+}
+
+pub fn Schedule.describe(edit self, meeting: Int, date: time.Date?, notice: Str) {
+  require 0 <= meeting < @meetings.size
+  claim @last_chapter() == old @last_chapter()
+
+  @meetings[meeting] = Meeting { bookmark: @bookmark(meeting), date, notice }
+}
+
+pub fn Schedule.has_spare_chapter(self, meeting: Int) -> Bool {
+  @first_chapter(meeting) < @bookmark(meeting)
+}
+
+// Gives the second half of a meeting's chapters to a new meeting that follows it.
+pub fn Schedule.split(edit self, meeting: Int) {
+  require 0 <= meeting < @meetings.size and @has_spare_chapter(meeting)
+  claim @meetings.size == old @meetings.size + 1 and @last_chapter() == old @last_chapter()
+
+  (first, last) = (@first_chapter(meeting), @bookmark(meeting))
+  @meetings[meeting].bookmark = first + (last - first) / 2
+  @meetings.insert(meeting + 1, Meeting { bookmark: last })
+}
+
+// The meeting's chapters go to the next one, or to the one before if there's no next.
+pub fn Schedule.cancel(edit self, meeting: Int) {
+  require 0 <= meeting < @meetings.size and @meetings.size > 1
+  claim @meetings.size == old @meetings.size - 1 and @last_chapter() == old @last_chapter()
+
+  end = @last_chapter()
+  _ = @meetings.remove(meeting)
+  @meetings[@meetings.size - 1].bookmark = end
+}

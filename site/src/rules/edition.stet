@@ -1,0 +1,64 @@
+// An edition on loan, and where each chapter begins in it.
+import json { Json }
+
+pub table Medium | label: Str       | unit: Str     | hint: Str {
+  print          | "A printed book" | "page number" | "Write a page number, such as 112."
+  audio          | "An audiobook"   | "time"        | "Write hours, minutes and seconds, such as 2:15:00."
+}
+
+pub Medium is Json
+
+// A page's number, or the seconds from the start of a recording.
+pub type Place = Int where it >= 0
+
+// `places` has the start of each chapter, and then the end of the book. None is a gap.
+pub data Edition { name: Text, medium: Medium, places: List<Place?> }
+pub Edition is Json
+
+// The chapter after the last stands for the end of the book.
+pub fn Edition.start_of(self, chapter: Int) -> Place? { @places[chapter - 1] }
+
+// A place that comes before the last one entered above it is probably a slip of the finger. Two
+// short chapters may begin on one page.
+pub fn Edition.runs_backward_at(self, chapter: Int) -> Bool {
+  place = @start_of(chapter) else return false
+  before = @places[..chapter - 1].filter_map(earlier => earlier).last() else return false
+  place < before
+}
+
+pub fn Medium.write(self, place: Place) -> Text {
+  match self {
+    :print => "{place}"
+    :audio => "{place / 3600}:{(place / 60 % 60).zero_pad(2)}:{(place % 60).zero_pad(2)}"
+  }
+}
+
+pub data NotAPlace { typed: Text }
+
+// Reads what the librarian typed, where a blank leaves a gap.
+pub fn Medium.read_place(self, typed: Str) -> Place? {
+  text = typed.trim()
+  if text.is_empty() { return none }
+  place = match self {
+    :print => read_page(text)
+    :audio => read_time(text)
+  }
+
+  if place is none { fail NotAPlace { typed: text } }
+  place
+}
+
+fn read_page(text: Str) -> Place? {
+  page = try read_digits(text)
+  if page == 0 { none } else { page }
+}
+
+// A time needs all three parts, since 12:30 could be hours or minutes, and we never guess.
+fn read_time(text: Str) -> Place? {
+  parts = text.split(':').list().map(read_digits)
+  [some(hours), some(minutes), some(seconds)] = parts else return none
+  if minutes >= 60 or seconds >= 60 { return none }
+  Int(hours) * 3600 + Int(minutes) * 60 + Int(seconds)
+}
+
+fn read_digits(text: Str) -> u32? { u32.of(try text.parse_digits(10)) }

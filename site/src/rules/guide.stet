@@ -1,0 +1,111 @@
+// The whole of what the librarian has entered, and every way in which it can change.
+import json { Json }
+import time
+
+import ./edition { Edition, Medium, Place }
+import ./note { Note, Person, Subject }
+import ./schedule { Schedule }
+
+// What every reader knows before they open the book.
+pub data Cover { title: Text = "", author: Text = "", group: Text = "" }
+
+pub type Guide {
+  pub cover: Cover,
+  pub readonly chapter_titles: List<Text>,
+  pub readonly notes: List<Note> = [],
+  pub readonly editions: List<Edition> = [],
+  pub readonly schedule: Schedule,
+  next_id: Size = 0,
+}
+  // The last bookmark is at the end of the book, so some meeting reaches every note.
+  claim @schedule.last_chapter() == @chapter_titles.size
+  claim every note in @notes {
+    1 <= note.chapter <= @chapter_titles.size and note.id < @next_id
+  }
+  // allow(slow-guard): a guide has a few hundred notes.
+  claim every later in 0..@notes.size {
+    every earlier in 0..later { @notes[earlier].id < @notes[later].id }
+  }
+  claim every edition in @editions { edition.places.size == @chapter_titles.size + 1 }
+
+pub Guide is Json
+
+pub fn Guide.new(cover: Cover, chapter_count: Size, meeting_count: Size) -> Guide {
+  require 1 <= meeting_count <= chapter_count
+
+  Guide {
+    cover,
+    chapter_titles: List.filled(chapter_count, ""),
+    schedule: Schedule(chapter_count, meeting_count),
+  }
+}
+
+pub fn Guide.chapter_count(self) -> Size { @chapter_titles.size }
+
+pub fn Guide.meeting_count(self) -> Size { @schedule.meetings.size }
+
+pub fn Guide.set_chapter_title(edit self, chapter: Int, title: Str) {
+  @chapter_titles[chapter - 1] = title
+}
+
+// Returns a person whom no note is about yet. Pin their first note before asking for another.
+pub fn Guide.newcomer(self) -> Person { @next_id }
+
+// Adds a note at the end of `notes`.
+pub fn Guide.pin(edit self, chapter: Int, subject: Subject, text: Str = "") {
+  require 1 <= chapter <= @chapter_count()
+
+  @notes.push(Note { id: @next_id, chapter, subject, text })
+  @next_id += 1
+}
+
+// Replaces the note that has the same id, if it's still there.
+pub fn Guide.revise(edit self, revised: Note) {
+  require 1 <= revised.chapter <= @chapter_count()
+
+  index = @notes.find_where(note => note.id == revised.id) else return
+  @notes[index] = revised
+}
+
+pub fn Guide.unpin(edit self, id: Int) {
+  index = @notes.find_where(note => note.id == id) else return
+  _ = @notes.remove(index)
+}
+
+pub fn Guide.add_edition(edit self, name: Str, medium: Medium) {
+  // Even the first chapter starts out as a gap, since it needn't begin on page 1.
+  claim every place in @editions[@editions.size - 1].places { place is none }
+
+  gap: Place? = none
+  @editions.push(Edition { name, medium, places: List.filled(@chapter_count() + 1, gap) })
+}
+
+pub fn Guide.rename_edition(edit self, edition: Int, name: Str) { @editions[edition].name = name }
+
+pub fn Guide.remove_edition(edit self, edition: Int) { _ = @editions.remove(edition) }
+
+pub fn Guide.set_start(edit self, edition: Int, chapter: Int, place: Place?) {
+  @editions[edition].places[chapter - 1] = place
+}
+
+pub fn Guide.move_bookmark(edit self, meeting: Int, chapter: Int) {
+  claim identical(self, Guide { ..old self, schedule: @schedule })
+
+  @schedule.move_bookmark(meeting, chapter)
+}
+
+pub fn Guide.split_meeting(edit self, meeting: Int) {
+  claim identical(self, Guide { ..old self, schedule: @schedule })
+
+  @schedule.split(meeting)
+}
+
+pub fn Guide.cancel_meeting(edit self, meeting: Int) {
+  claim identical(self, Guide { ..old self, schedule: @schedule })
+
+  @schedule.cancel(meeting)
+}
+
+pub fn Guide.describe_meeting(edit self, meeting: Int, date: time.Date?, notice: Str) {
+  @schedule.describe(meeting, date, notice)
+}

@@ -1,0 +1,41 @@
+// What the librarian writes. Each note is pinned to the chapter where a reader would first know it.
+import json { Json }
+import unicode
+
+// A person is nothing but the number that their notes share. So they have no name of their own that
+// could slip out, only the names that are pinned to chapters.
+pub type Person = Int
+
+pub type Subject =
+  | character(person: Person, name: Text)  // A blank name leaves them the one they had.
+  | quotation(speaker: Person?)
+  | question
+
+pub data Note { key id: Int, chapter: Int, subject: Subject, text: Text = "" }
+pub Note is Json
+
+pub fn Note.has_text(self) -> Bool { not @text.is_blank() }
+
+// A question that's still blank is never printed or counted.
+pub fn Note.is_question(self) -> Bool { @subject is :question and @has_text() }
+
+pub fn Note.person(self) -> Person? {
+  if @subject is :character(person, _) { person } else { none }
+}
+
+// Returns the name that this note gives its character, if it gives one.
+pub fn Note.given_name(self) -> Text? {
+  :character(_, name) = @subject else return none
+  trimmed = unicode.trim(name)
+  if trimmed.is_empty() { none } else { trimmed }
+}
+
+pub fn Note.is_blank(self) -> Bool { not @has_text() and @given_name() is none }
+
+// Returns the notes on a run of chapters in reading order, and then in the order they were written.
+pub fn pinned_between(notes: [Note], first: Int, last: Int) -> List<Note> {
+  claim is_permutation(result, notes.filter(note => first <= note.chapter <= last))
+  claim every note in result { first <= note.chapter <= last }
+
+  notes.filter(note => first <= note.chapter <= last).sorted_by(note => note.chapter)
+}

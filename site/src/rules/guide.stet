@@ -15,6 +15,7 @@ pub type Guide {
   pub readonly notes: List<Note> = [],
   pub readonly editions: List<Edition> = [],
   pub readonly schedule: Schedule,
+  pub everyday_words: List<Text> = [],  // These are names too, but not when in lower case.
   next_id: Size = 0,
 }
   // The last bookmark is at the end of the book, so some meeting reaches every note.

@@ -1,0 +1,114 @@
+// Everything that's printed for one meeting. The view that draws a handout is given this value and
+// never sees the guide.
+import time
+
+import ./cast
+import ./edition { Edition, Medium, Place }
+import ./guide { Cover, Guide }
+import ./note { Note, Person, pinned_between }
+import ./veil { Veil, Veiled }
+
+pub data Handout {
+  cover: Cover,
+  number: Int,
+  meeting_count: Int,
+  date: time.Date?,
+  notice: Veiled,
+  first_chapter: Int,
+  last_chapter: Int,
+  last_title: Veiled,
+  stretches: List<Stretch>,
+  portraits: List<Portrait>,
+  quotations: List<Quotation>,
+  questions: List<Question>,
+  next: NextMeeting?,
+}
+
+// What to read in one edition. `stop` is where the next chapter begins, and not the page before,
+// since that would be a guess: a chapter may begin halfway down a page.
+pub data Stretch { edition: Text, medium: Medium, start: Place?, stop: Place? }
+
+// `earlier` is what readers knew at the last meeting, and `latest` is what they've learned since.
+pub data Portrait {
+  name: Veiled?,
+  former_name: Veiled?,
+  is_newcomer: Bool,
+  earlier: List<Veiled>,
+  latest: List<Veiled>,
+}
+
+pub data Quotation { chapter: Int, text: Veiled, speaker: Veiled? }
+pub data Question { key id: Int, chapter: Int, text: Veiled }
+pub data NextMeeting { date: time.Date?, last_chapter: Int }
+
+pub fn veil_for(guide: Guide, meeting: Int) -> Veil {
+  Veil(guide.notes, guide.schedule.bookmark(meeting), guide.everyday_words)
+}
+
+pub fn handout_for(guide: Guide, meeting: Int) -> Handout {
+  compose(guide, meeting, veil_for(guide, meeting))
+}
+
+pub fn compose(guide: Guide, meeting: Int, veil: Veil) -> Handout {
+  require 0 <= meeting < guide.meeting_count()
+
+  schedule = guide.schedule
+  (first, last) = (schedule.first_chapter(meeting), schedule.bookmark(meeting))
+  known = pinned_between(guide.notes, 1, last)
+  Handout {
+    cover: guide.cover,
+    number: meeting + 1,
+    meeting_count: guide.meeting_count(),
+    date: schedule.meetings[meeting].date,
+    notice: veil.over(schedule.meetings[meeting].notice),
+    first_chapter: first,
+    last_chapter: last,
+    last_title: veil.over(guide.chapter_titles[last - 1]),
+    stretches: guide.editions.map(edition => stretch_in(edition, first, last)),
+    portraits: cast.people_in(known).map(person => portrait_of(person, known, first, veil)),
+    quotations: quotations_from(known, first, veil),
+    questions: questions_from(known, first, veil),
+    next: schedule.meetings.get(meeting + 1)
+      .map(next => { NextMeeting { date: next.date, last_chapter: next.bookmark } }),
+  }
+}
+
+fn stretch_in(edition: Edition, first: Int, last: Int) -> Stretch {
+  Stretch {
+    edition: edition.name,
+    medium: edition.medium,
+    start: edition.start_of(first),
+    stop: edition.start_of(last + 1),
+  }
+}
+
+fn portrait_of(person: Person, known: [Note], first: Int, veil: Veil) -> Portrait {
+  notes = cast.notes_about(known, person)
+  earlier = notes.filter(note => note.chapter < first)
+  (name, name_before) = (cast.latest_name(notes, person), cast.latest_name(earlier, person))
+  Portrait {
+    name: name.map(text => veil.over(text)),
+    former_name: if name_before == name { none } else { name_before.map(text => veil.over(text)) },
+    is_newcomer: first > 1 and earlier.is_empty(),
+    earlier: texts_of(earlier, veil),
+    latest: texts_of(notes.filter(note => note.chapter >= first), veil),
+  }
+}
+
+fn texts_of(notes: [Note], veil: Veil) -> List<Veiled> {
+  notes.filter(note => note.has_text()).map(note => veil.over(note.text))
+}
+
+fn quotations_from(known: [Note], first: Int, veil: Veil) -> List<Quotation> {
+  known.filter(note => note.chapter >= first and note.has_text()).filter_map(note => {
+    :quotation(person) = note.subject else return none
+    name = if person is some(speaker) { cast.latest_name(known, speaker) } else { none }
+    speaker = name.map(text => veil.over(text))
+    Quotation { chapter: note.chapter, text: veil.over(note.text), speaker }
+  })
+}
+
+fn questions_from(known: [Note], first: Int, veil: Veil) -> List<Question> {
+  asked = known.filter(note => note.chapter >= first and note.is_question())
+  asked.map(note => Question { id: note.id, chapter: note.chapter, text: veil.over(note.text) })
+}

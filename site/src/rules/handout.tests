@@ -1,0 +1,57 @@
+// Six chapters, with bookmarks after 2, 4 and 6. The notes are written out of order on purpose.
+fn tides() -> Guide {
+  var guide = Guide(Cover { title: "Tides" }, 6, 3)
+  (lodger, ann) = (100, 101)
+  guide.pin(3, :character(lodger, "Edmund Thorne"), "He is the heir.")
+  guide.pin(4, :character(ann, "Ann"), "Rows the ferry.")
+  guide.pin(1, :character(lodger, "The lodger"), "Pays in advance.")
+  guide.pin(2, :character(lodger, ""), "Edmund walks at night.")
+  guide.pin(2, :quotation(lodger), "I am nobody.")
+  guide.pin(1, :quotation(ann), "Mind the mud, Edmund.")
+  guide.pin(3, :question, "Did you guess?")
+  guide.pin(2, :question, "Why does Thorne hide?")
+  guide.pin(1, :question, "Where are we?")
+  guide.pin(1, :question, "  ")
+  guide.set_chapter_title(2, "Edmund Walks")
+  guide.describe_meeting(0, none, "Don't mention Ann.")
+  guide
+}
+
+fn plain(texts: [Veiled]) -> List<Text> { texts.map(veiled => veiled.text) }
+
+test "the lodger stays a lodger until the meeting where he's found out" {
+  [before] = handout_for(tides(), 0).portraits else panic("only the lodger is known")
+  expect before.name?.text == "The lodger" and before.former_name is none
+  expect plain(before.latest) == ["Pays in advance.", "——— walks at night."]
+
+  [heir, ann] = handout_for(tides(), 1).portraits else panic("two people are known")
+  expect heir.name?.text == "Edmund Thorne" and heir.former_name?.text == "The lodger"
+  expect plain(heir.earlier) == ["Pays in advance.", "Edmund walks at night."]
+  expect plain(heir.latest) == ["He is the heir."]
+  expect ann.is_newcomer and not heir.is_newcomer
+  expect handout_for(tides(), 2).portraits[0].former_name is none
+}
+
+test "a speaker goes by the name that's known, or by none" {
+  quotations = handout_for(tides(), 0).quotations
+  expect quotations.map(it => it.text.text) == ["Mind the mud, ———.", "I am nobody."]
+  expect quotations.map(it => it.speaker?.text else "") == ["", "The lodger"]
+}
+
+test "a later name is blanked in questions, the chapter's title and the notice" {
+  handout = handout_for(tides(), 0)
+  expect handout.questions.map(it => it.text.text) == ["Where are we?", "Why does ——— hide?"]
+  expect plain([handout.last_title, handout.notice]) == ["——— Walks", "Don't mention ———."]
+}
+
+test "a gap stays a gap between known pages, and the last meeting stops at the end" {
+  var guide = tides()
+  guide.add_edition("Hardback", :print)
+  for (chapter, page) in [(1, 3), (2, 10), (4, 30), (5, 41), (7, 66)] {
+    guide.set_start(0, chapter, page)
+  }
+
+  stretches = [0, 1, 2].map(meeting => handout_for(guide, meeting).stretches[0])
+  expect stretches.map(it => it.start) == [3, none, 41]
+  expect stretches.map(it => it.stop) == [none, 41, 66]
+}

@@ -3,7 +3,7 @@ import json { Json }
 import time
 
 import ./edition { Edition, Medium, Place }
-import ./note { Note, Person, Subject }
+import ./note { Note, Person, Subject, pinned_between }
 import ./schedule { Schedule }
 
 // What every reader knows before they open the book.
@@ -44,6 +44,22 @@ pub fn Guide.new(cover: Cover, chapter_count: Size, meeting_count: Size) -> Guid
 pub fn Guide.chapter_count(self) -> Size { @chapter_titles.size }
 
 pub fn Guide.meeting_count(self) -> Size { @schedule.meetings.size }
+
+// Returns the notes up to a meeting's bookmark, in reading order.
+pub fn Guide.known_at(self, meeting: Int) -> List<Note> {
+  pinned_between(@notes, 1, @schedule.bookmark(meeting))
+}
+
+pub fn Guide.questions_at(self, meeting: Int) -> List<Note> {
+  require 0 <= meeting < @meeting_count()
+  claim every note in @notes {
+    result.count(asked => asked.id == note.id)
+      == Int(note.is_question() and @schedule.covers(meeting, note.chapter))
+  }
+
+  first = @schedule.first_chapter(meeting)
+  @known_at(meeting).filter(note => note.is_question() and note.chapter >= first)
+}
 
 pub fn Guide.set_chapter_title(edit self, chapter: Int, title: Str) {
   @chapter_titles[chapter - 1] = title

@@ -5,7 +5,8 @@ import time
 import ./cast
 import ./edition { Edition, Medium, Place }
 import ./guide { Cover, Guide }
-import ./note { Note, Person, pinned_between }
+import ./note { Note, Person }
+import ./promises
 import ./veil { Veil, Veiled }
 
 pub data Handout {
@@ -46,15 +47,19 @@ pub fn veil_for(guide: Guide, meeting: Int) -> Veil {
 }
 
 pub fn handout_for(guide: Guide, meeting: Int) -> Handout {
+  require 0 <= meeting < guide.meeting_count()
+
   compose(guide, meeting, veil_for(guide, meeting))
 }
 
 pub fn compose(guide: Guide, meeting: Int, veil: Veil) -> Handout {
   require 0 <= meeting < guide.meeting_count()
+  claim promises.asks_its_own_questions(result.questions, guide, meeting)
+  claim promises.guesses_no_place(result.stretches, guide, meeting)
 
   schedule = guide.schedule
   (first, last) = (schedule.first_chapter(meeting), schedule.bookmark(meeting))
-  known = pinned_between(guide.notes, 1, last)
+  known = guide.known_at(meeting)
   Handout {
     cover: guide.cover,
     number: meeting + 1,
@@ -67,7 +72,7 @@ pub fn compose(guide: Guide, meeting: Int, veil: Veil) -> Handout {
     stretches: guide.editions.map(edition => stretch_in(edition, first, last)),
     portraits: cast.people_in(known).map(person => portrait_of(person, known, first, veil)),
     quotations: quotations_from(known, first, veil),
-    questions: questions_from(known, first, veil),
+    questions: questions_for(guide, meeting, veil),
     next: schedule.meetings.get(meeting + 1)
       .map(next => { NextMeeting { date: next.date, last_chapter: next.bookmark } }),
   }
@@ -108,7 +113,10 @@ fn quotations_from(known: [Note], first: Int, veil: Veil) -> List<Quotation> {
   })
 }
 
-fn questions_from(known: [Note], first: Int, veil: Veil) -> List<Question> {
-  asked = known.filter(note => note.chapter >= first and note.is_question())
+fn questions_for(guide: Guide, meeting: Int, veil: Veil) -> List<Question> {
+  require 0 <= meeting < guide.meeting_count()
+  claim promises.asks_its_own_questions(result, guide, meeting)
+
+  asked = guide.questions_at(meeting)
   asked.map(note => Question { id: note.id, chapter: note.chapter, text: veil.over(note.text) })
 }

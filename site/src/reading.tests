@@ -1,0 +1,14 @@
+// How the page tests read the handout that's in the preview.
+import test_tabs { BrowserTab, css }
+
+pub fn on_sheet(tab: BrowserTab, selector: Str) -> List<Text> {
+  tab.texts(css(".preview .sheet {selector}"))
+}
+
+pub fn whole_sheet(tab: BrowserTab) -> Text { on_sheet(tab, "").join("") }
+
+pub fn names(tab: BrowserTab) -> List<Text> { on_sheet(tab, ".portrait b") }
+
+pub fn stops(tab: BrowserTab) -> List<Text> { on_sheet(tab, ".stop") }
+
+pub fn questions(tab: BrowserTab) -> List<Text> { on_sheet(tab, ".questions span") }

@@ -1,0 +1,11 @@
+.preview {
+  position: relative;
+  height: 100%;
+  padding: 0 clamp(0.6rem, 3%, 2rem) 3rem;
+  overflow-y: auto;
+  background: var(--baize);
+  scrollbar-color: #fff5 transparent;
+}
+
+.blotter { max-width: 46rem; margin-inline: auto; container-type: inline-size }
+header { --gap: 0.25rem; padding-block: 0.5rem; background: none; color: var(--cream) }

@@ -1,0 +1,32 @@
+// The chosen meeting's handout, lying on the desk.
+import icons { Icon }
+
+import ../state/desk
+import ./sheet { Sheet }
+
+pub view Preview() {
+  <section class="preview" aria-label="Handout preview">
+    <div class="blotter">
+      <header class="row dark">
+        <button
+          class="ghost icon small"
+          aria-label="Previous meeting"
+          disabled={desk.meeting == 0}
+          on.click={desk.choose_meeting(desk.meeting - 1)}
+        >
+          <Icon name={icons.chevron_left}/>
+        </button>
+        <span>"Handout {desk.handout.number} of {desk.handout.meeting_count}"</span>
+        <button
+          class="ghost icon small"
+          aria-label="Next meeting"
+          disabled={desk.handout.next is none}
+          on.click={desk.choose_meeting(desk.meeting + 1)}
+        >
+          <Icon name={icons.chevron_right}/>
+        </button>
+      </header>
+      <Sheet handout={desk.handout}/>
+    </div>
+  </section>
+}

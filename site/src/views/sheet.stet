@@ -1,0 +1,122 @@
+// A handout as it's printed. Nothing here can reach the guide, so nothing here can spoil it.
+import locale
+
+import ../rules/edition { Medium, Place }
+import ../rules/handout { Handout, Portrait }
+import ../wording
+
+pub view Sheet(handout: Handout) {
+  <article class="sheet light" aria-label="Handout for meeting {handout.number}">
+    <Masthead handout={handout}/>
+    <WhereToStop handout={handout}/>
+    if not handout.portraits.is_empty() {
+      <section>
+        <h3>"Who’s who so far"</h3>
+        <dl class="portraits">
+          for index, portrait in handout.portraits key index { <Entry portrait={portrait}/> }
+        </dl>
+      </section>
+    }
+    if not handout.quotations.is_empty() { <Quotations handout={handout}/> }
+    if not handout.questions.is_empty() { <Questions handout={handout}/> }
+    <footer>{next_time(handout)}</footer>
+  </article>
+}
+
+view Masthead(handout: Handout) {
+  <header>
+    if not handout.cover.group.is_blank() { <p class="group">{handout.cover.group}</p> }
+    <h2>{wording.book_title(handout.cover.title)}</h2>
+    if not handout.cover.author.is_blank() { <p class="author">"by {handout.cover.author}"</p> }
+    <p class="occasion">
+      "Meeting {handout.number} of {handout.meeting_count}"
+      if handout.date is some(date) { " · {locale.date(date, style: :full)}" }
+    </p>
+    if not handout.notice.text.is_empty() { <p class="notice">{handout.notice.text}</p> }
+  </header>
+}
+
+view WhereToStop(handout: Handout) {
+  <section class="where-to-stop">
+    <h3>"Read {wording.chapter_range(handout.first_chapter, handout.last_chapter)}"</h3>
+    <p class="instruction">{instruction(handout)}</p>
+    <dl class="stretches">
+      for index, stretch in handout.stretches key index {
+        <div>
+          <dt>{wording.edition_name(stretch.edition)}</dt>
+          <dd class="stop"><PlaceOrGap medium={stretch.medium} place={stretch.stop}/></dd>
+          <dd class="start">"from " <PlaceOrGap medium={stretch.medium} place={stretch.start}/></dd>
+        </div>
+      }
+    </dl>
+  </section>
+}
+
+fn instruction(handout: Handout) -> Text {
+  if handout.next is none { return "Read on to the end of the book." }
+  title = handout.last_title.text
+  finish = if title.is_empty() { "chapter {handout.last_chapter}" } else { "“{title}”" }
+  "Finish {finish}, and stop where chapter {handout.last_chapter + 1} begins."
+}
+
+// A gap is a dotted line, on which a reader can pencil in the number.
+view PlaceOrGap(medium: Medium, place: Place?) {
+  if medium == :print { <span class="unit">"page "</span> }
+  if place is some(known) {
+    {medium.write(known)}
+  } else {
+    <span class="gap"><span class="sr-only">"not known"</span></span>
+  }
+}
+
+view Entry(portrait: Portrait) {
+  <div class="portrait">
+    <dt>
+      <b>{portrait.name?.text else wording.unnamed_person}</b>
+      if portrait.former_name is some(former) {
+        " "
+        <small>"until now “{former.text}”"</small>
+      } else if portrait.is_newcomer {
+        " "
+        <small>"new"</small>
+      }
+    </dt>
+    <dd>
+      <span class="earlier">{portrait.earlier.map(note => note.text).join(" ")}</span>
+      " {portrait.latest.map(note => note.text).join(" ")}"
+    </dd>
+  </div>
+}
+
+view Quotations(handout: Handout) {
+  <section>
+    <h3>"Lines to linger on"</h3>
+    for index, quotation in handout.quotations key index {
+      <figure>
+        <blockquote>{quotation.text.text}</blockquote>
+        <figcaption>
+          if quotation.speaker is some(speaker) { "{speaker.text}, " }
+          "chapter {quotation.chapter}"
+        </figcaption>
+      </figure>
+    }
+  </section>
+}
+
+view Questions(handout: Handout) {
+  <section>
+    <h3>"To talk about"</h3>
+    <ol class="questions">
+      for question in handout.questions {
+        <li><span>{question.text.text}</span>" "<small>"ch. {question.chapter}"</small></li>
+      }
+    </ol>
+  </section>
+}
+
+fn next_time(handout: Handout) -> Text {
+  next = handout.next else return "This is our last meeting on this book."
+  chapters = wording.chapter_range(handout.last_chapter + 1, next.last_chapter)
+  date = next.date else return "Next time: {chapters}."
+  "Next time: {chapters}, on {locale.date(date, style: :full)}."
+}

@@ -1,0 +1,47 @@
+import test_tabs { open_tab }
+
+import ../reading { names, on_sheet, questions, stops }
+
+with test_tabs
+
+test "the first handout says where to stop, and has only the first five chapters' notes" {
+  tab = open_tab("/")
+  expect on_sheet(tab, ".occasion") == ["Meeting 1 of 5 · Thursday, January 14, 2027"]
+  expect on_sheet(tab, ".where-to-stop h3") == ["Read chapters 1 to 5"]
+  expect on_sheet(tab, ".instruction")
+    == ["Finish “A Light on the Marsh”, and stop where chapter 6 begins."]
+  expect on_sheet(tab, ".stretches dt") == ["Hardback", "Paperback", "Large print", "Audiobook"]
+  expect stops(tab) == ["page 99", "page 117", "page 176", "3:13:35"]
+  expect on_sheet(tab, ".start") == ["from page 3", "from page 1", "from page 7", "from 0:00:42"]
+  expect names(tab) == [
+    "Nell Garrity",
+    "Tom Oake",
+    "Mrs Garrity",
+    "The lodger",
+    "Miss Augusta Harrowby",
+    "Mr Crake",
+    "The woman in grey",
+  ]
+  expect on_sheet(tab, "figcaption") == ["Nell Garrity, chapter 1", "The lodger, chapter 2"]
+  expect on_sheet(tab, ".questions small") == ["ch. 1", "ch. 3", "ch. 5"]
+  expect on_sheet(tab, "footer") == ["Next time: chapters 6 to 10, on Thursday, January 21, 2027."]
+}
+
+test "a missing page is a gap, and a name that slipped is a blank" {
+  tab = open_tab("/")
+  tab.click("Next meeting")
+  expect stops(tab) == ["page 196", "page 234", "page not known", "6:28:29"]
+  expect questions(tab)[2]
+    == "The letter in the piano is unsigned. Why might ——— have hidden it there?"
+}
+
+test "the heir is announced once, and the last handout goes to the end of the book" {
+  tab = open_tab("/")
+  for _ in 0..3 { tab.click("Next meeting") }
+  expect on_sheet(tab, ".portrait dt")[3] == "Edmund Thorne until now “The lodger”"
+  tab.click("Next meeting")
+  expect on_sheet(tab, ".portrait dt")[3] == "Edmund Thorne"
+  expect on_sheet(tab, ".instruction") == ["Read on to the end of the book."]
+  expect stops(tab) == ["page 478", "page 573", "page 842", "15:55:06"]
+  expect tab.is_disabled("Next meeting")
+}

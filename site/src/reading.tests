@@ -12,3 +12,9 @@ pub fn names(tab: BrowserTab) -> List<Text> { on_sheet(tab, ".portrait b") }
 pub fn stops(tab: BrowserTab) -> List<Text> { on_sheet(tab, ".stop") }
 
 pub fn questions(tab: BrowserTab) -> List<Text> { on_sheet(tab, ".questions span") }
+
+pub fn bookmarks(tab: BrowserTab) -> List<Text> {
+  List.filled_by(tab.count(css(".ribbon")), meeting => {
+    tab.attribute(css("#ribbon-{meeting}"), "aria-valuenow") else ""
+  })
+}

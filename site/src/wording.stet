@@ -13,3 +13,7 @@ pub fn book_title(title: Str) -> Text { or_else(title, "Untitled book") }
 pub fn edition_name(name: Str) -> Text { or_else(name, "Unnamed edition") }
 
 pub const unnamed_person = "Someone not yet named"
+
+pub fn chapter_name(number: Int, title: Str) -> Text {
+  if title.is_blank() { "Chapter {number}" } else { "{number}. {title}" }
+}

@@ -14,6 +14,20 @@ pub type Subject =
 pub data Note { key id: Int, chapter: Int, subject: Subject, text: Text = "" }
 pub Note is Json
 
+pub table Kind | label: Str {
+  character    | "Character note"
+  quotation    | "Quotation"
+  question     | "Question"
+}
+
+pub fn Note.kind(self) -> Kind {
+  match @subject {
+    :character(_, _) => :character
+    :quotation(_) => :quotation
+    :question => :question
+  }
+}
+
 pub fn Note.has_text(self) -> Bool { not @text.is_blank() }
 
 // A question that's still blank is never printed or counted.

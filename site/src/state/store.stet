@@ -1,0 +1,44 @@
+// The guide as it's saved in this browser, and its history for Undo.
+import storage
+import extra/undo { History }
+
+import ../rules/guide { Guide }
+import ../sample { sample_guide }
+
+var history = History<Guide>.new(max_steps: 200)
+
+// A run of typing in one field is one step to undo. This names that field, or is empty.
+var last_field = ""
+
+live slot =
+  storage.slot("guide", sample_guide(), area: :unsent, on.outside_change: forget_history())
+
+pub live saved = @slot.value
+pub live can_undo = @history.can_undo()
+pub live can_redo = @history.can_redo()
+
+pub fn change(make_change: pure fn(edit Guide), field: Str = "") {
+  before = copy @saved
+  @slot.change(make_change)
+  if @saved == before { return }
+  if field.is_empty() or field != @last_field { @history.record(before) }
+  @last_field = field
+}
+
+pub fn step_back() {
+  var restored = copy @saved
+  if @history.undo(edit restored) { @slot.set(restored) }
+  @last_field = ""
+}
+
+pub fn step_forward() {
+  var restored = copy @saved
+  if @history.redo(edit restored) { @slot.set(restored) }
+  @last_field = ""
+}
+
+// Undo would otherwise erase what another tab has done.
+fn forget_history() {
+  @history.clear()
+  @last_field = ""
+}

@@ -1,0 +1,79 @@
+import test_tabs { BrowserTab, css, open_tab }
+
+import ../reading { bookmarks, names, questions, stops, whole_sheet }
+
+with test_tabs
+
+const third = "Bookmark for meeting 3"
+const at_first: List<Text> = ["5", "10", "14", "19", "24"]
+
+// Takes hold of the third ribbon and moves it along by this many of the sample's 24 chapters.
+fn pull_third_to(tab: BrowserTab, chapters: F64) {
+  tab.hover(third)
+  tab.pointer_down()
+  tab.point_at(css("#book"), tab.bounding_box(css("#book")).width * chapters / 24.0, 70.0)
+}
+
+test "the handout follows a ribbon while it's dragged, and the drag is one step to undo" {
+  tab = open_tab("/")
+  pull_third_to(tab, 14.4)
+  expect names(tab)[3] == "The lodger" and not whole_sheet(tab).contains("Edmund")
+  tab.point_at(css("#book"), tab.bounding_box(css("#book")).width * 14.6 / 24.0, 70.0)
+  expect names(tab)[3] == "Edmund Thorne" and whole_sheet(tab).contains("Edmund")
+  expect stops(tab) == ["page 298", "page 357", "page 526", "9:53:21"]
+  tab.point_at(css("#book"), tab.bounding_box(css("#book")).width, 70.0)
+  tab.pointer_up()
+  expect bookmarks(tab) == ["5", "10", "18", "19", "24"]
+  expect tab.texts(css(".news"))
+    == ["Meeting 3 now stops after chapter 18. 3 questions moved from meeting 4."]
+  tab.click("Undo")
+  expect bookmarks(tab) == at_first and tab.is_disabled("Undo")
+  expect not tab.has_text(css(".news"), "now stops")
+}
+
+test "Escape puts a dragged ribbon back" {
+  tab = open_tab("/")
+  pull_third_to(tab, 12.0)
+  expect bookmarks(tab)[2] == "12"
+  tab.press("escape")
+  tab.pointer_up()
+  expect bookmarks(tab) == at_first and tab.is_disabled("Undo")
+}
+
+test "the keys move a ribbon, and the counts of questions follow" {
+  tab = open_tab("/")
+  tab.press_in(third, "left")
+  expect tab.texts(css(".band small"))[2..4] == ["Jan 28 · 2 questions", "Feb 4 · 5 questions"]
+  expect tab.texts(css(".news"))
+    == ["Meeting 3 now stops after chapter 13. 1 question moved to meeting 4."]
+  tab.press("ctrl+z")
+  expect bookmarks(tab) == at_first
+  tab.press("ctrl+shift+z")
+  tab.reload()
+  expect bookmarks(tab) == ["5", "10", "13", "19", "24"]
+}
+
+fn all_questions(tab: BrowserTab) -> List<Text> {
+  [1, 2, 3, 4, 5].flat_map(number => {
+    tab.click("Meeting {number}")
+    questions(tab).map(question => question.replace("———", "Judith Pell"))
+  })
+}
+
+test "the handouts ask the same 17 questions, however far the ribbons are pushed" {
+  tab = open_tab("/")
+  before = all_questions(tab)
+  expect before.size == 17 and Set.of(before).size == 17
+  for number in 1..=5 { tab.press_in("Bookmark for meeting {number}", "home") }
+  expect bookmarks(tab) == ["1", "2", "3", "4", "24"] and all_questions(tab) == before
+  for number in reverse 1..6 { tab.press_in("Bookmark for meeting {number}", "end") }
+  expect bookmarks(tab) == ["20", "21", "22", "23", "24"] and all_questions(tab) == before
+}
+
+test "two tabs keep each other's moves, and neither can undo the other's" {
+  (one, other) = (open_tab("/"), open_tab("/"))
+  one.press_in(third, "right")
+  other.press_in("Bookmark for meeting 1", "left")
+  expect bookmarks(one) == ["4", "10", "15", "19", "24"] and bookmarks(other) == bookmarks(one)
+  expect one.is_disabled("Undo") and not other.is_disabled("Undo")
+}

@@ -1,0 +1,18 @@
+.top-bar {
+  --gap: 0.25rem;
+  flex-wrap: nowrap;
+  padding: 0.5rem 1.25rem;
+  background: var(--cloth);
+}
+
+h1 {
+  display: flex;
+  flex: 1;
+  align-items: center;
+  gap: 0.5rem;
+  margin: 0;
+  color: var(--gilt);
+  font-size: clamp(1rem, 4vw, 1.3rem);
+  font-weight: 400;
+  line-height: 1;
+}

@@ -1,10 +1,15 @@
+import extra/panes { Pane, Panes }
 import widgets/shortcuts { Command }
+import widgets/toasts
 import widgets/tooltips
 
 import ./state/store
+import ./views/editor { Editor }
 import ./views/fore_edge { ForeEdge }
 import ./views/preview { Preview }
 import ./views/top_bar { TopBar }
+
+const layout = [Pane { label: "Editor", least: 380 }, Pane { label: "Handout", least: 380 }]
 
 type Shortcut = undo | redo
 
@@ -19,7 +24,14 @@ view Page() {
   <div class="app" on.keydown={if @listener.press(event, commands) is some(id) { run(id) }}>
     <TopBar/>
     <ForeEdge/>
-    <main><Preview/></main>
+    <main>
+      <Panes panes={layout}>
+        view pane(index) {
+          if index == 0 { <Editor/> } else { <Preview/> }
+        }
+      </Panes>
+    </main>
+    <toasts.ToastList/>
     <tooltips.Tooltips/>
   </div>
 }

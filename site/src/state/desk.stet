@@ -1,5 +1,8 @@
 // What the librarian is looking at. None of this is saved.
+import ../rules/cast
 import ../rules/handout { handout_for }
+import ../rules/note { Person, pinned_between }
+import ../wording
 import ./ribbon
 
 var chosen_meeting = 0
@@ -8,4 +11,20 @@ pub live guide = ribbon.previewed
 pub live meeting = min(@chosen_meeting, @guide.meeting_count() - 1)
 pub live handout = handout_for(@guide, @meeting)
 
+pub live all_notes = pinned_between(@guide.notes, 1, @guide.chapter_count())
+pub live people = cast.people_in(@all_notes)
+
+// The editor knows the whole story, so it calls a person by all of their names.
+pub fn full_name(person: Person) -> Text {
+  wording.or_else(cast.names_of(@all_notes, person).join(" → "), wording.unnamed_person)
+}
+
 pub fn choose_meeting(index: Int) { @chosen_meeting = index }
+
+// Brings up a chapter's notes in the editor, and its meeting's handout in the preview.
+pub fn turn_to_chapter(chapter: Int) {
+  @chosen_meeting = @guide.schedule.meeting_for(chapter)
+  Window.scroll_to("chapter-{chapter}")
+}
+
+pub fn turn_to_meeting(index: Int) { turn_to_chapter(@guide.schedule.first_chapter(index)) }

@@ -25,20 +25,22 @@ pub fn change(make_change: pure fn(edit Guide), field: Str = "") {
   @last_field = field
 }
 
+pub fn end_step() { @last_field = "" }
+
 pub fn step_back() {
   var restored = copy @saved
   if @history.undo(edit restored) { @slot.set(restored) }
-  @last_field = ""
+  end_step()
 }
 
 pub fn step_forward() {
   var restored = copy @saved
   if @history.redo(edit restored) { @slot.set(restored) }
-  @last_field = ""
+  end_step()
 }
 
 // Undo would otherwise erase what another tab has done.
 fn forget_history() {
   @history.clear()
-  @last_field = ""
+  end_step()
 }

@@ -77,7 +77,7 @@ view Band(meeting: Int) {
     aria-label="Meeting {meeting + 1}"
     aria-pressed={meeting == desk.meeting}
     style.grid-column="{schedule.first_chapter(meeting)} / {schedule.bookmark(meeting) + 1}"
-    on.click={desk.choose_meeting(meeting)}
+    on.click={desk.turn_to_meeting(meeting)}
   >
     <b><span>"Meeting"</span>" {meeting + 1}"</b>
     <small>
@@ -92,12 +92,15 @@ view Band(meeting: Int) {
 view Leaf(chapter: Int) {
   notes = desk.guide.notes.filter(note => note.chapter == chapter)
 
-  <div
-    class="leaf light"
+  <button
+    class="leaf plain light"
+    aria-label="Go to chapter {chapter}"
+    tabindex="-1"
     class.current={desk.guide.schedule.covers(desk.meeting, chapter)}
     class.unread={chapter > desk.handout.last_chapter}
     data-tip={wording.chapter_name(chapter, desk.guide.chapter_titles[chapter - 1])}
     style.grid-column="{chapter}"
+    on.click={desk.turn_to_chapter(chapter)}
   >
     "{chapter}"
     <span class="pins">
@@ -105,7 +108,7 @@ view Leaf(chapter: Int) {
         <i class="pin {note.kind().name}"></i>
       }
     </span>
-  </div>
+  </button>
 }
 
 view Ribbon(meeting: Int, ...div) {

@@ -12,7 +12,7 @@ pub view Preview() {
           class="ghost icon small"
           aria-label="Previous meeting"
           disabled={desk.meeting == 0}
-          on.click={desk.choose_meeting(desk.meeting - 1)}
+          on.click={desk.turn_to_meeting(desk.meeting - 1)}
         >
           <Icon name={icons.chevron_left}/>
         </button>
@@ -21,7 +21,7 @@ pub view Preview() {
           class="ghost icon small"
           aria-label="Next meeting"
           disabled={desk.handout.next is none}
-          on.click={desk.choose_meeting(desk.meeting + 1)}
+          on.click={desk.turn_to_meeting(desk.meeting + 1)}
         >
           <Icon name={icons.chevron_right}/>
         </button>

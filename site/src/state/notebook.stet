@@ -1,0 +1,49 @@
+// Writing notes. One is open at a time, and it's saved at every key, so there's no draft to lose.
+import widgets/toasts
+
+import ../rules/note { Note, Subject }
+import ./desk
+import ./store
+
+pub var open_id: Int? = none
+
+pub fn add(chapter: Int, subject: Subject) {
+  close()
+  store.change(guide => guide.pin(chapter, subject), field: "note")
+  show(store.saved.notes.last() else return)
+}
+
+pub fn open(note: Note) {
+  if @open_id != note.id { close() }
+  show(note)
+}
+
+// The preview turns to the handout on which the note first appears.
+fn show(note: Note) {
+  @open_id = note.id
+  desk.choose_meeting(store.saved.schedule.meeting_for(note.chapter))
+}
+
+pub fn revise(note: Note) { store.change(guide => guide.revise(note), field: "note") }
+
+pub fn repin(note: Note, chapter: Int) {
+  moved = Note { ..note, chapter }
+  revise(moved)
+  show(moved)
+}
+
+// A note that's closed with nothing in it is thrown away.
+pub fn close() {
+  id = @open_id.take() else return
+  if store.saved.notes.any(note => note.id == id and note.is_blank()) {
+    store.change(guide => guide.unpin(id), field: "note")
+  }
+
+  store.end_step()
+}
+
+pub fn delete(note: Note) {
+  @open_id = none
+  store.change(guide => guide.unpin(note.id))
+  toasts.show("{note.kind().label} deleted. Undo brings it back.")
+}

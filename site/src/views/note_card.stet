@@ -1,0 +1,121 @@
+// One note in the editor, which opens in place to be changed.
+import icons { Icon }
+
+import ../rules/cast
+import ../rules/note { Kind, Note, Person }
+import ../state/desk
+import ../state/notebook
+import ../wording
+
+pub view NoteCard(note: Note) {
+  is_open = notebook.open_id == note.id
+
+  <div class="note {note.kind().name}" class.open={is_open}>
+    if is_open {
+      <NoteForm note={note}/>
+    } else {
+      <button id="note-{note.id}" class="summary plain" on.click={notebook.open(note)}>
+        <b>{heading(note)}</b>
+        <span>{note.text}</span>
+      </button>
+    }
+  </div>
+}
+
+fn heading(note: Note) -> Text {
+  person = note.person() else return note.kind().label
+  note.given_name() else name_without(note, person) else wording.unnamed_person
+}
+
+// Returns what the person would be called at this note's chapter, if it gave them no name.
+fn name_without(note: Note, person: Person) -> Text? {
+  others = desk.all_notes.filter(other => other.chapter <= note.chapter and other.id != note.id)
+  cast.latest_name(others, person)
+}
+
+table text_label(kind: Kind) -> Str {
+  :character => "What a reader now knows"
+  :quotation => "The words"
+  :question  => "What to ask"
+}
+
+view NoteForm(note: Note) {
+  var needs_name =
+    note.person() is some(person) and name_without(note, person) is none and note.is_blank()
+
+  fn finish() {
+    notebook.close()
+    if not note.is_blank() { Window.focus("note-{note.id}") }
+  }
+
+  <form on.submit={finish()} on.keydown.escape={finish()}>
+    if note.subject is :character(person, name) {
+      <NameField note={note} person={person} name={name} autofocus={@needs_name}/>
+    }
+    <label class="whole-row">
+      {text_label(note.kind())}
+      <textarea
+        autofocus={not @needs_name}
+        value={note.text}
+        on.input={notebook.revise(Note { ..note, text: value })}
+      ></textarea>
+    </label>
+    if note.subject is :quotation(speaker) { <SpeakerField note={note} speaker={speaker}/> }
+    <ChapterField note={note}/>
+    <div class="row end">
+      <button type="button" class="ghost" on.click={notebook.delete(note)}>
+        <Icon name={icons.trash_2}/>"Delete"
+      </button>
+      <button>"Done"</button>
+    </div>
+  </form>
+}
+
+view NameField(note: Note, person: Person, name: Str, ...input) {
+  <label class="whole-row">
+    "Name from this chapter on"
+    <input
+      aria-label="Name from this chapter on"
+      value={name}
+      on.input={notebook.revise(Note { ..note, subject: :character(person, value) })}
+      ...
+    />
+    <small>
+      if name_without(note, person) is some(before) {
+        "Leave this blank to go on calling them “{before}”."
+      } else {
+        "Use only what a reader knows by now, such as “The stranger”."
+      }
+    </small>
+  </label>
+}
+
+view SpeakerField(note: Note, speaker: Person?) {
+  <label>
+    "Said by"
+    <select
+      value={speaker}
+      on.change={notebook.revise(Note { ..note, subject: :quotation(value) })}
+    >
+      <option value="">"Don’t say"</option>
+      for person in desk.people { <option value="{person}">{desk.full_name(person)}</option> }
+    </select>
+  </label>
+}
+
+view ChapterField(note: Note) {
+  // The form is drawn afresh under its new chapter, and the arrow keys should go on working there.
+  fn repin(chapter: Int) {
+    notebook.repin(note, chapter)
+    Window.focus("pinned-to")
+  }
+
+  <label>
+    "Pinned to"
+    <select id="pinned-to" value={note.chapter} on.change={repin(value)}>
+      for index, title in desk.guide.chapter_titles key index {
+        <option value="{index + 1}">{wording.chapter_name(index + 1, title)}</option>
+      }
+    </select>
+  </label>
+}

@@ -21,3 +21,5 @@
 .character { --kind: light-dark(#2f6f8f, #84bfdc) }
 .quotation { --kind: light-dark(#8d620c, #dfb65e) }
 .question { --kind: light-dark(#3d7247, #90c99a) }
+
+hgroup h2 { font: 1.35rem var(--font-book) }

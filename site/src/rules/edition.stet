@@ -1,9 +1,9 @@
 // An edition on loan, and where each chapter begins in it.
 import json { Json }
 
-pub table Medium | label: Str       | unit: Str     | hint: Str {
-  print          | "A printed book" | "page number" | "Write a page number, such as 112."
-  audio          | "An audiobook"   | "time"        | "Write hours, minutes and seconds, such as 2:15:00."
+pub table Medium | hint: Str {
+  print          | "Write a page number, such as 112."
+  audio          | "Write hours, minutes and seconds, such as 2:15:00."
 }
 
 pub Medium is Json
@@ -17,6 +17,8 @@ pub Edition is Json
 
 // The chapter after the last stands for the end of the book.
 pub fn Edition.start_of(self, chapter: Int) -> Place? { @places[chapter - 1] }
+
+pub fn Edition.gap_count(self) -> Int { @places.count(place => place is none) }
 
 // A place that comes before the last one entered above it is probably a slip of the finger. Two
 // short chapters may begin on one page.

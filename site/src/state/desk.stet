@@ -5,6 +5,12 @@ import ../rules/note { Person, pinned_between }
 import ../wording
 import ./ribbon
 
+pub table Section | label: Str {
+  notes           | "Notes"
+  editions        | "Editions"
+}
+
+pub var section = Section.notes
 var chosen_meeting = 0
 
 pub live guide = ribbon.previewed
@@ -19,12 +25,23 @@ pub fn full_name(person: Person) -> Text {
   wording.or_else(cast.names_of(@all_notes, person).join(" → "), wording.unnamed_person)
 }
 
+pub fn show(wanted: Section) {
+  @section = wanted
+  turn_to_meeting(@meeting)
+}
+
 pub fn choose_meeting(index: Int) { @chosen_meeting = index }
 
-// Brings up a chapter's notes in the editor, and its meeting's handout in the preview.
+// Shows a meeting's handout, and scrolls to its notes if those are what's being edited.
+pub fn turn_to_meeting(index: Int) {
+  @chosen_meeting = index
+  if @section == :notes {
+    Window.scroll_to("chapter-{@guide.schedule.first_chapter(index)}")
+  }
+}
+
 pub fn turn_to_chapter(chapter: Int) {
+  @section = :notes
   @chosen_meeting = @guide.schedule.meeting_for(chapter)
   Window.scroll_to("chapter-{chapter}")
 }
-
-pub fn turn_to_meeting(index: Int) { turn_to_chapter(@guide.schedule.first_chapter(index)) }

@@ -1,7 +1,26 @@
+import widgets/tabs
+
+import ../state/desk { Section }
+import ./editions { Editions }
 import ./outline { Outline }
 
 pub view Editor() {
   <section class="editor" aria-label="Editor">
-    <div class="panel"><Outline/></div>
+    <tabs.Tabs
+      id="sections"
+      class="sections"
+      aria-label="Parts of the guide"
+      items={Section.all}
+      selected={desk.section}
+      on.select={desk.show(value)}
+    >
+      view label(section) { {section.label} }
+    </tabs.Tabs>
+    <tabs.Panel id="sections" class="panel" key={desk.section}>
+      match desk.section {
+        :notes => <Outline/>
+        :editions => <Editions/>
+      }
+    </tabs.Panel>
   </section>
 }

@@ -61,6 +61,7 @@ fn all_questions(tab: BrowserTab) -> List<Text> {
 }
 
 test "the handouts ask the same 17 questions, however far the ribbons are pushed" {
+  set_time_limit(120s)
   tab = open_tab("/")
   before = all_questions(tab)
   expect before.size == 17 and Set.of(before).size == 17

@@ -1,0 +1,65 @@
+import test_tabs { css, open_tab }
+
+import ../reading { on_sheet, stops }
+
+with test_tabs
+
+test "a page that's entered reaches the handout, and one that's cleared leaves a gap" {
+  tab = open_tab("/")
+  tab.click("Editions")
+  expect tab.value("Hardback, chapter 6") == "99" and tab.value("Audiobook, chapter 2") == "0:36:54"
+  tab.type("Hardback, chapter 6", "101")
+  expect stops(tab)[0] == "page 99"
+  tab.press("enter")
+  expect tab.is_focused("Hardback, chapter 7")
+  tab.type("Paperback, chapter 6", "")
+  tab.type("Audiobook, chapter 6", "3:07:05")
+  tab.press("enter")
+  expect stops(tab) == ["page 101", "page not known", "page 176", "3:07:05"]
+  expect tab.texts(css(".edition .badge")) == ["1 gap", "2 gaps"]
+}
+
+test "a mistyped place is refused with a reason, and one that runs backward is marked" {
+  tab = open_tab("/")
+  tab.click("Editions")
+  tab.type("Audiobook, chapter 6", "3:13")
+  tab.press("enter")
+  expect tab.is_visible("“3:13” wasn’t entered. Write hours, minutes and seconds, such as 2:15:00.")
+  expect tab.value("Audiobook, chapter 6") == "3:13:35" and tab.is_focused("Audiobook, chapter 6")
+  expect tab.count(css("[aria-invalid=true]")) == 0
+  tab.type("Hardback, chapter 6", "9")
+  tab.press("enter")
+  expect tab.attribute("Hardback, chapter 6", "aria-invalid") == "true"
+}
+
+test "a new edition is all gaps until a column is pasted, whose blank lines stay gaps" {
+  tab = open_tab("/")
+  tab.click("Editions")
+  tab.click("Add a printed edition")
+  tab.type("Name of edition 5", "Folio")
+  expect stops(tab)[4] == "page not known"
+  tab.paste("Folio, chapter 2", "20\n30\n\n50\n60\n")
+  expect stops(tab)[4] == "page 60" and on_sheet(tab, ".start")[4] == "from page not known"
+  expect tab.value("Folio, chapter 4") == ""
+}
+
+test "a paste that's wrong anywhere changes nothing" {
+  tab = open_tab("/")
+  tab.click("Editions")
+  for (pasted, reason) in [("1\ntwo\n3", "“two”"), ("1\t2\n3\t4", "one column")] {
+    tab.paste("Hardback, chapter 2", pasted)
+    expect tab.has_text(css(".toasts"), reason)
+  }
+
+  tab.paste("Hardback, chapter 2", "7\n".repeat(25))
+  expect tab.is_visible("That’s 25 rows, with room for only 24.") and tab.is_disabled("Undo")
+}
+
+test "the other editions keep their own pages when one is removed" {
+  tab = open_tab("/")
+  tab.click("Editions")
+  tab.click("Remove Paperback")
+  expect on_sheet(tab, ".stretches dt") == ["Hardback", "Large print", "Audiobook"]
+  expect stops(tab) == ["page 99", "page 176", "3:13:35"]
+  expect tab.value("Large print, chapter 6") == "176"
+}

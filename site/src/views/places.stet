@@ -1,0 +1,108 @@
+// The table of where each chapter begins in each edition.
+import fields
+import extra/data_table
+import extra/data_table/clipboard_text
+import widgets/toasts
+
+import ../rules/edition { Edition }
+import ../rules/guide { Guide }
+import ../state/desk
+import ../state/store
+import ../wording
+
+pub data Row { chapter: Int, name: Text }
+pub Row is fields.Fields
+
+pub view PlaceTable() {
+  live columns = columns_for(desk.guide.editions)
+  live rows = rows_for(desk.guide)
+  live table = data_table.table(@rows, row => "{row.chapter}", @columns, is_paged: false)
+
+  <data_table.Table
+    table={@table}
+    label="Where each chapter begins"
+    cards={false}
+    class="places pin-first"
+  >
+    view cell(row, field) {
+      if field.to_int() is some(index) and desk.guide.editions.get(index) is some(edition) {
+        <PlaceField index={index} edition={edition} chapter={row.chapter}/>
+      } else {
+        {row.name}
+      }
+    }
+  </data_table.Table>
+}
+
+fn rows_for(guide: Guide) -> List<Row> {
+  List.filled_by(guide.chapter_count() + 1, index => {
+    name = guide.chapter_titles.get(index).map(title => wording.chapter_name(index + 1, title))
+    Row { chapter: index + 1, name: name else "The book ends" }
+  })
+}
+
+// An edition's column has its index for a field.
+fn columns_for(editions: [Edition]) -> List<data_table.Column> {
+  var columns: List<data_table.Column> = [
+    data_table.column("name", "Chapter", sortable: false, width: 190),
+  ]
+  for index, edition in editions {
+    name = wording.edition_name(edition.name)
+    columns.push(data_table.column("{index}", name, numeric: true, has_data: false))
+  }
+
+  columns
+}
+
+// What's typed counts once it's entered, so that half a number never reaches a handout.
+view PlaceField(index: Int, edition: Edition, chapter: Int) {
+  place = edition.start_of(chapter)
+  is_end = chapter == edition.places.size
+  runs_backward = edition.runs_backward_at(chapter)
+  row_name = if is_end { "end" } else { "chapter {chapter}" }
+
+  <input
+    id="place-{index}-{chapter}"
+    class.gap={place is none}
+    aria-label="{wording.edition_name(edition.name)}, {row_name}"
+    aria-invalid={runs_backward}
+    data-tip={if runs_backward { "This comes before the chapter above it." } else { none }}
+    inputmode={if edition.medium == :print { "numeric" } else { "text" }}
+    placeholder={if edition.medium == :print { "page" } else { "h:mm:ss" }}
+    autocomplete="off"
+    value={place.map(known => edition.medium.write(known)) else ""}
+    on.change={enter(index, chapter, [value])}
+    on.keydown.enter={
+      _ = edition.medium.read_place(value) catch _ { return }
+      if not is_end { Window.focus("place-{index}-{chapter + 1}") }
+    }
+    on.paste={paste(index, chapter, event)}
+  />
+}
+
+fn paste(index: Int, chapter: Int, pasted: TextEvent) {
+  rows = clipboard_text.read(pasted.text)
+  if rows.size < 2 { return }
+  pasted.prevent_default()
+  if rows.any(row => row.size != 1) { return refuse("Paste one column at a time.") }
+  enter(index, chapter, rows.map(row => row[0]))
+}
+
+// Fills an edition's column from this chapter down, with all of the entries or with none.
+fn enter(index: Int, chapter: Int, entries: [Text]) {
+  edition = copy store.saved.editions[index]
+  room = edition.places.size - (chapter - 1)
+  if entries.size > room {
+    return refuse("That’s {entries.size} rows, with room for only {room}.")
+  }
+
+  places = entries.map(entry => edition.medium.read_place(entry)) catch error {
+    return refuse("“{error.typed}” wasn’t entered. {edition.medium.hint}")
+  }
+
+  store.change(guide => {
+    for offset, place in places { guide.set_start(index, chapter + offset, place) }
+  })
+}
+
+fn refuse(reason: Str) { toasts.show(reason, kind: :warning, duration: 8s) }

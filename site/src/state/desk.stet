@@ -8,6 +8,7 @@ import ./ribbon
 pub table Section | label: Str {
   notes           | "Notes"
   editions        | "Editions"
+  meetings        | "Meetings"
 }
 
 pub var section = Section.notes

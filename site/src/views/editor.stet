@@ -2,6 +2,7 @@ import widgets/tabs
 
 import ../state/desk { Section }
 import ./editions { Editions }
+import ./meetings { Meetings }
 import ./outline { Outline }
 
 pub view Editor() {
@@ -20,6 +21,7 @@ pub view Editor() {
       match desk.section {
         :notes => <Outline/>
         :editions => <Editions/>
+        :meetings => <Meetings/>
       }
     </tabs.Panel>
   </section>

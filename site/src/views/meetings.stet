@@ -1,0 +1,78 @@
+// When the group meets, and how many times.
+import icons { Icon }
+import time
+import widgets/toasts
+
+import ../rules/schedule { Meeting }
+import ../state/desk
+import ../state/store
+import ../wording
+
+pub view Meetings() {
+  <div class="stack">
+    <hgroup>
+      <h2>"Meetings"</h2>
+      <p>"Split a meeting to add another, and drag the ribbons to share out the chapters."</p>
+    </hgroup>
+    for index, meeting in desk.guide.schedule.meetings key index {
+      <MeetingCard index={index} meeting={meeting}/>
+    }
+  </div>
+}
+
+view MeetingCard(index: Int, meeting: Meeting) {
+  number = index + 1
+
+  <section
+    class="meeting"
+    class.chosen={index == desk.meeting}
+    on.focusin={desk.choose_meeting(index)}
+  >
+    <header class="row">
+      <h3>"Meeting {number}"</h3>
+      <span class="muted">
+        {wording.chapter_range(desk.guide.schedule.first_chapter(index), meeting.bookmark)}
+      </span>
+      <button
+        class="ghost small end"
+        aria-label="Split meeting {number}"
+        disabled={not desk.guide.schedule.has_spare_chapter(index)}
+        on.click={store.change(guide => guide.split_meeting(index))}
+      >
+        <Icon name={icons.scissors}/>"Split"
+      </button>
+      <button
+        class="ghost small"
+        aria-label="Remove meeting {number}"
+        disabled={desk.guide.meeting_count() == 1}
+        on.click={remove(index)}
+      >
+        <Icon name={icons.trash_2}/>"Remove"
+      </button>
+    </header>
+    <input
+      type="date"
+      aria-label="Date of meeting {number}"
+      value={meeting.date}
+      on.change={describe(index, value, meeting.notice)}
+    />
+    <input
+      id="notice-{index}"
+      class="notice"
+      aria-label="Notice for meeting {number}"
+      placeholder="A notice for the top of the handout"
+      value={meeting.notice}
+      on.input={describe(index, meeting.date, value)}
+    />
+  </section>
+}
+
+fn describe(index: Int, date: time.Date?, notice: Str) {
+  store.change(guide => guide.describe_meeting(index, date, notice), field: "meeting {index}")
+}
+
+fn remove(index: Int) {
+  heir = if index == desk.guide.meeting_count() - 1 { "the one before" } else { "the next" }
+  store.change(guide => guide.cancel_meeting(index))
+  toasts.show("Meeting removed. Its chapters and questions have passed to {heir}.")
+}

@@ -1,0 +1,30 @@
+import test_tabs { open_tab }
+
+import ../reading { bookmarks, on_sheet, questions }
+
+with test_tabs
+
+test "a meeting is split in two, and the new one is given a date and a notice" {
+  tab = open_tab("/")
+  before = questions(tab)
+  tab.click("Meetings")
+  tab.click("Split meeting 1")
+  expect bookmarks(tab) == ["3", "5", "10", "14", "19", "24"] and questions(tab) == before[..2]
+  expect on_sheet(tab, "footer") == ["Next time: chapters 4 to 5."]
+  tab.type("Date of meeting 2", "2027-01-18")
+  tab.type("Notice for meeting 2", "Silas is bringing cake.")
+  expect on_sheet(tab, ".occasion") == ["Meeting 2 of 6 · Monday, January 18, 2027"]
+  expect on_sheet(tab, ".notice") == ["——— is bringing cake."] and questions(tab) == before[2..]
+  tab.type("Date of meeting 2", "")
+  tab.click("Split meeting 2")
+  expect on_sheet(tab, ".occasion") == ["Meeting 2 of 7"] and tab.is_disabled("Split meeting 2")
+  expect on_sheet(tab, ".where-to-stop h3") == ["Read chapter 4"]
+}
+
+test "when every other meeting is removed, the one that's left has all of the questions" {
+  tab = open_tab("/")
+  tab.click("Meetings")
+  for number in [5, 1, 2, 2] { tab.click("Remove meeting {number}") }
+  expect bookmarks(tab) == ["24"] and questions(tab).size == 17
+  expect tab.is_disabled("Remove meeting 1")
+}

@@ -65,6 +65,33 @@ pub fn Guide.set_chapter_title(edit self, chapter: Int, title: Str) {
   @chapter_titles[chapter - 1] = title
 }
 
+// Makes room for a chapter with this number. The later ones keep their notes, pages and meetings.
+pub fn Guide.insert_chapter(edit self, chapter: Int) {
+  require 1 <= chapter <= @chapter_count() + 1
+
+  @schedule.resize(@schedule.meeting_for(min(chapter, @chapter_count())), 1)
+  @chapter_titles.insert(chapter - 1, "")
+  @notes = @notes.map(note => note.renumbered(chapter, 1))
+  for edit edition in @editions { edition.places.insert(chapter - 1, none) }
+}
+
+pub type WhyChapterStays = has_notes | fills_a_meeting
+
+// A chapter's notes are never moved to a neighbour unasked, where they might be spoilers.
+pub fn Guide.why_chapter_stays(self, chapter: Int) -> WhyChapterStays? {
+  if @notes.any(note => note.chapter == chapter) { return :has_notes }
+  if @schedule.has_spare_chapter(@schedule.meeting_for(chapter)) { none } else { :fills_a_meeting }
+}
+
+pub fn Guide.remove_chapter(edit self, chapter: Int) {
+  require 1 <= chapter <= @chapter_count() and @why_chapter_stays(chapter) is none
+
+  @schedule.resize(@schedule.meeting_for(chapter), -1)
+  _ = @chapter_titles.remove(chapter - 1)
+  @notes = @notes.map(note => note.renumbered(chapter, -1))
+  for edit edition in @editions { _ = edition.places.remove(chapter - 1) }
+}
+
 // Returns a person whom no note is about yet. Pin their first note before asking for another.
 pub fn Guide.newcomer(self) -> Person { @next_id }
 

@@ -46,6 +46,11 @@ pub fn Note.given_name(self) -> Text? {
 
 pub fn Note.is_blank(self) -> Bool { not @has_text() and @given_name() is none }
 
+// Returns the note as it is once the chapters from `first` on have had `change` added to them.
+pub fn Note.renumbered(self, first: Int, change: Int) -> Note {
+  Note { ..self, chapter: if @chapter < first { @chapter } else { @chapter + change } }
+}
+
 // Returns the notes on a run of chapters in reading order, and then in the order they were written.
 pub fn pinned_between(notes: [Note], first: Int, last: Int) -> List<Note> {
   claim is_permutation(result, notes.filter(note => first <= note.chapter <= last))

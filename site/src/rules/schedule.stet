@@ -104,3 +104,18 @@ pub fn Schedule.cancel(edit self, meeting: Int) {
   _ = @meetings.remove(meeting)
   @meetings[@meetings.size - 1].bookmark = end
 }
+
+// Gives a meeting one chapter more or one fewer, and the later meetings as many as they had.
+pub fn Schedule.resize(edit self, meeting: Int, change: Int) {
+  require 0 <= meeting < @meetings.size
+  require change == 1 or (change == -1 and @has_spare_chapter(meeting))
+  claim @meetings.size == old @meetings.size
+  claim every index in 0..@meetings.size {
+    @bookmark(index) == (old self).bookmark(index) + if index < meeting { 0 } else { change }
+  }
+
+  @meetings = List.filled_by(@meetings.size, index => {
+    shift = if index < meeting { 0 } else { change }
+    Meeting { ..@meetings[index], bookmark: @bookmark(index) + shift }
+  })
+}

@@ -9,6 +9,7 @@ pub table Section | label: Str {
   notes           | "Notes"
   editions        | "Editions"
   meetings        | "Meetings"
+  book            | "Book"
 }
 
 pub var section = Section.notes

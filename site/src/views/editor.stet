@@ -1,6 +1,7 @@
 import widgets/tabs
 
 import ../state/desk { Section }
+import ./book { Book }
 import ./editions { Editions }
 import ./meetings { Meetings }
 import ./outline { Outline }
@@ -22,6 +23,7 @@ pub view Editor() {
         :notes => <Outline/>
         :editions => <Editions/>
         :meetings => <Meetings/>
+        :book => <Book/>
       }
     </tabs.Panel>
   </section>

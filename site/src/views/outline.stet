@@ -31,19 +31,24 @@ view Chapter(chapter: Int, title: Str) {
   >
     <header>
       <h2><span class="sr-only">"Chapter "</span>"{chapter}"</h2>
-      <input
-        aria-label="Title of chapter {chapter}"
-        placeholder="Chapter {chapter}"
-        value={title}
-        on.input={store.change(
-          guide => guide.set_chapter_title(chapter, value),
-          field: "title {chapter}",
-        )}
-      />
+      <ChapterTitle chapter={chapter} title={title}/>
       <AddButtons chapter={chapter}/>
     </header>
     for note in desk.all_notes.filter(note => note.chapter == chapter) { <NoteCard note={note}/> }
   </section>
+}
+
+pub view ChapterTitle(chapter: Int, title: Str, ...input) {
+  <input
+    aria-label="Title of chapter {chapter}"
+    placeholder="Chapter {chapter}"
+    value={title}
+    on.input={store.change(
+      guide => guide.set_chapter_title(chapter, value),
+      field: "title {chapter}",
+    )}
+    ...
+  />
 }
 
 view AddButtons(chapter: Int) {

@@ -20,12 +20,13 @@ pub fn Edition.start_of(self, chapter: Int) -> Place? { @places[chapter - 1] }
 
 pub fn Edition.gap_count(self) -> Int { @places.count(place => place is none) }
 
-// A place that comes before the last one entered above it is probably a slip of the finger. Two
-// short chapters may begin on one page.
-pub fn Edition.runs_backward_at(self, chapter: Int) -> Bool {
+// Of two places that run backward, either may be the slip of the finger, so both are out of order.
+// Two short chapters may begin on one page.
+pub fn Edition.is_out_of_order_at(self, chapter: Int) -> Bool {
   place = @start_of(chapter) else return false
-  before = @places[..chapter - 1].filter_map(earlier => earlier).last() else return false
-  place < before
+  before = @places[..chapter - 1].filter_map(other => other).last() else place
+  after = @places[chapter..].filter_map(other => other).first() else place
+  not (before <= place <= after)
 }
 
 pub fn Medium.write(self, place: Place) -> Text {

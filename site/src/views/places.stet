@@ -19,6 +19,7 @@ pub view PlaceTable() {
   live table = data_table.table(@rows, row => "{row.chapter}", @columns, is_paged: false)
 
   <data_table.Table
+    id="places"
     table={@table}
     label="Where each chapter begins"
     cards={false}
@@ -58,15 +59,15 @@ fn columns_for(editions: [Edition]) -> List<data_table.Column> {
 view PlaceField(index: Int, edition: Edition, chapter: Int) {
   place = edition.start_of(chapter)
   is_end = chapter == edition.places.size
-  runs_backward = edition.runs_backward_at(chapter)
+  is_out_of_order = edition.is_out_of_order_at(chapter)
   row_name = if is_end { "end" } else { "chapter {chapter}" }
 
   <input
     id="place-{index}-{chapter}"
     class.gap={place is none}
     aria-label="{wording.edition_name(edition.name)}, {row_name}"
-    aria-invalid={runs_backward}
-    data-tip={if runs_backward { "This comes before the chapter above it." } else { none }}
+    aria-invalid={is_out_of_order}
+    data-tip={if is_out_of_order { "This is out of order with its neighbour." } else { none }}
     inputmode={if edition.medium == :print { "numeric" } else { "text" }}
     placeholder={if edition.medium == :print { "page" } else { "h:mm:ss" }}
     autocomplete="off"

@@ -2,6 +2,7 @@
 import icons { Icon }
 
 import ../state/desk
+import ./concerns { Concerns }
 import ./sheet { Sheet }
 
 pub view Preview() {
@@ -25,6 +26,7 @@ pub view Preview() {
         >
           <Icon name={icons.chevron_right}/>
         </button>
+        <Concerns/>
       </header>
       <Sheet handout={desk.handout}/>
     </div>

@@ -1,0 +1,61 @@
+// What the librarian would want to know before she prints a handout.
+import ./guide { Guide }
+import ./handout { veil_for }
+import ./note { Note }
+import ./veil { Veil }
+
+pub type Concern =
+  | no_editions
+  | gap(edition: Int, chapter: Int)
+  | out_of_order(edition: Int, chapter: Int)
+  | name_in_notice(name: Text)
+  | name_in_title(name: Text)
+  | name_in_note(name: Text, note: Note)
+  | no_questions
+
+pub fn concerns_for(guide: Guide, meeting: Int) -> List<Concern> {
+  var concerns = place_concerns(guide, meeting) + name_concerns(guide, meeting)
+  if guide.questions_at(meeting).is_empty() { concerns.push(:no_questions) }
+  concerns
+}
+
+fn place_concerns(guide: Guide, meeting: Int) -> List<Concern> {
+  if guide.editions.is_empty() { return [:no_editions] }
+  var concerns = List<Concern>()
+  for index, edition in guide.editions {
+    for chapter in [guide.schedule.first_chapter(meeting), guide.schedule.bookmark(meeting) + 1] {
+      if edition.start_of(chapter) is none { concerns.push(:gap(index, chapter)) }
+      if edition.is_out_of_order_at(chapter) { concerns.push(:out_of_order(index, chapter)) }
+    }
+  }
+
+  concerns
+}
+
+fn name_concerns(guide: Guide, meeting: Int) -> List<Concern> {
+  veil = veil_for(guide, meeting)
+  details = guide.schedule.meetings[meeting]
+  var concerns = List<Concern>()
+  for name in veil.hidden_in(details.notice) { concerns.push(:name_in_notice(name)) }
+  for name in veil.hidden_in(guide.chapter_titles[details.bookmark - 1]) {
+    concerns.push(:name_in_title(name))
+  }
+
+  for note in guide.known_at(meeting) {
+    // Of the earlier meetings' notes, only those on characters are printed again.
+    if note.kind() != :character and not guide.schedule.covers(meeting, note.chapter) { continue }
+    for name in early_names(note, veil) { concerns.push(:name_in_note(name, note)) }
+  }
+
+  concerns
+}
+
+// Returns the names in a note that the veil blanks, each once.
+pub fn early_names(note: Note, veil: Veil) -> List<Text> {
+  var names = List<Text>()
+  for name in veil.hidden_in(note.given_name() else "") + veil.hidden_in(note.text) {
+    if not names.has(name) { names.push(name) }
+  }
+
+  names
+}

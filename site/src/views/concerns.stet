@@ -1,0 +1,74 @@
+// The list of things to check before printing, each of which leads to where it's mended.
+import icons { Icon }
+import widgets/floating
+import widgets/menus
+
+import ../rules/proofreading { Concern, concerns_for }
+import ../state/desk
+import ../state/notebook
+import ../wording
+
+pub view Concerns() {
+  live concerns = concerns_for(desk.guide, desk.meeting)
+
+  if @concerns.is_empty() {
+    <span class="ready end"><Icon name={icons.check}/>"Ready to print"</span>
+  } else {
+    <menus.Popover
+      class="small end to-check"
+      popup_label="Things to check"
+      placement={floating.Placement { align: :end }}
+    >
+      view label() {
+        <Icon name={icons.triangle_alert}/>"{@concerns.size.with_noun("thing", "things")} to check"
+      }
+      for index, concern in @concerns key index {
+        <button class="concern plain" on.click={attend_to(concern)}>
+          <span>{describe(concern)}</span><Icon name={icons.arrow_right}/>
+        </button>
+      }
+    </menus.Popover>
+  }
+}
+
+fn describe(concern: Concern) -> Text {
+  match concern {
+    :no_editions => "There are no editions yet, so there are no pages to stop at."
+    :gap(edition, chapter) => "{place_name(edition, chapter)} is missing, and prints as a gap."
+    :out_of_order(edition, chapter) => "{place_name(edition, chapter)} is out of order."
+    :name_in_notice(name) => blanked(name, "the notice")
+    :name_in_title(name) => blanked(name, "the title of chapter {desk.handout.last_chapter}")
+    :name_in_note(name, note) => blanked(name, "a note on chapter {note.chapter}")
+    :no_questions => "This meeting has no questions."
+  }
+}
+
+fn place_name(edition: Int, chapter: Int) -> Text {
+  place = if chapter > desk.guide.chapter_count() { "the end" } else { "chapter {chapter}’s start" }
+  "{wording.edition_name(desk.guide.editions[edition].name)}: {place}"
+}
+
+fn blanked(name: Str, source: Str) -> Text {
+  "“{name}” isn’t known yet, so it’s blanked in {source}."
+}
+
+fn attend_to(concern: Concern) {
+  menus.close_popover()
+  match concern {
+    :no_editions => desk.show(:editions)
+    :gap(edition, chapter) | :out_of_order(edition, chapter) => {
+      desk.show(:editions)
+      Window.reveal_row("places", "{chapter}")
+      Window.focus("place-{edition}-{chapter}")
+    }
+    :name_in_notice(_) => {
+      desk.show(:meetings)
+      Window.focus("notice-{desk.meeting}")
+    }
+    :name_in_title(_) | :no_questions => desk.turn_to_chapter(desk.handout.last_chapter)
+    :name_in_note(_, note) => {
+      desk.turn_to_chapter(note.chapter)
+      notebook.open(note)
+    }
+  }
+}

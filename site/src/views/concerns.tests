@@ -1,0 +1,40 @@
+import test_tabs { css, open_tab }
+
+import ../reading { stops }
+
+with test_tabs
+
+test "each thing to check leads to its field, until the handout is ready" {
+  tab = open_tab("/")
+  tab.click("Meeting 2")
+  tab.click("2 things to check")
+  expect tab.texts(css(".concern")) == [
+    "Large print: chapter 11’s start is missing, and prints as a gap.",
+    "“Judith Pell” isn’t known yet, so it’s blanked in a note on chapter 9.",
+  ]
+  tab.click(css(".concern", showing: "Large print"))
+  expect tab.is_focused("Large print, chapter 11")
+  tab.type("Large print, chapter 11", "346")
+  tab.press("enter")
+  tab.click("1 thing to check")
+  tab.click(css(".concern"))
+  expect tab.is_focused("What to ask")
+  tab.type("What to ask", "Who hid the letter?")
+  expect tab.is_visible("Ready to print") and stops(tab)[2] == "page 346"
+}
+
+test "a stop that's too large, and names in the notice and the title, are pointed out" {
+  tab = open_tab("/")
+  tab.type("Title of chapter 5", "Judith")
+  tab.click("Meetings")
+  tab.type("Notice for meeting 1", "Silas")
+  tab.click("Editions")
+  tab.type("Hardback, chapter 6", "990")
+  tab.press("enter")
+  tab.click("3 things to check")
+  expect tab.texts(css(".concern")) == [
+    "Hardback: chapter 6’s start is out of order.",
+    "“Silas” isn’t known yet, so it’s blanked in the notice.",
+    "“Judith” isn’t known yet, so it’s blanked in the title of chapter 5.",
+  ]
+}

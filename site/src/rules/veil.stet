@@ -27,7 +27,8 @@ pub fn Veil.new(notes: [Note], bookmark: Int, everyday_words: [Text]) -> Veil {
   later = names_in(notes.filter(note => note.chapter > bookmark))
   known_phrases = Set.of(known.map(folded))
   phrases = later.map(folded).filter(phrase => phrase.size > 1 and not known_phrases.has(phrase))
-  var veil = Veil { phrases, parts: Set(), everyday_words }
+  everyday = everyday_words.flat_map(text => folded(words_of(text)))
+  var veil = Veil { phrases, parts: Set(), everyday_words: everyday }
 
   // A surname is no secret once a relative has been introduced by it.
   known_parts = Set.of(known.flat_map(name => folded(veil.shown_among(name))))
@@ -117,6 +118,7 @@ fn Veil.hides_alone(self, word: Word) -> Bool {
   ["", "s", "es"].any(ending => {
     part = word.folded.strip_suffix(ending) else return false
     if not ending.is_empty() and part.size < 3 { return false }
-    @parts.has(part) and not (word.is_lower_case and @everyday_words.has(part))
+    is_everyday = @everyday_words.has(part) or @everyday_words.has(word.folded)
+    @parts.has(part) and not (word.is_lower_case and is_everyday)
   })
 }

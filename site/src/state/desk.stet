@@ -1,12 +1,13 @@
 // What the librarian is looking at. None of this is saved.
 import ../rules/cast
-import ../rules/handout { handout_for }
+import ../rules/handout { handout_for, veil_for }
 import ../rules/note { Person, pinned_between }
 import ../wording
 import ./ribbon
 
 pub table Section | label: Str {
   notes           | "Notes"
+  characters      | "Characters"
   editions        | "Editions"
   meetings        | "Meetings"
   book            | "Book"
@@ -19,6 +20,7 @@ pub live guide = ribbon.previewed
 pub live meeting = min(@chosen_meeting, @guide.meeting_count() - 1)
 pub live handout = handout_for(@guide, @meeting)
 
+pub live veils = List.filled_by(@guide.meeting_count(), index => veil_for(@guide, index))
 pub live all_notes = pinned_between(@guide.notes, 1, @guide.chapter_count())
 pub live people = cast.people_in(@all_notes)
 

@@ -2,6 +2,7 @@ import widgets/tabs
 
 import ../state/desk { Section }
 import ./book { Book }
+import ./characters { Characters }
 import ./editions { Editions }
 import ./meetings { Meetings }
 import ./outline { Outline }
@@ -21,6 +22,7 @@ pub view Editor() {
     <tabs.Panel id="sections" class="panel" key={desk.section}>
       match desk.section {
         :notes => <Outline/>
+        :characters => <Characters/>
         :editions => <Editions/>
         :meetings => <Meetings/>
         :book => <Book/>

@@ -6,6 +6,7 @@ import ../rules/note { Kind, Note, Person }
 import ../state/desk
 import ../state/notebook
 import ../wording
+import ./early_names { EarlyNames }
 
 pub view NoteCard(note: Note) {
   is_open = notebook.open_id == note.id
@@ -19,6 +20,7 @@ pub view NoteCard(note: Note) {
         <span>{note.text}</span>
       </button>
     }
+    <EarlyNames note={note}/>
   </div>
 }
 

@@ -23,3 +23,5 @@
 .question { --kind: light-dark(#3d7247, #90c99a) }
 
 hgroup h2 { font: 1.35rem var(--font-book) }
+
+@page { margin: 20mm 24mm }

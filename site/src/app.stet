@@ -3,10 +3,12 @@ import widgets/shortcuts { Command }
 import widgets/toasts
 import widgets/tooltips
 
+import ./state/desk
 import ./state/store
 import ./views/editor { Editor }
 import ./views/fore_edge { ForeEdge }
 import ./views/preview { Preview }
+import ./views/sheet { Sheet }
 import ./views/top_bar { TopBar }
 
 const layout = [Pane { label: "Editor", least: 380 }, Pane { label: "Handout", least: 380 }]
@@ -31,6 +33,7 @@ view Page() {
         }
       </Panes>
     </main>
+    <div class="paper"><Sheet handout={desk.handout} is_large_print={desk.is_large_print}/></div>
     <toasts.ToastList/>
     <tooltips.Tooltips/>
   </div>

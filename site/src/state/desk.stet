@@ -14,6 +14,7 @@ pub table Section | label: Str {
 }
 
 pub var section = Section.notes
+pub var is_large_print = false
 var chosen_meeting = 0
 
 pub live guide = ribbon.previewed
@@ -33,6 +34,8 @@ pub fn show(wanted: Section) {
   @section = wanted
   turn_to_meeting(@meeting)
 }
+
+pub fn set_large_print(is_on: Bool) { @is_large_print = is_on }
 
 pub fn choose_meeting(index: Int) { @chosen_meeting = index }
 

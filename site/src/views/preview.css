@@ -9,3 +9,4 @@
 
 .blotter { max-width: 46rem; margin-inline: auto; container-type: inline-size }
 header { --gap: 0.25rem; padding-block: 0.5rem; background: none; color: var(--cream) }
+label { margin-inline-start: 0.75rem; font-weight: 400 }

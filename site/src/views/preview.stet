@@ -26,9 +26,18 @@ pub view Preview() {
         >
           <Icon name={icons.chevron_right}/>
         </button>
+        <label>
+          <input
+            type="checkbox"
+            role="switch"
+            checked={desk.is_large_print}
+            on.change={desk.set_large_print(checked)}
+          />
+          "Large type"
+        </label>
         <Concerns/>
       </header>
-      <Sheet handout={desk.handout}/>
+      <Sheet handout={desk.handout} is_large_print={desk.is_large_print}/>
     </div>
   </section>
 }

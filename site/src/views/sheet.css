@@ -97,7 +97,21 @@ footer {
   break-before: avoid;
 }
 
+.large { --faded-ink: var(--ink) }
+.large .portraits { columns: 1 }
+
+.large :is(.group, .notice, h3, .stretches dt, .start, .stop .unit, .portrait dd, figcaption, small, footer) {
+  font-size: 1em;
+}
+
+@media print {
+  .sheet { display: block; background: none; font-size: 10.5pt }
+  .sheet.large { font-size: 16pt }
+}
+
 @media screen {
+  .sheet.large { font-size: 1.35rem }
+
   .sheet {
     min-height: min(141cqw, 62rem);
     padding: min(8cqw, 3.2rem) min(10cqw, 5rem);

@@ -5,8 +5,12 @@ import ../rules/edition { Medium, Place }
 import ../rules/handout { Handout, Portrait }
 import ../wording
 
-pub view Sheet(handout: Handout) {
-  <article class="sheet light" aria-label="Handout for meeting {handout.number}">
+pub view Sheet(handout: Handout, is_large_print: Bool) {
+  <article
+    class="sheet light"
+    class.large={is_large_print}
+    aria-label="Handout for meeting {handout.number}"
+  >
     <Masthead handout={handout}/>
     <WhereToStop handout={handout}/>
     if not handout.portraits.is_empty() {

@@ -16,3 +16,6 @@ h1 {
   font-weight: 400;
   line-height: 1;
 }
+
+.print { margin-inline-start: 0.5rem; background: var(--cream); color: var(--ink) }
+.print:hover { background: var(--gilt) }

@@ -1,5 +1,6 @@
 import icons { Icon }
 
+import ../state/desk
 import ../state/store
 
 pub view TopBar() {
@@ -22,6 +23,15 @@ pub view TopBar() {
       on.click={store.step_forward()}
     >
       <Icon name={icons.redo_2}/>
+    </button>
+    // Handouts print one at a time. In a batch, next week's could end up on the back of this one.
+    <button
+      class="print"
+      aria-label="Print handout {desk.handout.number}"
+      on.click={Window.print()}
+    >
+      <Icon name={icons.printer}/>
+      <span class="wide-only">"Print handout {desk.handout.number}"</span>
     </button>
   </header>
 }

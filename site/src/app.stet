@@ -1,4 +1,5 @@
 import extra/panes { Pane, Panes }
+import widgets/dialog
 import widgets/shortcuts { Command }
 import widgets/toasts
 import widgets/tooltips
@@ -25,6 +26,11 @@ view Page() {
 
   <div class="app" on.keydown={if @listener.press(event, commands) is some(id) { run(id) }}>
     <TopBar/>
+    if store.is_unreadable {
+      <p class="alert warning" role="alert">
+        "The guide that was saved in this browser can’t be read, so this is the sample. If you downloaded a copy, open that."
+      </p>
+    }
     <ForeEdge/>
     <main>
       <Panes panes={layout}>
@@ -34,6 +40,7 @@ view Page() {
       </Panes>
     </main>
     <div class="paper"><Sheet handout={desk.handout} is_large_print={desk.is_large_print}/></div>
+    <dialog.ConfirmDialog/>
     <toasts.ToastList/>
     <tooltips.Tooltips/>
   </div>

@@ -14,6 +14,7 @@ live slot =
   storage.slot("guide", sample_guide(), area: :unsent, on.outside_change: forget_history())
 
 pub live saved = @slot.value
+pub live is_unreadable = @slot.is_unreadable
 pub live can_undo = @history.can_undo()
 pub live can_redo = @history.can_redo()
 

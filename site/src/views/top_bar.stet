@@ -1,7 +1,10 @@
 import icons { Icon }
+import uploads
 
 import ../state/desk
+import ../state/shelf
 import ../state/store
+import ./new_guide { NewGuide }
 
 pub view TopBar() {
   <header class="top-bar row dark">
@@ -24,6 +27,7 @@ pub view TopBar() {
     >
       <Icon name={icons.redo_2}/>
     </button>
+    <GuideButtons/>
     // Handouts print one at a time. In a batch, next week's could end up on the back of this one.
     <button
       class="print"
@@ -34,4 +38,25 @@ pub view TopBar() {
       <span class="wide-only">"Print handout {desk.handout.number}"</span>
     </button>
   </header>
+}
+
+view GuideButtons() {
+  var is_starting = false
+
+  <button class="ghost" aria-label="New guide" on.click={@is_starting = true}>
+    <Icon name={icons.book_plus}/><span class="wide-only">"New guide"</span>
+  </button>
+  <uploads.FileButton
+    class="ghost"
+    aria-label="Open"
+    accept=".json"
+    multiple={false}
+    on.files={for file in value { shelf.open(file) }}
+  >
+    <Icon name={icons.folder_open}/><span class="wide-only">"Open"</span>
+  </uploads.FileButton>
+  <button class="ghost" aria-label="Download" on.click={shelf.download()}>
+    <Icon name={icons.download}/><span class="wide-only">"Download"</span>
+  </button>
+  if @is_starting { <NewGuide on.close={@is_starting = false}/> }
 }

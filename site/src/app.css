@@ -1,6 +1,5 @@
 @media screen {
   .app { display: flex; flex-direction: column; height: 100dvh; min-height: 34rem }
-  main { flex: 1; min-height: 0 }
   .paper { display: none }
 }
 

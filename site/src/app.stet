@@ -1,4 +1,3 @@
-import extra/panes { Pane, Panes }
 import widgets/dialog
 import widgets/shortcuts { Command }
 import widgets/toasts
@@ -6,13 +5,10 @@ import widgets/tooltips
 
 import ./state/desk
 import ./state/store
-import ./views/editor { Editor }
 import ./views/fore_edge { ForeEdge }
-import ./views/preview { Preview }
 import ./views/sheet { Sheet }
 import ./views/top_bar { TopBar }
-
-const layout = [Pane { label: "Editor", least: 380 }, Pane { label: "Handout", least: 380 }]
+import ./views/workspace { Workspace }
 
 type Shortcut = undo | redo
 
@@ -32,13 +28,7 @@ view Page() {
       </p>
     }
     <ForeEdge/>
-    <main>
-      <Panes panes={layout}>
-        view pane(index) {
-          if index == 0 { <Editor/> } else { <Preview/> }
-        }
-      </Panes>
-    </main>
+    <Workspace/>
     <div class="paper"><Sheet handout={desk.handout} is_large_print={desk.is_large_print}/></div>
     <dialog.ConfirmDialog/>
     <toasts.ToastList/>

@@ -1,6 +1,6 @@
 import test_tabs { css, open_tab }
 
-import ./reading { whole_sheet }
+import ./reading { bookmarks, whole_sheet }
 
 with test_tabs
 
@@ -25,4 +25,22 @@ test "large type is printed larger" {
   })
 
   expect heights[1] > heights[0] * 1.4
+}
+
+test "on a phone a finger drags a ribbon, and every part of the editor fits" {
+  set_time_limit(120s)
+  tab = test_tabs.open_blank_tab()
+  tab.add_touch_screen()
+  tab.resize(390, 800)
+  tab.visit("/")
+  tab.finger_down("Bookmark for meeting 1", 15.0, 30.0)
+  tab.finger_move(css("#book"), tab.bounding_box(css("#book")).width * 3.0 / 24.0, 70.0)
+  tab.finger_up()
+  expect bookmarks(tab)[0] == "3" and not tab.overflows_horizontally(css(".preview"))
+  tab.tap("Edit the guide")
+  for section in ["Notes", "Characters", "Editions", "Meetings", "Book"] {
+    tab.tap(section)
+    expect not tab.overflows_horizontally(css("html"))
+      and not tab.overflows_horizontally(css(".panel"))
+  }
 }

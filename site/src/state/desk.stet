@@ -13,7 +13,11 @@ pub table Section | label: Str {
   book            | "Book"
 }
 
+// A narrow window shows only one of these at a time.
+pub type Side = editor | handout
+
 pub var section = Section.notes
+pub var side = Side.handout
 pub var is_large_print = false
 var chosen_meeting = 0
 
@@ -31,9 +35,12 @@ pub fn full_name(person: Person) -> Text {
 }
 
 pub fn show(wanted: Section) {
+  @side = :editor
   @section = wanted
   turn_to_meeting(@meeting)
 }
+
+pub fn show_handout() { @side = :handout }
 
 pub fn set_large_print(is_on: Bool) { @is_large_print = is_on }
 
@@ -48,6 +55,7 @@ pub fn turn_to_meeting(index: Int) {
 }
 
 pub fn turn_to_chapter(chapter: Int) {
+  @side = :editor
   @section = :notes
   @chosen_meeting = @guide.schedule.meeting_for(chapter)
   Window.scroll_to("chapter-{chapter}")

@@ -18,6 +18,12 @@ pub view ForeEdge() {
     on.cancel: ribbon.cancel(),
   )
 
+  task keep_ribbon_in_sight {
+    restart on desk.meeting
+
+    if not @drag.is_pressed { Window.scroll_into_view("ribbon-{desk.meeting}") }
+  }
+
   // The move that lifts a ribbon may be a long one, and the only one.
   fn lift(meeting: Int) {
     ribbon.lift(meeting)

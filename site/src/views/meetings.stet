@@ -47,7 +47,7 @@ view MeetingCard(index: Int, meeting: Meeting) {
         disabled={desk.guide.meeting_count() == 1}
         on.click={remove(index)}
       >
-        <Icon name={icons.trash_2}/>"Remove"
+        <Icon name={icons.trash_2}/><span class="wide-only">"Remove"</span>
       </button>
     </header>
     <input

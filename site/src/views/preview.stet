@@ -17,7 +17,10 @@ pub view Preview() {
         >
           <Icon name={icons.chevron_left}/>
         </button>
-        <span>"Handout {desk.handout.number} of {desk.handout.meeting_count}"</span>
+        <span>
+          <span class="wide-only">"Handout "</span>
+          "{desk.handout.number} of {desk.handout.meeting_count}"
+        </span>
         <button
           class="ghost icon small"
           aria-label="Next meeting"

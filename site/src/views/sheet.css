@@ -51,7 +51,7 @@ h3::before, h3::after { content: ""; flex: 1; border-top: 1px solid var(--rule) 
 
 .where-to-stop h3 { margin-bottom: 0.3em }
 .where-to-stop h3::before, .where-to-stop h3::after { border: 0 }
-.instruction { font-style: italic }
+.instruction { font-style: italic; text-wrap: balance }
 .stretches { display: flex; flex-wrap: wrap; justify-content: center; gap: 0 }
 .stretches > div { flex: 1 1 7em; margin-top: 0.8em }
 .stretches dt { font-size: 0.7em; letter-spacing: 0.12em }
@@ -113,8 +113,9 @@ footer {
   .sheet.large { font-size: 1.35rem }
 
   .sheet {
+    font-size: clamp(0.85rem, 2.25cqw, 1rem);
     min-height: min(141cqw, 62rem);
-    padding: min(8cqw, 3.2rem) min(10cqw, 5rem);
+    padding: 7cqw 11cqw;
     box-shadow: 0 1px 2px #0006, 0 14px 40px #0005;
   }
 }

@@ -19,3 +19,8 @@ h1 {
 
 .print { margin-inline-start: 0.5rem; background: var(--cream); color: var(--ink) }
 .print:hover { background: var(--gilt) }
+
+@media (width < 40rem) {
+  .top-bar { --gap: 0; padding-inline: 0.75rem }
+  .top-bar > :global(button) { width: 2.25rem; min-width: 0; padding-inline: 0 }
+}

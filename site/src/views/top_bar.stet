@@ -7,6 +7,8 @@ import ../state/store
 import ./new_guide { NewGuide }
 
 pub view TopBar() {
+  var is_starting = false
+
   <header class="top-bar row dark">
     <h1><Icon name={icons.book_marked}/>"Book Group Guide Maker"</h1>
     <button
@@ -27,7 +29,7 @@ pub view TopBar() {
     >
       <Icon name={icons.redo_2}/>
     </button>
-    <GuideButtons/>
+    <GuideButtons on.start={@is_starting = true}/>
     // Handouts print one at a time. In a batch, next week's could end up on the back of this one.
     <button
       class="print"
@@ -38,12 +40,11 @@ pub view TopBar() {
       <span class="wide-only">"Print handout {desk.handout.number}"</span>
     </button>
   </header>
+  if @is_starting { <NewGuide on.close={@is_starting = false}/> }
 }
 
-view GuideButtons() {
-  var is_starting = false
-
-  <button class="ghost" aria-label="New guide" on.click={@is_starting = true}>
+view GuideButtons(on.start) {
+  <button class="ghost" aria-label="New guide" on.click={on.start()}>
     <Icon name={icons.book_plus}/><span class="wide-only">"New guide"</span>
   </button>
   <uploads.FileButton
@@ -58,5 +59,4 @@ view GuideButtons() {
   <button class="ghost" aria-label="Download" on.click={shelf.download()}>
     <Icon name={icons.download}/><span class="wide-only">"Download"</span>
   </button>
-  if @is_starting { <NewGuide on.close={@is_starting = false}/> }
 }

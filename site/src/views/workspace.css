@@ -1,0 +1,3 @@
+main { flex: 1; min-height: 0 }
+.sides { display: flex; flex: none; width: auto; margin: 0.4rem }
+.sides button { flex: 1 }

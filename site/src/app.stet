@@ -29,7 +29,9 @@ view Page() {
     }
     <ForeEdge/>
     <Workspace/>
-    <div class="paper"><Sheet handout={desk.handout} is_large_print={desk.is_large_print}/></div>
+    <div class="paper">
+      <Sheet id="paper" handout={desk.handout} is_large_print={desk.is_large_print}/>
+    </div>
     <dialog.ConfirmDialog/>
     <toasts.ToastList/>
     <tooltips.Tooltips/>

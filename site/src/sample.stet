@@ -19,6 +19,9 @@ type Role = nell | mother | ferryman | lodger | aunt | solicitor | grey_woman | 
 
 fn Role.person(self) -> Person { Int(self) }
 
+pub const sample_hint =
+  "This is a sample guide. Drag ribbon 3 past chapter 15, and watch the lodger."
+
 pub fn sample_guide() -> Guide {
   cover = Cover {
     title: "The Lamps of Saltmere",
@@ -80,9 +83,9 @@ fn add_edition(edit guide: Guide, name: Str, medium: Medium, places: [Place?]) {
 
 const characters: List<(Int, Role, Text, Text)> = [
   (1, :nell, "Nell Garrity", "Nineteen, and our narrator. She keeps the accounts at the Curlew."),
+  (1, :lodger, "The lodger", "Comes for the winter, and pays in foreign silver."),
   (1, :ferryman, "Tom Oake", "The ferryman. He knows who crosses, and tells nobody."),
   (2, :mother, "Mrs Garrity", "Nell’s mother, a widow with six rooms to let and one taken."),
-  (2, :lodger, "The lodger", "Takes the attic for the winter, and pays in foreign silver."),
   (3, :aunt, "Miss Augusta Harrowby", "Lives alone at Saltmere House, and lays two places."),
   (4, :solicitor, "Mr Crake", "The solicitor. If no heir is found by Lady Day, he may sell."),
   (5, :grey_woman, "The woman in grey", "Seen on the sea wall after dark, carrying a lamp."),

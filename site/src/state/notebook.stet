@@ -7,6 +7,9 @@ import ./store
 
 pub var open_id: Int? = none
 
+pub live kind_in_hand =
+  store.saved.notes.first_where(note => note.id == @open_id and not note.is_blank())?.kind()
+
 pub fn add(chapter: Int, subject: Subject) {
   close()
   store.change(guide => guide.pin(chapter, subject), field: "note")

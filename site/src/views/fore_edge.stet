@@ -3,12 +3,21 @@ import locale
 import page
 import extra/sortable/dragging
 
+import ../sample { sample_guide, sample_hint }
 import ../state/desk
 import ../state/ribbon
 import ../wording
 
 // Any more pins than this would overflow a chapter's leaf.
 const most_pins_drawn = 6
+
+live untouched = sample_guide()
+
+live hint = if desk.guide == @untouched {
+  sample_hint
+} else {
+  "Drag a ribbon along the chapters to change where its meeting stops."
+}
 
 pub view ForeEdge() {
   live drag = dragging.drag<Int>(
@@ -57,9 +66,7 @@ pub view ForeEdge() {
       </div>
     </div>
     <footer>
-      <p class="news" role="status">
-        {ribbon.news else "Drag a ribbon along the chapters to change where its meeting stops."}
-      </p>
+      <p class="news" role="status">{ribbon.news else @hint}</p>
       <p class="legend wide-only" aria-hidden="true">
         <i class="pin character"></i>"Character note"
         <i class="pin quotation"></i>"Quotation"

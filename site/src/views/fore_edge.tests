@@ -17,9 +17,9 @@ fn pull_third_to(tab: BrowserTab, chapters: F64) {
 test "the handout follows a ribbon while it's dragged, and the drag is one step to undo" {
   tab = open_tab("/")
   pull_third_to(tab, 14.4)
-  expect names(tab)[3] == "The lodger" and not whole_sheet(tab).contains("Edmund")
+  expect names(tab)[1] == "The lodger" and not whole_sheet(tab).contains("Edmund")
   tab.point_at(css("#book"), tab.bounding_box(css("#book")).width * 14.6 / 24.0, 70.0)
-  expect names(tab)[3] == "Edmund Thorne" and whole_sheet(tab).contains("Edmund")
+  expect names(tab)[1] == "Edmund Thorne" and whole_sheet(tab).contains("Edmund")
   expect stops(tab) == ["page 298", "page 357", "page 526", "9:53:21"]
   tab.point_at(css("#book"), tab.bounding_box(css("#book")).width, 70.0)
   tab.pointer_up()

@@ -69,3 +69,12 @@ test "the chapter to finish is named by its number if it has no title" {
   tab.type("Title of chapter 5", "")
   expect on_sheet(tab, ".instruction") == ["Finish chapter 5, and stop where chapter 6 begins."]
 }
+
+test "the handout scrolls to the question that's being written" {
+  tab = open_tab("/")
+  tab.resize(1280, 700)
+  expect tab.bounding_box(css("#preview-question")).y > 700.0
+  tab.click("Add a question to chapter 1")
+  tab.type("What to ask", "Why?")
+  expect tab.bounding_box(css("#preview-question")).y < 600.0
+}

@@ -2,10 +2,18 @@
 import icons { Icon }
 
 import ../state/desk
+import ../state/notebook
 import ./concerns { Concerns }
 import ./sheet { Sheet }
 
 pub view Preview() {
+  // The handout scrolls to the part that's being written, once there's something there to see.
+  task follow_writing {
+    restart on notebook.open_id, notebook.kind_in_hand
+
+    if notebook.kind_in_hand is some(kind) { Window.scroll_into_view("preview-{kind.name}") }
+  }
+
   <section class="preview" aria-label="Handout preview">
     <div class="blotter">
       <header class="row dark">
@@ -40,7 +48,7 @@ pub view Preview() {
         </label>
         <Concerns/>
       </header>
-      <Sheet handout={desk.handout} is_large_print={desk.is_large_print}/>
+      <Sheet id="preview" handout={desk.handout} is_large_print={desk.is_large_print}/>
     </div>
   </section>
 }

@@ -11,7 +11,7 @@
 p, dl, dd, figure, ol, h2, h3 { margin: 0 }
 dl { display: block }
 dt, dd { color: inherit; font: inherit }
-section { margin-top: 1.7em }
+section { margin-top: 1.7em; scroll-margin-block: 3em }
 small { color: var(--faded-ink); font-size: 0.82em; font-style: italic }
 
 header { text-align: center }
@@ -111,6 +111,7 @@ footer {
 
 @media screen {
   .sheet.large { font-size: 1.35rem }
+  .unmasked b { animation: unmask 2s ease-out }
 
   .sheet {
     font-size: clamp(0.85rem, 2.25cqw, 1rem);
@@ -118,4 +119,8 @@ footer {
     padding: 7cqw 11cqw;
     box-shadow: 0 1px 2px #0006, 0 14px 40px #0005;
   }
+}
+
+@keyframes unmask {
+  from { background: var(--gilt); box-shadow: 0 0 0 0.3em var(--gilt) }
 }

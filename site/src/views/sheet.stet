@@ -5,7 +5,8 @@ import ../rules/edition { Medium, Place }
 import ../rules/handout { Handout, Portrait }
 import ../wording
 
-pub view Sheet(handout: Handout, is_large_print: Bool) {
+// The section for each kind of note has an id such as "{id}-question".
+pub view Sheet(id: HtmlName, handout: Handout, is_large_print: Bool) {
   <article
     class="sheet light"
     class.large={is_large_print}
@@ -14,15 +15,15 @@ pub view Sheet(handout: Handout, is_large_print: Bool) {
     <Masthead handout={handout}/>
     <WhereToStop handout={handout}/>
     if not handout.portraits.is_empty() {
-      <section>
+      <section id="{id}-character">
         <h3>"Who’s who so far"</h3>
         <dl class="portraits">
           for index, portrait in handout.portraits key index { <Entry portrait={portrait}/> }
         </dl>
       </section>
     }
-    if not handout.quotations.is_empty() { <Quotations handout={handout}/> }
-    if not handout.questions.is_empty() { <Questions handout={handout}/> }
+    if not handout.quotations.is_empty() { <Quotations id="{id}-quotation" handout={handout}/> }
+    if not handout.questions.is_empty() { <Questions id="{id}-question" handout={handout}/> }
     <footer>{next_time(handout)}</footer>
   </article>
 }
@@ -74,7 +75,7 @@ view PlaceOrGap(medium: Medium, place: Place?) {
 }
 
 view Entry(portrait: Portrait) {
-  <div class="portrait">
+  <div class="portrait" class.unmasked={portrait.former_name is not none}>
     <dt>
       <b>{portrait.name?.text else wording.unnamed_person}</b>
       if portrait.former_name is some(former) {
@@ -92,8 +93,8 @@ view Entry(portrait: Portrait) {
   </div>
 }
 
-view Quotations(handout: Handout) {
-  <section>
+view Quotations(handout: Handout, ...section) {
+  <section ...>
     <h3>"Lines to linger on"</h3>
     for index, quotation in handout.quotations key index {
       <figure>
@@ -107,8 +108,8 @@ view Quotations(handout: Handout) {
   </section>
 }
 
-view Questions(handout: Handout) {
-  <section>
+view Questions(handout: Handout, ...section) {
+  <section ...>
     <h3>"To talk about"</h3>
     <ol class="questions">
       for question in handout.questions {

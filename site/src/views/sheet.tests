@@ -15,9 +15,9 @@ test "the first handout says where to stop, and has only the first five chapters
   expect on_sheet(tab, ".start") == ["from page 3", "from page 1", "from page 7", "from 0:00:42"]
   expect names(tab) == [
     "Nell Garrity",
+    "The lodger",
     "Tom Oake",
     "Mrs Garrity",
-    "The lodger",
     "Miss Augusta Harrowby",
     "Mr Crake",
     "The woman in grey",
@@ -38,9 +38,9 @@ test "a missing page is a gap, and a name that slipped is a blank" {
 test "the heir is announced once, and the last handout goes to the end of the book" {
   tab = open_tab("/")
   for _ in 0..3 { tab.click("Next meeting") }
-  expect on_sheet(tab, ".portrait dt")[3] == "Edmund Thorne until now “The lodger”"
+  expect on_sheet(tab, ".portrait dt")[1] == "Edmund Thorne until now “The lodger”"
   tab.click("Next meeting")
-  expect on_sheet(tab, ".portrait dt")[3] == "Edmund Thorne"
+  expect on_sheet(tab, ".portrait dt")[1] == "Edmund Thorne"
   expect on_sheet(tab, ".instruction") == ["Read on to the end of the book."]
   expect stops(tab) == ["page 478", "page 573", "page 842", "15:55:06"]
   expect tab.is_disabled("Next meeting")

@@ -30,8 +30,11 @@ pub fn Veil.new(notes: [Note], bookmark: Int, everyday_words: [Text]) -> Veil {
   everyday = everyday_words.flat_map(text => folded(words_of(text)))
   var veil = Veil { phrases, parts: Set(), everyday_words: everyday }
 
-  // A surname is no secret once a relative has been introduced by it.
-  known_parts = Set.of(known.flat_map(name => folded(veil.shown_among(name))))
+  // A surname is no secret once a relative has been introduced by it. But "The woman in grey" only
+  // makes an everyday word of "grey", and a Mrs Grey is still to come.
+  known_words = known.flat_map(name => veil.shown_among(name))
+  known_parts = Set.of(folded(known_words.filter(word => not word.is_lower_case)))
+  veil.everyday_words += folded(known_words.filter(word => word.is_lower_case))
   veil.parts = Set.of(later.flat_map(telling_parts).filter(part => not known_parts.has(part)))
   veil
 }
@@ -113,12 +116,13 @@ fn begins_with(words: [Word], phrase: [Text]) -> Bool {
   true
 }
 
-// The plurals catch a family, as in "the Thornes".
+// The plurals catch a family, as in "the Thornes". A very short name has none, or "Ye" would hide
+// "yes".
 fn Veil.hides_alone(self, word: Word) -> Bool {
   ["", "s", "es"].any(ending => {
     part = word.folded.strip_suffix(ending) else return false
     if not ending.is_empty() and part.size < 3 { return false }
-    is_everyday = @everyday_words.has(part) or @everyday_words.has(word.folded)
-    @parts.has(part) and not (word.is_lower_case and is_everyday)
+    if not @parts.has(part) { return false }
+    not (word.is_lower_case and (@everyday_words.has(part) or @everyday_words.has(word.folded)))
   })
 }

@@ -63,3 +63,8 @@ test "no arrangement of words lets a later name through, or loses another word" 
   expect not ["edmund", "thorne", "zo"].any(secret => shown.contains(secret))
   expect shown.split_text("tide").list().size == text.split_text("tide").list().size
 }
+
+test "a word in someone's description doesn't make it known as a name" {
+  veil = Veil([named(1, "The woman in grey"), named(9, "Judith Grey")], 4, [])
+  expect veil.over("The woman in grey is Mrs Grey.").text == "The woman in grey is Mrs ———."
+}

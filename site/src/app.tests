@@ -44,3 +44,8 @@ test "on a phone a finger drags a ribbon, and every part of the editor fits" {
       and not tab.overflows_horizontally(css(".panel"))
   }
 }
+
+test "nothing that's clicked or typed at random breaks the page" {
+  set_time_limit(120s)
+  open_tab("/").run_random_steps(150)
+}

@@ -48,14 +48,14 @@ pub fn veil_for(guide: Guide, meeting: Int) -> Veil {
 
 pub fn handout_for(guide: Guide, meeting: Int) -> Handout {
   require 0 <= meeting < guide.meeting_count()
+  claim promises.asks_its_own_questions(result.questions, guide, meeting)
+  claim promises.guesses_no_place(result.stretches, guide, meeting)
 
   compose(guide, meeting, veil_for(guide, meeting))
 }
 
 pub fn compose(guide: Guide, meeting: Int, veil: Veil) -> Handout {
   require 0 <= meeting < guide.meeting_count()
-  claim promises.asks_its_own_questions(result.questions, guide, meeting)
-  claim promises.guesses_no_place(result.stretches, guide, meeting)
 
   schedule = guide.schedule
   (first, last) = (schedule.first_chapter(meeting), schedule.bookmark(meeting))

@@ -55,3 +55,49 @@ test "a gap stays a gap between known pages, and the last meeting stops at the e
   expect stretches.map(it => it.start) == [3, none, 41]
   expect stretches.map(it => it.stop) == [none, 41, 66]
 }
+
+// Each note is a number from 0 to 7 for its chapter, one for its kind and one for its person.
+test "with the veil too, no handout has a later note, title or name" (
+  picks: List<(u8, u8, u8)>,
+  bookmark: u8,
+) {
+  var guide = Guide(Cover {}, 8, 2)
+  guide.move_bookmark(0, bookmark % 8)
+  last = guide.schedule.bookmark(0)
+  names = picks.filter(pick => pick.1 % 3 == 0).map(pick => "Name{pick.0 % 8 + 1}").join(", ")
+  guide.describe_meeting(0, none, names)
+  for chapter in 1..=8 { guide.set_chapter_title(chapter, "Fact{chapter} {names}") }
+  for (place, kind, person) in picks {
+    chapter = Int(place % 8) + 1
+    guide.pin(
+      chapter,
+      match kind % 3 {
+        0 => :character(person % 3, "Name{chapter}")
+        1 => :quotation(Int(person % 3))
+        else => :question
+      },
+      "Fact{chapter} {names}",
+    )
+  }
+
+  printed = all_text(handout_for(guide, 0))
+  for later in last + 1..=8 {
+    expect not printed.contains("Fact{later}") and not printed.contains("Name{later}")
+  }
+
+  for (place, _, _) in picks {
+    expect printed.contains("Fact{place % 8 + 1}") == (place % 8 < last)
+  }
+}
+
+fn all_text(handout: Handout) -> Text {
+  var parts: List<Veiled?> = [handout.notice, handout.last_title]
+  for portrait in handout.portraits {
+    parts += [portrait.name, portrait.former_name]
+    for text in portrait.earlier + portrait.latest { parts.push(text) }
+  }
+
+  for quotation in handout.quotations { parts += [quotation.speaker, quotation.text] }
+  for question in handout.questions { parts.push(question.text) }
+  parts.filter_map(part => part?.text).join(" ")
+}

@@ -1,4 +1,4 @@
-// The brief's three rules, stated of whole handouts. `compose` claims the last two.
+// The brief's three rules, stated of whole handouts. `handout_for` claims the last two.
 import ./guide { Guide }
 import ./handout { Question, Stretch, compose }
 import ./veil { Veil }

@@ -78,3 +78,24 @@ test "two tabs keep each other's moves, and neither can undo the other's" {
   expect bookmarks(one) == ["4", "10", "15", "19", "24"] and bookmarks(other) == bookmarks(one)
   expect one.is_disabled("Undo") and not other.is_disabled("Undo")
 }
+
+test "a drag is abandoned if another tab removes its meeting" {
+  (tab, other) = (open_tab("/"), open_tab("/"))
+  pull_third_to(tab, 12.0)
+  other.click("Meetings")
+  other.click("Remove meeting 3")
+  tab.pointer_up()
+  expect bookmarks(tab) == ["5", "10", "19", "24"]
+}
+
+test "the fore-edge shows each chapter's pins, and which chapters the chosen meeting reads" {
+  tab = open_tab("/")
+  tab.click("Go to chapter 12")
+  expect tab.texts(css(".leaf.current")) == ["11", "12", "13", "14"]
+  expect tab.count(css(".leaf.unread")) == 10
+  pins = ["character", "quotation", "question"].map(kind => {
+    tab.count(css("[aria-label='Go to chapter 2'] .{kind}"))
+  })
+
+  expect pins == [1, 1, 0]
+}

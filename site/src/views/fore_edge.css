@@ -31,8 +31,21 @@
 
 .band:hover { background: #ffffff22 }
 .band[aria-pressed="true"] { background: var(--gilt); color: var(--ink) }
-.band :is(span, small) { display: block; overflow: hidden; text-overflow: ellipsis; white-space: nowrap }
-.band b { display: flex; justify-content: center; gap: 0.25em; font: 700 0.98rem / 1.2 var(--font-book) }
+
+.band :is(span, small) {
+  display: block;
+  overflow: hidden;
+  text-overflow: ellipsis;
+  white-space: nowrap;
+}
+
+.band b {
+  display: flex;
+  justify-content: center;
+  gap: 0.25em;
+  font: 700 0.98rem / 1.2 var(--font-book);
+}
+
 .band small { color: inherit; font-size: 0.72rem }
 
 .leaf {

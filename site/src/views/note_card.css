@@ -24,7 +24,15 @@
 .summary span { flex: 1 1 16rem; font: 1rem / 1.35 var(--font-book) }
 .quotation .summary span { font-style: italic }
 
-form { display: flex; flex-flow: row wrap; align-items: end; gap: 0.75rem; max-width: none; padding: 0.85rem }
+form {
+  display: flex;
+  flex-flow: row wrap;
+  align-items: end;
+  gap: 0.75rem;
+  max-width: none;
+  padding: 0.85rem;
+}
+
 label { flex: 1 1 10rem; min-width: 0 }
 label.whole-row { flex-basis: 100% }
 select { width: 100%; min-width: 0 }

@@ -1,4 +1,11 @@
-.chapter { display: grid; grid-template-columns: minmax(0, 1fr); gap: 0.3rem; margin-bottom: 1.1rem; scroll-margin-top: 1rem }
+.chapter {
+  display: grid;
+  grid-template-columns: minmax(0, 1fr);
+  gap: 0.3rem;
+  margin-bottom: 1.1rem;
+  scroll-margin-top: 1rem;
+}
+
 header { display: flex; flex-wrap: wrap; align-items: center; gap: 0 0.3rem }
 
 h2 {

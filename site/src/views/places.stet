@@ -45,11 +45,11 @@ fn rows_for(guide: Guide) -> List<Row> {
 // An edition's column has its index for a field.
 fn columns_for(editions: [Edition]) -> List<data_table.Column> {
   var columns: List<data_table.Column> = [
-    data_table.column("name", "Chapter", sortable: false, width: 190),
+    data_table.column("name", "Chapter", sortable: false, width: 170),
   ]
   for index, edition in editions {
     name = wording.edition_name(edition.name)
-    columns.push(data_table.column("{index}", name, numeric: true, has_data: false))
+    columns.push(data_table.column("{index}", name, width: 112, numeric: true, has_data: false))
   }
 
   columns

@@ -8,5 +8,13 @@
 }
 
 .blotter { max-width: 46rem; margin-inline: auto; container-type: inline-size }
-header { --gap: 0.25rem; min-height: 2.9rem; padding-block: 0.4rem; background: none; color: var(--cream) }
+
+header {
+  --gap: 0.25rem;
+  min-height: 2.9rem;
+  padding-block: 0.4rem;
+  background: none;
+  color: var(--cream);
+}
+
 label { margin-inline-start: min(0.75rem, 1cqw); font-weight: 400 }

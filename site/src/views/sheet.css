@@ -105,7 +105,7 @@ footer {
 }
 
 @media print {
-  .sheet { display: block; background: none; font-size: 10.5pt }
+  .sheet { display: block; background: none; font-size: 10.5pt; line-height: 1.28 }
   .sheet.large { font-size: 16pt }
 }
 

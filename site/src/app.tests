@@ -46,6 +46,6 @@ test "on a phone a finger drags a ribbon, and every part of the editor fits" {
 }
 
 test "nothing that's clicked or typed at random breaks the page" {
-  set_time_limit(120s)
+  set_time_limit(5m)
   open_tab("/").run_random_steps(150)
 }

@@ -38,3 +38,15 @@ test "a stop that's too large, and names in the notice and the title, are pointe
     "“Judith” isn’t known yet, so it’s blanked in the title of chapter 5.",
   ]
 }
+
+test "an earlier meeting's slip is pointed out only if it's printed again" {
+  tab = open_tab("/")
+  tab.click(css("#chapter-4 .summary"))
+  tab.type("What a reader now knows", "He hires Silas.")
+  tab.click("Meeting 3")
+  tab.click("2 things to check")
+  expect tab.texts(css(".concern")) == [
+    "Large print: chapter 11’s start is missing, and prints as a gap.",
+    "“Silas” isn’t known yet, so it’s blanked in a note on chapter 4.",
+  ]
+}

@@ -63,3 +63,11 @@ test "the other editions keep their own pages when one is removed" {
   expect stops(tab) == ["page 99", "page 176", "3:13:35"]
   expect tab.value("Large print, chapter 6") == "176"
 }
+
+test "the table's rows and columns are named for their chapters and editions" {
+  tab = open_tab("/")
+  tab.click("Editions")
+  expect tab.texts(css("#places thead th"))
+    == ["Chapter", "Hardback", "Paperback", "Large print", "Audiobook"]
+  expect tab.texts(css("#places tr:has(#place-0-6) > :first-child")) == ["6. Samphire"]
+}

@@ -53,7 +53,7 @@ h3::before, h3::after { content: ""; flex: 1; border-top: 1px solid var(--rule) 
 .where-to-stop h3::before, .where-to-stop h3::after { border: 0 }
 .instruction { font-style: italic; text-wrap: balance }
 .stretches { display: flex; flex-wrap: wrap; justify-content: center; gap: 0 }
-.stretches > div { flex: 1 1 7em; margin-top: 0.8em }
+.stretches > div { flex: 1 1 6.2em; margin-top: 0.8em }
 .stretches dt { font-size: 0.7em; letter-spacing: 0.12em }
 .stop { font-size: 1.55em; line-height: 1.2; font-variant-numeric: lining-nums }
 .stop .unit { font-size: 0.6em; font-style: italic }

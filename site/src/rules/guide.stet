@@ -4,6 +4,7 @@ import time
 
 import ./edition { Edition, Medium, Place }
 import ./note { Note, Person, Subject, pinned_between }
+import ./renumbering { has_extra_chapter, notes_keep_their_meetings, stops_stay_or_become_gaps }
 import ./schedule { Schedule }
 
 // What every reader knows before they open the book.
@@ -68,6 +69,11 @@ pub fn Guide.set_chapter_title(edit self, chapter: Int, title: Str) {
 // Makes room for a chapter with this number. The later ones keep their notes, pages and meetings.
 pub fn Guide.insert_chapter(edit self, chapter: Int) {
   require 1 <= chapter <= @chapter_count() + 1
+  claim has_extra_chapter(self, old self, chapter)
+  claim notes_keep_their_meetings(self, old self)
+  claim @chapter_titles[chapter - 1] == ""
+  claim every edition in @editions { edition.places[chapter - 1] is none }
+  claim stops_stay_or_become_gaps(self, old self)
 
   @schedule.resize(@schedule.meeting_for(min(chapter, @chapter_count())), 1)
   @chapter_titles.insert(chapter - 1, "")
@@ -85,6 +91,8 @@ pub fn Guide.why_chapter_stays(self, chapter: Int) -> WhyChapterStays? {
 
 pub fn Guide.remove_chapter(edit self, chapter: Int) {
   require 1 <= chapter <= @chapter_count() and @why_chapter_stays(chapter) is none
+  claim has_extra_chapter(old self, self, chapter)
+  claim notes_keep_their_meetings(self, old self)
 
   @schedule.resize(@schedule.meeting_for(chapter), -1)
   _ = @chapter_titles.remove(chapter - 1)

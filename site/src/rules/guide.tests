@@ -35,3 +35,21 @@ test "a saved guide that breaks a rule isn't read" {
   expect saved.contains(good)
   expect json.try_decode<Guide>(saved.replace(good, bad)) is none
 }
+
+test "a chapter that's inserted anywhere can be removed again, leaving the guide as it was" {
+  (chapter, pinned, bookmarks, page_at) = each(
+    (1, [4, 2], [3, 5], 3),
+    (2, [4, 1], [3, 5], 3),
+    (3, [4, 1], [2, 5], 2),
+    (4, [3, 1], [2, 5], 2),
+    (5, [3, 1], [2, 5], 2),
+  )
+  var guide = small_guide()
+  guide.insert_chapter(chapter)
+  expect guide.notes.map(note => note.chapter) == pinned
+  expect guide.schedule.meetings.map(meeting => meeting.bookmark) == bookmarks
+  expect guide.editions[0].start_of(page_at) == 17 and guide.editions[0].gap_count() == 5
+  expect guide.why_chapter_stays(chapter) is none
+  guide.remove_chapter(chapter)
+  expect guide == small_guide()
+}

@@ -114,6 +114,10 @@ pub fn Schedule.resize(edit self, meeting: Int, change: Int) {
     @bookmark(index) == (old self).bookmark(index) + if index < meeting { 0 } else { change }
   }
 
+  claim every index, before in old @meetings {
+    @meetings[index].date == before.date and @meetings[index].notice == before.notice
+  }
+
   @meetings = List.filled_by(@meetings.size, index => {
     shift = if index < meeting { 0 } else { change }
     Meeting { ..@meetings[index], bookmark: @bookmark(index) + shift }

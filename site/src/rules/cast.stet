@@ -21,3 +21,19 @@ pub fn names_of(notes: [Note], person: Person) -> List<Text> {
 }
 
 pub fn latest_name(notes: [Note], person: Person) -> Text? { names_of(notes, person).last() }
+
+pub fn names_up_to(notes: [Note], bookmark: Int) -> List<Text> {
+  claim every name: Text {
+    result.has(name) == any note in notes { note.chapter <= bookmark and note.given_name() == name }
+  }
+
+  notes.filter(note => note.chapter <= bookmark).filter_map(note => note.given_name())
+}
+
+pub fn names_beyond(notes: [Note], bookmark: Int) -> List<Text> {
+  claim every name: Text {
+    result.has(name) == any note in notes { note.chapter > bookmark and note.given_name() == name }
+  }
+
+  notes.filter(note => note.chapter > bookmark).filter_map(note => note.given_name())
+}

@@ -1,22 +1,50 @@
 // The brief's three rules, stated of whole handouts. `handout_for` claims the last two.
+import ./cast { names_beyond }
 import ./guide { Guide }
-import ./handout { Question, Stretch, compose }
-import ./veil { Veil }
+import ./handout { Question, Stretch, compose, handout_for, veil_for }
 
-// Two guides that agree up to a meeting's bookmark give it the same handout, whatever notes and
-// chapter titles they have beyond it. The veil is all that reads later notes, to learn which names
-// to blank, so it's the same for both here, and has tests of its own.
-pub proof fn nothing_later_shows(one: Guide, other: Guide, meeting: Int, veil: Veil) {
-  require one.cover == other.cover and one.editions == other.editions
-  require one.schedule == other.schedule and 0 <= meeting < one.meeting_count()
-  require agree_up_to(one, other, one.schedule.bookmark(meeting))
-  claim if compose(one, meeting, veil) returns handout {
-    if compose(other, meeting, veil) returns other_handout { handout == other_handout }
+// Two guides that agree up to a meeting give it the same handout, whatever notes, chapter titles
+// and notices they have beyond it. They need the same names to come, since those decide what's
+// blanked, but it doesn't matter whose names they are, or which later chapters they're pinned to.
+pub proof fn nothing_later_shows(one: Guide, other: Guide, meeting: Int) {
+  require 0 <= meeting < one.meeting_count() and agree_up_to(one, other, meeting)
+  require names_beyond(one.notes, one.schedule.bookmark(meeting))
+    == names_beyond(other.notes, other.schedule.bookmark(meeting))
+  claim if handout_for(one, meeting) returns handout {
+    if handout_for(other, meeting) returns other_handout { handout == other_handout }
+  }
+
+  later_names_only_make_the_veil(one, other, meeting)
+  prove if veil_for(one, meeting) returns veil {
+    if veil_for(other, meeting) returns other_veil { identical(veil, other_veil) }
   }
 }
 
-spec fn agree_up_to(one: Guide, other: Guide, bookmark: Int) -> Bool {
-  one.notes.filter(note => note.chapter <= bookmark)
+// Even where the names to come differ, they reach the handout only by way of its veil.
+pub proof fn later_names_only_make_the_veil(one: Guide, other: Guide, meeting: Int) {
+  require 0 <= meeting < one.meeting_count() and agree_up_to(one, other, meeting)
+  claim if handout_for(one, meeting) returns handout {
+    if veil_for(one, meeting) returns veil {
+      if compose(other, meeting, veil) returns other_handout { handout == other_handout }
+    }
+  }
+}
+
+// Of the later meetings, a handout tells only how many there are, and the next one's date and
+// bookmark.
+spec fn agree_up_to(one: Guide, other: Guide, meeting: Int) -> Bool {
+  require 0 <= meeting < one.meeting_count()
+
+  (meetings, other_meetings) = (one.schedule.meetings, other.schedule.meetings)
+  bookmark = meetings[meeting].bookmark
+  one.cover == other.cover
+    and one.editions == other.editions
+    and one.everyday_words == other.everyday_words
+    and meetings.size == other_meetings.size
+    and meetings[..meeting + 1] == other_meetings[..meeting + 1]
+    and meetings.get(meeting + 1)?.date == other_meetings.get(meeting + 1)?.date
+    and meetings.get(meeting + 1)?.bookmark == other_meetings.get(meeting + 1)?.bookmark
+    and one.notes.filter(note => note.chapter <= bookmark)
       == other.notes.filter(note => note.chapter <= bookmark)
     and one.chapter_titles[..bookmark] == other.chapter_titles[..bookmark]
 }

@@ -61,7 +61,8 @@ pub spec fn notes_keep_their_meetings(now: Guide, before: Guide) -> Bool {
 
 // No reader is sent to a different page or time.
 pub spec fn stops_stay_or_become_gaps(now: Guide, before: Guide) -> Bool {
-  now.editions.size == before.editions.size and now.meeting_count() == before.meeting_count()
+  now.editions.size == before.editions.size
+    and now.meeting_count() == before.meeting_count()
     and every index, edition in before.editions {
       every meeting in 0..before.meeting_count() {
         stop = now.editions[index].places[now.schedule.bookmark(meeting)]
@@ -69,4 +70,3 @@ pub spec fn stops_stay_or_become_gaps(now: Guide, before: Guide) -> Bool {
       }
     }
 }
-

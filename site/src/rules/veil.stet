@@ -1,6 +1,7 @@
 // Leaving out later notes isn't enough, since the librarian has read the whole book and may use a
 // later name in an early note. A veil blanks such a name, as an old novel would. Swapping it for
 // the name that readers do know would tell them that the two are one person.
+import ./cast { names_beyond, names_up_to }
 import ./note { Note }
 import ./words { Word, words_of }
 
@@ -23,8 +24,12 @@ pub type Veil { phrases: List<List<Text>>, parts: Set<Text>, everyday_words: Lis
 // Hides the names that are pinned beyond the bookmark. One of the `everyday_words`, such as "rose",
 // is let through where it's written in lower case.
 pub fn Veil.new(notes: [Note], bookmark: Int, everyday_words: [Text]) -> Veil {
-  known = names_in(notes.filter(note => note.chapter <= bookmark))
-  later = names_in(notes.filter(note => note.chapter > bookmark))
+  from_names(names_up_to(notes, bookmark), names_beyond(notes, bookmark), everyday_words)
+}
+
+fn from_names(known_names: [Text], later_names: [Text], everyday_words: [Text]) -> Veil {
+  known = known_names.map(name => words_of(name))
+  later = later_names.map(name => words_of(name))
   known_phrases = Set.of(known.map(folded))
   phrases = later.map(folded).filter(phrase => phrase.size > 1 and not known_phrases.has(phrase))
   everyday = everyday_words.flat_map(text => folded(words_of(text)))
@@ -37,10 +42,6 @@ pub fn Veil.new(notes: [Note], bookmark: Int, everyday_words: [Text]) -> Veil {
   veil.everyday_words += folded(known_words.filter(word => word.is_lower_case))
   veil.parts = Set.of(later.flat_map(telling_parts).filter(part => not known_parts.has(part)))
   veil
-}
-
-fn names_in(notes: [Note]) -> List<List<Word>> {
-  notes.filter_map(note => note.given_name()).map(name => words_of(name))
 }
 
 fn folded(words: [Word]) -> List<Text> { words.map(word => word.folded) }

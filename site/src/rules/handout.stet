@@ -49,6 +49,7 @@ pub fn veil_for(guide: Guide, meeting: Int) -> Veil {
 pub fn handout_for(guide: Guide, meeting: Int) -> Handout {
   require 0 <= meeting < guide.meeting_count()
   claim promises.asks_its_own_questions(result.questions, guide, meeting)
+  claim promises.invents_no_question(result.questions, guide, veil_for(guide, meeting))
   claim promises.guesses_no_place(result.stretches, guide, meeting)
 
   compose(guide, meeting, veil_for(guide, meeting))
@@ -116,6 +117,7 @@ fn quotations_from(known: [Note], first: Int, veil: Veil) -> List<Quotation> {
 fn questions_for(guide: Guide, meeting: Int, veil: Veil) -> List<Question> {
   require 0 <= meeting < guide.meeting_count()
   claim promises.asks_its_own_questions(result, guide, meeting)
+  claim promises.invents_no_question(result, guide, veil)
 
   asked = guide.questions_at(meeting)
   asked.map(note => Question { id: note.id, chapter: note.chapter, text: veil.over(note.text) })

@@ -2,6 +2,7 @@
 import ./cast { names_beyond }
 import ./guide { Guide }
 import ./handout { Question, Stretch, compose, handout_for, veil_for }
+import ./veil { Veil }
 
 // Two guides that agree up to a meeting give it the same handout, whatever notes, chapter titles
 // and notices they have beyond it. They need the same names to come, since those decide what's
@@ -57,6 +58,15 @@ pub spec fn asks_its_own_questions(questions: [Question], guide: Guide, meeting:
       and not note.text.is_blank()
       and meeting == guide.schedule.meeting_for(note.chapter)
     questions.count(asked => asked.id == note.id) == Int(is_due)
+  }
+}
+
+// Each question that's asked is one of the guide's, in its own words apart from blanked names.
+pub spec fn invents_no_question(questions: [Question], guide: Guide, veil: Veil) -> Bool {
+  every asked in questions {
+    any note in guide.notes {
+      asked.id == note.id and asked.chapter == note.chapter and asked.text == veil.over(note.text)
+    }
   }
 }
 

@@ -1,11 +1,21 @@
 // Who the characters are, going by the notes that are passed in and nothing else. Those have to be
 // in reading order.
-import ./note { Note, Person }
+import ./note { Note, Person, comes_before, is_in_reading_order }
 
 // The order is that of first appearance. An alphabetical list could hint at a later name.
 pub fn people_in(notes: [Note]) -> List<Person> {
+  claim every person: Person {
+    result.count(other => other == person) == Int(notes.any(note => note.person() == person))
+  }
+
   var people = List<Person>()
-  for person in notes.filter_map(note => note.person()) {
+  for at, next in notes {
+    invariant every person: Person {
+      people.count(other => other == person)
+        == Int(notes[..at].any(note => note.person() == person))
+    }
+
+    person = next.person() else continue
     if not people.has(person) { people.push(person) }
   }
 
@@ -20,7 +30,28 @@ pub fn names_of(notes: [Note], person: Person) -> List<Text> {
   notes_about(notes, person).filter_map(note => note.given_name())
 }
 
-pub fn latest_name(notes: [Note], person: Person) -> Text? { names_of(notes, person).last() }
+pub fn latest_name(notes: [Note], person: Person) -> Text? {
+  claim if is_in_reading_order(notes) { is_latest_name(result, notes, person) }
+
+  notes.last_where(note => note.person() == person and note.given_name() is not none)?.given_name()
+}
+
+// It's the name that the person was given last, or none if they haven't been given one.
+pub spec fn is_latest_name(name: Text?, notes: [Note], person: Person) -> Bool {
+  if name is none {
+    return every note in notes { not gives_a_name(note, person) }
+  }
+
+  any note in notes {
+    note.person() == person and note.given_name() == name and every other in notes {
+      not (gives_a_name(other, person) and comes_before(note, other))
+    }
+  }
+}
+
+spec fn gives_a_name(note: Note, person: Person) -> Bool {
+  note.person() == person and note.given_name() is not none
+}
 
 pub fn names_up_to(notes: [Note], bookmark: Int) -> List<Text> {
   claim every name: Text {

@@ -3,7 +3,7 @@ import json { Json }
 import time
 
 import ./edition { Edition, Medium, Place }
-import ./note { Note, Person, Subject, pinned_between }
+import ./note { Note, Person, Subject, is_in_reading_order, pinned_between }
 import ./renumbering { has_extra_chapter, notes_keep_their_meetings, stops_stay_or_become_gaps }
 import ./schedule { Schedule }
 
@@ -48,6 +48,16 @@ pub fn Guide.meeting_count(self) -> Size { @schedule.meetings.size }
 
 // Returns the notes up to a meeting's bookmark, in reading order.
 pub fn Guide.known_at(self, meeting: Int) -> List<Note> {
+  require 0 <= meeting < @meeting_count()
+  claim is_in_reading_order(result)
+  claim every note in result {
+    @notes.has(note) and note.chapter <= @schedule.bookmark(meeting)
+  }
+
+  claim every note in @notes {
+    if note.chapter <= @schedule.bookmark(meeting) { result.has(note) }
+  }
+
   pinned_between(@notes, 1, @schedule.bookmark(meeting))
 }
 

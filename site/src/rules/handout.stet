@@ -5,7 +5,7 @@ import time
 import ./cast
 import ./edition { Edition, Medium, Place }
 import ./guide { Cover, Guide }
-import ./note { Note, Person }
+import ./note { Note, Person, is_in_reading_order }
 import ./promises
 import ./veil { Veil, Veiled }
 
@@ -31,6 +31,7 @@ pub data Stretch { edition: Text, medium: Medium, start: Place?, stop: Place? }
 
 // `earlier` is what readers knew at the last meeting, and `latest` is what they've learned since.
 pub data Portrait {
+  person: Person,
   name: Veiled?,
   former_name: Veiled?,
   is_newcomer: Bool,
@@ -50,6 +51,7 @@ pub fn handout_for(guide: Guide, meeting: Int) -> Handout {
   require 0 <= meeting < guide.meeting_count()
   claim promises.asks_its_own_questions(result.questions, guide, meeting)
   claim promises.invents_no_question(result.questions, guide, veil_for(guide, meeting))
+  claim promises.portrays_everyone_met(result.portraits, guide, meeting, veil_for(guide, meeting))
   claim promises.guesses_no_place(result.stretches, guide, meeting)
 
   compose(guide, meeting, veil_for(guide, meeting))
@@ -71,7 +73,7 @@ pub fn compose(guide: Guide, meeting: Int, veil: Veil) -> Handout {
     last_chapter: last,
     last_title: veil.over(guide.chapter_titles[last - 1]),
     stretches: guide.editions.map(edition => stretch_in(edition, first, last)),
-    portraits: cast.people_in(known).map(person => portrait_of(person, known, first, veil)),
+    portraits: portraits_from(known, first, veil),
     quotations: quotations_from(known, first, veil),
     questions: questions_for(guide, meeting, veil),
     next: schedule.meetings.get(meeting + 1)
@@ -88,11 +90,25 @@ fn stretch_in(edition: Edition, first: Int, last: Int) -> Stretch {
   }
 }
 
+fn portraits_from(known: [Note], first: Int, veil: Veil) -> List<Portrait> {
+  proved require is_in_reading_order(known)
+  claim promises.has_each_person_once(result, known)
+  claim every portrait in result { promises.is_true_to(portrait, known, first, veil) }
+
+  cast.people_in(known).map(person => portrait_of(person, known, first, veil))
+}
+
 fn portrait_of(person: Person, known: [Note], first: Int, veil: Veil) -> Portrait {
+  proved require is_in_reading_order(known)
+  claim result.person == person and promises.is_true_to(result, known, first, veil)
+
   notes = cast.notes_about(known, person)
   earlier = notes.filter(note => note.chapter < first)
-  (name, name_before) = (cast.latest_name(notes, person), cast.latest_name(earlier, person))
+  prove is_in_reading_order(notes)
+  prove is_in_reading_order(earlier)
+  (name, name_before) = (cast.latest_name(known, person), cast.latest_name(earlier, person))
   Portrait {
+    person,
     name: name.map(text => veil.over(text)),
     former_name: if name_before == name { none } else { name_before.map(text => veil.over(text)) },
     is_newcomer: first > 1 and earlier.is_empty(),
@@ -102,6 +118,8 @@ fn portrait_of(person: Person, known: [Note], first: Int, veil: Veil) -> Portrai
 }
 
 fn texts_of(notes: [Note], veil: Veil) -> List<Veiled> {
+  claim promises.tells_all_of(result, notes, veil)
+
   notes.filter(note => note.has_text()).map(note => veil.over(note.text))
 }
 

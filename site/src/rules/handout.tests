@@ -32,6 +32,14 @@ test "the lodger stays a lodger until the meeting where he's found out" {
   expect handout_for(tides(), 2).portraits[0].former_name is none
 }
 
+test "of two names on one chapter the one added last wins, and a blank one is no name" {
+  var guide = tides()
+  for name in ["The painter", " Mr Smith ", "\u{a0}"] { guide.pin(2, :character(100, name)) }
+  guide.pin(1, :character(100, "The stranger"))
+  expect handout_for(guide, 0).portraits[0].name?.text == "Mr Smith"
+  expect handout_for(guide, 1).portraits[0].former_name?.text == "Mr Smith"
+}
+
 test "a speaker goes by the name that's known, or by none" {
   quotations = handout_for(tides(), 0).quotations
   expect quotations.map(it => it.text.text) == ["Mind the mud, ———.", "I am nobody."]

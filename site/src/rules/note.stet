@@ -51,6 +51,17 @@ pub fn Note.renumbered(self, first: Int, change: Int) -> Note {
   Note { ..self, chapter: if @chapter < first { @chapter } else { @chapter + change } }
 }
 
+// A note comes before those on later chapters, and before those that were added to its own later.
+pub spec fn comes_before(one: Note, other: Note) -> Bool {
+  one.chapter < other.chapter or (one.chapter == other.chapter and one.id < other.id)
+}
+
+pub spec fn is_in_reading_order(notes: [Note]) -> Bool {
+  every later in 0..notes.size {
+    every earlier in 0..later { comes_before(notes[earlier], notes[later]) }
+  }
+}
+
 // Returns the notes on a run of chapters in reading order, and then in the order they were written.
 pub fn pinned_between(notes: [Note], first: Int, last: Int) -> List<Note> {
   claim is_permutation(result, notes.filter(note => first <= note.chapter <= last))

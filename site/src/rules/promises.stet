@@ -1,8 +1,9 @@
 // The brief's three rules, stated of whole handouts. `handout_for` claims the last two.
-import ./cast { names_beyond }
+import ./cast { is_latest_name, latest_name, names_beyond }
 import ./guide { Guide }
-import ./handout { Question, Stretch, compose, handout_for, veil_for }
-import ./veil { Veil }
+import ./handout { Portrait, Question, Stretch, compose, handout_for, veil_for }
+import ./note { Note, Person }
+import ./veil { Veil, Veiled }
 
 // Two guides that agree up to a meeting give it the same handout, whatever notes, chapter titles
 // and notices they have beyond it. They need the same names to come, since those decide what's
@@ -68,6 +69,53 @@ pub spec fn invents_no_question(questions: [Question], guide: Guide, veil: Veil)
       asked.id == note.id and asked.chapter == note.chapter and asked.text == veil.over(note.text)
     }
   }
+}
+
+// Everyone whom readers have met has one portrait, and nobody else has any. `known_at` claims to
+// return just the notes at or before the bookmark, in reading order.
+pub spec fn portrays_everyone_met(
+  portraits: [Portrait],
+  guide: Guide,
+  meeting: Int,
+  veil: Veil,
+) -> Bool {
+  known = guide.known_at(meeting)
+  has_each_person_once(portraits, known) and every portrait in portraits {
+    is_true_to(portrait, known, guide.schedule.first_chapter(meeting), veil)
+  }
+}
+
+pub spec fn has_each_person_once(portraits: [Portrait], known: [Note]) -> Bool {
+  every person: Person {
+    portraits.count(portrait => portrait.person == person)
+      == Int(known.any(note => note.person() == person))
+  }
+}
+
+// A portrait has the person's latest name, and every note about them that isn't empty. Those from
+// before the meeting's first chapter are set apart from the rest.
+pub spec fn is_true_to(portrait: Portrait, known: [Note], first: Int, veil: Veil) -> Bool {
+  notes = known.filter(note => note.person() == portrait.person)
+  goes_by_latest_name(portrait.name, portrait.person, known, veil)
+    and tells_all_of(portrait.earlier, notes.filter(note => note.chapter < first), veil)
+    and tells_all_of(portrait.latest, notes.filter(note => note.chapter >= first), veil)
+    and (portrait.former_name is none
+      or goes_by_latest_name(
+        portrait.former_name,
+        portrait.person,
+        notes.filter(note => note.chapter < first),
+        veil,
+      ))
+}
+
+spec fn goes_by_latest_name(shown: Veiled?, person: Person, notes: [Note], veil: Veil) -> Bool {
+  name = latest_name(notes, person)
+  is_latest_name(name, notes, person) and shown == name.map(text => veil.over(text))
+}
+
+pub spec fn tells_all_of(shown: [Veiled], notes: [Note], veil: Veil) -> Bool {
+  due = notes.filter(note => not note.text.is_blank())
+  shown.size == due.size and every index, note in due { shown[index] == veil.over(note.text) }
 }
 
 // Every edition is on the handout, with just the places that were entered for it. So a gap is never

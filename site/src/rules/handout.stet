@@ -52,6 +52,13 @@ pub fn handout_for(guide: Guide, meeting: Int) -> Handout {
   claim promises.asks_its_own_questions(result.questions, guide, meeting)
   claim promises.invents_no_question(result.questions, guide, veil_for(guide, meeting))
   claim promises.portrays_everyone_met(result.portraits, guide, meeting, veil_for(guide, meeting))
+  claim promises.quotes_what_is_due(
+    result.quotations,
+    guide.known_at(meeting),
+    guide.schedule.first_chapter(meeting),
+    veil_for(guide, meeting),
+  )
+  claim promises.describes_its_meeting(result, guide, meeting, veil_for(guide, meeting))
   claim promises.guesses_no_place(result.stretches, guide, meeting)
 
   compose(guide, meeting, veil_for(guide, meeting))
@@ -124,12 +131,29 @@ fn texts_of(notes: [Note], veil: Veil) -> List<Veiled> {
 }
 
 fn quotations_from(known: [Note], first: Int, veil: Veil) -> List<Quotation> {
-  known.filter(note => note.chapter >= first and note.has_text()).filter_map(note => {
-    :quotation(person) = note.subject else return none
-    name = if person is some(speaker) { cast.latest_name(known, speaker) } else { none }
-    speaker = name.map(text => veil.over(text))
-    Quotation { chapter: note.chapter, text: veil.over(note.text), speaker }
-  })
+  proved require is_in_reading_order(known)
+  claim promises.quotes_what_is_due(result, known, first, veil)
+
+  due = known.filter(
+    note => note.subject is :quotation(_) and note.chapter >= first and note.has_text()
+  )
+  due.map(note => quotation_of(note, known, veil))
+}
+
+fn quotation_of(note: Note, known: [Note], veil: Veil) -> Quotation {
+  claim if is_in_reading_order(known) { promises.quotes(result, note, known, veil) }
+
+  name = if note.subject is :quotation(some(speaker)) {
+    cast.latest_name(known, speaker)
+  } else {
+    none
+  }
+
+  Quotation {
+    chapter: note.chapter,
+    text: veil.over(note.text),
+    speaker: name.map(text => veil.over(text)),
+  }
 }
 
 fn questions_for(guide: Guide, meeting: Int, veil: Veil) -> List<Question> {

@@ -1,7 +1,8 @@
-// The brief's three rules, stated of whole handouts. `handout_for` claims the last two.
+// The brief's three rules, stated of whole handouts. `handout_for` claims each of those that
+// are about a single handout.
 import ./cast { is_latest_name, latest_name, names_beyond }
 import ./guide { Guide }
-import ./handout { Portrait, Question, Stretch, compose, handout_for, veil_for }
+import ./handout { Handout, Portrait, Question, Quotation, Stretch, compose, handout_for, veil_for }
 import ./note { Note, Person }
 import ./veil { Veil, Veiled }
 
@@ -30,6 +31,12 @@ pub proof fn later_names_only_make_the_veil(one: Guide, other: Guide, meeting: I
       if compose(other, meeting, veil) returns other_handout { handout == other_handout }
     }
   }
+
+  prove one.schedule.bookmark(meeting) == other.schedule.bookmark(meeting)
+  prove one.schedule.first_chapter(meeting) == other.schedule.first_chapter(meeting)
+  prove identical(one.schedule.meetings[meeting], other.schedule.meetings[meeting])
+  prove identical(one.known_at(meeting), other.known_at(meeting))
+  prove identical(one.questions_at(meeting), other.questions_at(meeting))
 }
 
 // Of the later meetings, a handout tells only how many there are, and the next one's date and
@@ -116,6 +123,46 @@ spec fn goes_by_latest_name(shown: Veiled?, person: Person, notes: [Note], veil:
 pub spec fn tells_all_of(shown: [Veiled], notes: [Note], veil: Veil) -> Bool {
   due = notes.filter(note => not note.text.is_blank())
   shown.size == due.size and every index, note in due { shown[index] == veil.over(note.text) }
+}
+
+// The quotations are just those on the meeting's own chapters that aren't empty, in reading order.
+pub spec fn quotes_what_is_due(
+  quotations: [Quotation],
+  known: [Note],
+  first: Int,
+  veil: Veil,
+) -> Bool {
+  due = known.filter(
+    note => note.subject is :quotation(_) and note.chapter >= first and not note.text.is_blank()
+  )
+  quotations.size == due.size
+    and every index, note in due { quotes(quotations[index], note, known, veil) }
+}
+
+pub spec fn quotes(quotation: Quotation, note: Note, known: [Note], veil: Veil) -> Bool {
+  has_its_speaker = if note.subject is :quotation(some(speaker)) {
+    goes_by_latest_name(quotation.speaker, speaker, known, veil)
+  } else {
+    quotation.speaker is none
+  }
+
+  has_its_speaker and quotation.chapter == note.chapter and quotation.text == veil.over(note.text)
+}
+
+// With the other promises, this accounts for all of the text on a handout.
+pub spec fn describes_its_meeting(
+  handout: Handout,
+  guide: Guide,
+  meeting: Int,
+  veil: Veil,
+) -> Bool {
+  details = guide.schedule.meetings[meeting]
+  handout.cover == guide.cover
+    and handout.date == details.date
+    and handout.notice == veil.over(details.notice)
+    and handout.first_chapter == guide.schedule.first_chapter(meeting)
+    and handout.last_chapter == details.bookmark
+    and handout.last_title == veil.over(guide.chapter_titles[details.bookmark - 1])
 }
 
 // Every edition is on the handout, with just the places that were entered for it. So a gap is never

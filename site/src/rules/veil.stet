@@ -2,17 +2,11 @@
 // later name in an early note. A veil blanks such a name, as an old novel would. Swapping it for
 // the name that readers do know would tell them that the two are one person.
 import ./cast { names_beyond, names_up_to }
+import ./name { Name, runs_on }
 import ./note { Note }
-import ./words { Word, words_of }
+import ./words { Word, begins_with, folded, words_of }
 
 pub const blank = "———"
-
-// These are parts of names that identify nobody.
-const common_parts: List<Text> = [
-  "an", "and", "at", "aunt", "captain", "colonel", "de", "doctor", "dr", "father", "her", "his",
-  "in", "lady", "little", "lord", "madame", "miss", "mother", "mr", "mrs", "ms", "my", "of", "old",
-  "on", "reverend", "sir", "the", "uncle", "van", "von", "who", "with", "young",
-]
 
 // Text that has been through a veil. Only this file can make one.
 pub type Veiled { pub readonly text: Text }
@@ -28,30 +22,44 @@ pub fn Veil.new(notes: [Note], bookmark: Int, everyday_words: [Text]) -> Veil {
 }
 
 fn from_names(known_names: [Text], later_names: [Text], everyday_words: [Text]) -> Veil {
-  known = known_names.map(name => words_of(name))
-  later = later_names.map(name => words_of(name))
-  known_phrases = Set.of(known.map(folded))
-  phrases = later.map(folded).filter(phrase => phrase.size > 1 and not known_phrases.has(phrase))
-  everyday = everyday_words.flat_map(text => folded(words_of(text)))
-  var veil = Veil { phrases, parts: Set(), everyday_words: everyday }
+  known = known_names.map(text => Name(text))
+  later = later_names.map(text => Name(text))
+  known_phrases = Set.of(known.map(name => folded(name.words)))
+  wholes = later
+    .map(name => folded(name.words))
+    .filter(phrase => phrase.size > 1 and not known_phrases.has(phrase))
 
   // A surname is no secret once a relative has been introduced by it. But "The woman in grey" only
   // makes an everyday word of "grey", and a Mrs Grey is still to come.
-  known_words = known.flat_map(name => veil.shown_among(name))
-  known_parts = Set.of(folded(known_words.filter(word => not word.is_lower_case)))
-  veil.everyday_words += folded(known_words.filter(word => word.is_lower_case))
-  veil.parts = Set.of(later.flat_map(telling_parts).filter(part => not known_parts.has(part)))
-  veil
+  told = known.map(name => told_of(name, wholes))
+  told_words = told.flat_map(name => name.words)
+  told_parts = Set.of(folded(told_words.filter(word => not word.is_lower_case)))
+  told_compounds = Set.of(told.flat_map(name => name.compounds()))
+  compounds = later.flat_map(name => name.compounds()).filter(it => not told_compounds.has(it))
+  parts = folded(later.flat_map(name => name.telling_words()))
+  Veil {
+    phrases: wholes + compounds + compounds.flat_map(plurals_of),
+    parts: Set.of(parts.filter(part => not told_parts.has(part))),
+    everyday_words: folded(
+      everyday_words.flat_map(text => words_of(text))
+        + told_words.filter(word => word.is_lower_case)
+    ),
+  }
 }
 
-fn folded(words: [Word]) -> List<Text> { words.map(word => word.folded) }
+// Returns as much of an early name as readers can be taken to know.
+fn told_of(name: Name, later_names: [List<Text>]) -> Name {
+  var words = List<Word>()
+  for index, is_hidden in marks_of_phrases(name.words, later_names) {
+    if not is_hidden { words.push(name.words[index]) }
+  }
 
-// In "The woman in grey" no word is a name by itself, and in "Dr Ann Lee" two are.
-fn telling_parts(name: [Word]) -> List<Text> {
-  if name.size == 1 { return folded(name) }
-  has_capitals = name.any(word => not word.is_lower_case)
-  proper = folded(name.filter(word => not (has_capitals and word.is_lower_case)))
-  proper.filter(part => part.size > 1 and not common_parts.has(part))
+  Name { words }
+}
+
+fn plurals_of(phrase: List<Text>) -> List<List<Text>> {
+  last = phrase.last() else return []
+  ["s", "es"].map(ending => phrase[..phrase.size - 1] + ["{last}{ending}"])
 }
 
 pub fn Veil.over(self, text: Str) -> Veiled {
@@ -74,10 +82,10 @@ pub fn Veil.hidden_in(self, text: Str) -> List<Text> {
 fn Veil.hidden_spans(self, text: Str) -> List<(Size, Size)> {
   words = words_of(text)
   var spans = List<(Size, Size)>()
-  for index, is_hidden in @marks(words) {
-    if not is_hidden { continue }
-    word = words[index]
-    if spans.size > 0 and text[spans[spans.size - 1].1..word.start].is_blank() {
+  marks = @marks(words)
+  for index, word in words {
+    if not marks[index] { continue }
+    if index > 0 and marks[index - 1] and runs_on(words[index - 1], word) {
       spans[spans.size - 1].1 = word.end
     } else {
       spans.push((word.start, word.end))
@@ -87,34 +95,21 @@ fn Veil.hidden_spans(self, text: Str) -> List<(Size, Size)> {
   spans
 }
 
-fn Veil.shown_among(self, words: [Word]) -> List<Word> {
-  var shown = List<Word>()
-  for index, is_hidden in @marks(words) {
-    if not is_hidden { shown.push(words[index]) }
-  }
-
-  shown
-}
-
 // Says of each word whether it's hidden.
 fn Veil.marks(self, words: [Word]) -> List<Bool> {
-  var marks = words.map(word => @hides_alone(word))
-  for phrase in @phrases {
+  in_phrase = marks_of_phrases(words, @phrases)
+  List.filled_by(words.size, at => in_phrase[at] or @hides_alone(words[at]))
+}
+
+fn marks_of_phrases(words: [Word], phrases: [List<Text>]) -> List<Bool> {
+  var marks = List.filled(words.size, false)
+  for phrase in phrases {
     for start in 0..words.size {
       if begins_with(words[start..], phrase) { marks[start..start + phrase.size].fill(true) }
     }
   }
 
   marks
-}
-
-fn begins_with(words: [Word], phrase: [Text]) -> Bool {
-  if words.size < phrase.size { return false }
-  for index, part in phrase {
-    if words[index].folded != part { return false }
-  }
-
-  true
 }
 
 // The plurals catch a family, as in "the Thornes". A very short name has none, or "Ye" would hide

@@ -68,3 +68,38 @@ test "a word in someone's description doesn't make it known as a name" {
   veil = Veil([named(1, "The woman in grey"), named(9, "Judith Grey")], 4, [])
   expect veil.over("The woman in grey is Mrs Grey.").text == "The woman in grey is Mrs ———."
 }
+
+// How a text prints when readers know one name, and another is still to come.
+fn between(early: Str, later: Str, text: Str) -> Text {
+  Veil([named(1, early), named(9, later)], 4, []).over(text).text
+}
+
+test "no piece of a name with an apostrophe, a hyphen or a particle is left showing" {
+  (later, text, printed) = each(
+    ("Scarlett O’Hara", "O'Hara, O\u{2bc}hara and the O’Haras", "———, ——— and the ———"),
+    ("Scarlett O\u{2bc}Hara", "Scarlett O'Hara's hat, Miss O’Hara", "———'s hat, Miss ———"),
+    ("Scarlett O’Hara", "Scarlett\u{2bc}s at six o’clock", "———\u{2bc}s at six o’clock"),
+    ("Kim Jin-soo", "Jin-soo or Jin Soo", "——— or ———"),
+    ("Mary-Jane d'Urberville", "Mary\u{2011}Jane and d’Urberville", "——— and ———"),
+    ("Maxim de Winter", "Mrs de Winter’s eau de cologne", "Mrs ———’s eau de cologne"),
+    ("Walter de la Mare", "Mr de la Mare", "Mr ———"),
+    ("Edmund’s nurse", "It’s Edmund’s coat", "It’s ———’s coat"),
+  )
+  expect between("", later, text) == printed
+}
+
+test "a title goes with the whole name, and a surname isn't taken for a title" {
+  (later, text, printed) = each(
+    ("Dr. J. R. Hartley", "Dr. J. R. Hartley. Hartley saw Dr. Lee.", "———. ——— saw Dr. Lee."),
+    ("Edmund Young", "Mr Young", "Mr ———"),
+    ("Mrs Little", "Little knows Mrs Lee", "——— knows Mrs Lee"),
+    ("Young Tom", "Young people like Tom", "Young people like ———"),
+  )
+  expect between("", later, text) == printed
+}
+
+test "a compound name is known only once readers have met it whole" {
+  expect between("Gerald O'Hara", "Scarlett O’Hara", "the O’Haras, O’Hara") == "the O’Haras, O’Hara"
+  expect between("Tom Neill", "Mary O’Neill", "Neill and O'Neill") == "Neill and ———"
+  expect between("Jane Mary Lee", "Mary-Jane Fox", "Jane or Mary-Jane") == "Jane or ———"
+}

@@ -2,8 +2,24 @@
 import text_search
 import unicode
 
+const ties: List<Text> = [
+  "'",
+  "’",
+  "‘",
+  "`",
+  "´",
+  "\u{2bc}",
+  "\u{2bb}",
+  "-",
+  "\u{2010}",
+  "\u{2011}",
+]
+
+// What stands between a word and the one before it. A tie is one apostrophe or hyphen.
+pub type Link = space | tie | full_stop | other
+
 // `start` and `end` are byte offsets, and `folded` is the word without case or accents.
-pub data Word { start: Size, end: Size, folded: Text, is_lower_case: Bool }
+pub data Word { start: Size, end: Size, folded: Text, is_lower_case: Bool, link: Link }
 
 pub fn words_of(text: Str) -> List<Word> {
   var words = List<Word>(), letters = "", start = 0
@@ -11,11 +27,12 @@ pub fn words_of(text: Str) -> List<Word> {
   // The added space ends the last word.
   padded = "{text} "
   for (offset, character) in unicode.char_indices(padded) {
-    if unicode.is_word_char(character) {
+    if is_in_a_word(character) {
       if letters.is_empty() { start = offset }
       letters.push_char(character)
     } else if not letters.is_empty() and not is_invisible(character) {
-      words.push(word_from(letters, start, offset))
+      gap = text[(words.last()?.end else 0)..start]
+      words.push(word_from(letters, start, offset, link_across(gap)))
       letters.clear()
     }
   }
@@ -23,12 +40,34 @@ pub fn words_of(text: Str) -> List<Word> {
   words
 }
 
+// Unicode counts two of the apostrophes as letters.
+fn is_in_a_word(character: Char) -> Bool {
+  unicode.is_word_char(character) and character is not '\u{2bc}' | '\u{2bb}'
+}
+
+fn link_across(gap: Str) -> Link {
+  if gap.is_blank() { return :space }
+  if ties.has(gap) { return :tie }
+  if unicode.trim(gap) == "." { :full_stop } else { :other }
+}
+
 // Text that's pasted from an e-book may have a soft hyphen in the middle of a name.
 fn is_invisible(character: Char) -> Bool { unicode.is_default_ignorable(character) }
 
-fn word_from(letters: Str, start: Size, end: Size) -> Word {
+fn word_from(letters: Str, start: Size, end: Size, link: Link) -> Word {
   is_lower_case = unicode.lower_simple(letters) == letters
-  Word { start, end, folded: text_search.fold(letters), is_lower_case }
+  Word { start, end, folded: text_search.fold(letters), is_lower_case, link }
+}
+
+pub fn folded(words: [Word]) -> List<Text> { words.map(word => word.folded) }
+
+pub fn begins_with(words: [Word], phrase: [Text]) -> Bool {
+  if words.size < phrase.size { return false }
+  for index, part in phrase {
+    if words[index].folded != part { return false }
+  }
+
+  true
 }
 
 expect words_of("Zoë’s half-BROTHER, Ed\u{ad}mund").map(word => word.folded)

@@ -1,0 +1,63 @@
+// How a character's name is built, and so which pieces of it would give it away.
+import ./words { Word, folded, words_of }
+
+// These are parts of names that identify nobody.
+const common_parts: List<Text> = [
+  "an", "and", "at", "aunt", "captain", "colonel", "de", "doctor", "dr", "father", "her", "his",
+  "in", "lady", "little", "lord", "madame", "miss", "mother", "mr", "mrs", "ms", "my", "of", "old",
+  "on", "reverend", "sir", "the", "uncle", "van", "von", "who", "with", "young",
+]
+
+// These belong to the surname that follows them.
+const particles: List<Text> = [
+  "al", "bin", "da", "de", "del", "della", "den", "der", "di", "du", "el", "ibn", "la", "le", "van",
+  "von",
+]
+
+pub data Name { words: List<Word> }
+
+pub fn Name.new(text: Str) -> Name { Name { words: words_of(text) } }
+
+// In "The woman in grey" no word is a name by itself, and in "Dr Ann Lee" two are. "Young" is one
+// in "Mr Young", but not in "Young Tom".
+pub fn Name.telling_words(self) -> List<Word> {
+  has_capitals = @words.any(word => not word.is_lower_case)
+  @words.filter(word => {
+    is_surname = not word.is_lower_case and @words.last() == word
+    @words.size == 1
+      or (word.folded.size > 1
+        and not (has_capitals and word.is_lower_case)
+        and (is_surname or not common_parts.has(word.folded)))
+  })
+}
+
+// Returns the runs of words that are said as one name, such as "O’Hara", "Jin-soo" or "de la Mare".
+// A longer run is covered by its overlapping twos and threes.
+pub fn Name.compounds(self) -> List<List<Text>> {
+  var compounds = List<List<Text>>()
+  for size in [2, 3] {
+    for start in 0..=@words.size - size {
+      run = @words[start..start + size]
+      if is_said_as_one(run) and run.any(word => @telling_words().has(word)) {
+        compounds.push(folded(run))
+      }
+    }
+  }
+
+  compounds
+}
+
+fn is_said_as_one(run: [Word]) -> Bool {
+  every at in 1..run.size {
+    (run[at].link == :tie and run[at].folded != "s") or particles.has(run[at - 1].folded)
+  }
+}
+
+// Whether two neighbouring words read as parts of the same name, as in "Mary-Jane" or "Dr. Lee".
+pub fn runs_on(word: Word, next: Word) -> Bool {
+  match next.link {
+    :space | :tie => true
+    :full_stop => word.folded.size <= 2 or common_parts.has(word.folded)
+    :other => false
+  }
+}

@@ -14,16 +14,45 @@ const particles: List<Text> = [
   "von",
 ]
 
-pub data Name { words: List<Word> }
+// All that follows one of these is an aside.
+const aside_marks: List<Text> = [",", ";", ":", "/", "=", ">", "→", "–", "—", " -", "--"]
 
-pub fn Name.new(text: Str) -> Name { Name { words: words_of(text) } }
+// `main_words` leaves out the asides, as in "The lodger (Edmund)" or "The lodger, really Edmund",
+// which may be the librarian's reminders to herself.
+pub data Name { words: List<Word>, main_words: List<Word> }
+
+pub fn Name.new(text: Str) -> Name {
+  words = words_of(text)
+  Name { words, main_words: words.filter(word => not ends_in_an_aside(text[..word.start])) }
+}
+
+fn ends_in_an_aside(text: Str) -> Bool {
+  opened = text.bytes.count(byte => byte is '(' | '[' | '{')
+  closed = text.bytes.count(byte => byte is ')' | ']' | '}')
+  opened > closed or aside_marks.any(mark => text.contains(mark))
+}
+
+pub fn Name.is_same_as(self, other: Name) -> Bool {
+  folded(@words) == folded(other.words) and folded(@main_words) == folded(other.main_words)
+}
+
+// "The widow Pell" and "Tom the ferryman" are descriptions, and "Maxim de Winter" isn't.
+pub fn Name.is_description(self) -> Bool {
+  @main_words.any(word => {
+    word.folded == "the"
+      or (word.is_lower_case
+        and word.link != :tie
+        and word.folded.size > 1
+        and not particles.has(word.folded))
+  })
+}
 
 // In "The woman in grey" no word is a name by itself, and in "Dr Ann Lee" two are. "Young" is one
 // in "Mr Young", but not in "Young Tom".
 pub fn Name.telling_words(self) -> List<Word> {
   has_capitals = @words.any(word => not word.is_lower_case)
   @words.filter(word => {
-    is_surname = not word.is_lower_case and @words.last() == word
+    is_surname = not word.is_lower_case and (@words.last() == word or @main_words.last() == word)
     @words.size == 1
       or (word.folded.size > 1
         and not (has_capitals and word.is_lower_case)

@@ -23,11 +23,10 @@ pub fn Veil.new(notes: [Note], bookmark: Int, everyday_words: [Text]) -> Veil {
 
 fn from_names(known_names: [Text], later_names: [Text], everyday_words: [Text]) -> Veil {
   known = known_names.map(text => Name(text))
-  later = later_names.map(text => Name(text))
-  known_phrases = Set.of(known.map(name => folded(name.words)))
-  wholes = later
-    .map(name => folded(name.words))
-    .filter(phrase => phrase.size > 1 and not known_phrases.has(phrase))
+  later = later_names
+    .map(text => Name(text))
+    .filter(name => not known.any(other => other.is_same_as(name)))
+  wholes = later.map(name => folded(name.words)).filter(phrase => phrase.size > 1)
 
   // A surname is no secret once a relative has been introduced by it. But "The woman in grey" only
   // makes an everyday word of "grey", and a Mrs Grey is still to come.
@@ -51,10 +50,11 @@ fn from_names(known_names: [Text], later_names: [Text], everyday_words: [Text]) 
 fn told_of(name: Name, later_names: [List<Text>]) -> Name {
   var words = List<Word>()
   for index, is_hidden in marks_of_phrases(name.words, later_names) {
-    if not is_hidden { words.push(name.words[index]) }
+    word = name.words[index]
+    if not is_hidden and name.main_words.has(word) { words.push(word) }
   }
 
-  Name { words }
+  Name { words, main_words: words }
 }
 
 fn plurals_of(phrase: List<Text>) -> List<List<Text>> {

@@ -103,3 +103,30 @@ test "a compound name is known only once readers have met it whole" {
   expect between("Tom Neill", "Mary O’Neill", "Neill and O'Neill") == "Neill and ———"
   expect between("Jane Mary Lee", "Mary-Jane Fox", "Jane or Mary-Jane") == "Jane or ———"
 }
+
+test "an aside in an early name doesn't make a later name known" {
+  (early, printed) = each(
+    ("The lodger (Edmund)", "The lodger (———)"),
+    ("The lodger [Mr Thorne]", "The lodger [Mr ———]"),
+    ("The lodger (edmund", "The lodger (———"),
+    ("(Edmund) the lodger", "(———) the lodger"),
+    ("The lodger, really Edmund", "The lodger, really ———"),
+    ("The lodger - Edmund", "The lodger - ———"),
+    ("The lodger/Thorne", "The lodger/———"),
+    ("The lodger → Edmund", "The lodger → ———"),
+    ("Edmund (Thorne)", "——— (———)"),
+  )
+  expect between(early, "Edmund Thorne", early) == printed
+  expect between(early, "Edmund Thorne", "Edmund, edmund or Thorne") == "———, ——— or ———"
+}
+
+test "a name that readers do know isn't blanked because a later one shares it" {
+  (early, later) = each(
+    ("Nell Garrity", "Nell Thorne"),
+    ("Tom the ferryman", "Tom Oake"),
+    ("Mrs Pell, the cook", "Judith Pell"),
+    ("Eleanor (Nell) Garrity", "Mrs Garrity"),
+    ("Pell, Judith", "Pell, Judith"),
+  )
+  expect between(early, later, early) == early
+}

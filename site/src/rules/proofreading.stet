@@ -1,6 +1,7 @@
 // What the librarian would want to know before she prints a handout.
 import ./guide { Guide }
 import ./handout { veil_for }
+import ./name { Name }
 import ./note { Note }
 import ./veil { Veil }
 
@@ -11,6 +12,7 @@ pub type Concern =
   | name_in_notice(name: Text)
   | name_in_title(name: Text)
   | name_in_note(name: Text, note: Note)
+  | name_in_description(name: Text, note: Note)
   | no_questions
 
 pub fn concerns_for(guide: Guide, meeting: Int) -> List<Concern> {
@@ -45,6 +47,7 @@ fn name_concerns(guide: Guide, meeting: Int) -> List<Concern> {
     // Of the earlier meetings' notes, only those on characters are printed again.
     if note.kind() != :character and not guide.schedule.covers(meeting, note.chapter) { continue }
     for name in early_names(note, veil) { concerns.push(:name_in_note(name, note)) }
+    for name in doubtful_names(note, veil) { concerns.push(:name_in_description(name, note)) }
   }
 
   concerns
@@ -58,4 +61,20 @@ pub fn early_names(note: Note, veil: Veil) -> List<Text> {
   }
 
   names
+}
+
+// Returns the pieces of later names that print because this note's name makes them known.
+pub fn shared_names(note: Note, veil: Veil) -> List<Text> {
+  given = note.given_name() else return []
+  veil.shared_in(given).map(word => "{given[word.start..word.end]}")
+}
+
+// "Nell Garrity" is surely meant to be known. But "Edmund the lodger" may be a slip, and the page
+// can't tell it from "Tom the ferryman".
+fn doubtful_names(note: Note, veil: Veil) -> List<Text> {
+  given = note.given_name() else return []
+  if not Name(given).is_description() { return [] }
+  veil.shared_in(given)
+    .filter(word => not word.is_lower_case)
+    .map(word => "{given[word.start..word.end]}")
 }

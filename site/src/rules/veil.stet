@@ -11,9 +11,13 @@ pub const blank = "———"
 // Text that has been through a veil. Only this file can make one.
 pub type Veiled { pub readonly text: Text }
 
-// `phrases` are the later names that have several words, and `parts` are the single words that
-// would give one away. All are folded.
-pub type Veil { phrases: List<List<Text>>, parts: Set<Text>, everyday_words: List<Text> }
+// All of its words are folded.
+pub type Veil {
+  phrases: List<List<Text>>,  // The later names that have several words, and their compounds.
+  parts: Set<Text>,           // The single words that would give one away.
+  shared_parts: Set<Text>,    // Such words that are in a known name too.
+  everyday_words: List<Text>,
+}
 
 // Hides the names that are pinned beyond the bookmark. One of the `everyday_words`, such as "rose",
 // is let through where it's written in lower case.
@@ -39,6 +43,7 @@ fn from_names(known_names: [Text], later_names: [Text], everyday_words: [Text]) 
   Veil {
     phrases: wholes + compounds + compounds.flat_map(plurals_of),
     parts: Set.of(parts.filter(part => not told_parts.has(part))),
+    shared_parts: Set.of(folded(told_words).filter(part => parts.has(part))),
     everyday_words: folded(
       everyday_words.flat_map(text => words_of(text))
         + told_words.filter(word => word.is_lower_case)
@@ -76,6 +81,17 @@ pub fn Veil.over(self, text: Str) -> Veiled {
 // Returns what `over` would blank, as it was written, for the editor to warn of.
 pub fn Veil.hidden_in(self, text: Str) -> List<Text> {
   @hidden_spans(text).map(((start, end)) => "{text[start..end]}")
+}
+
+// Returns the words of a known name that print although a later name has them too.
+pub fn Veil.shared_in(self, name: Str) -> List<Word> {
+  words = words_of(name)
+  var shared = List<Word>()
+  for index, is_hidden in @marks(words) {
+    if not is_hidden and @shared_parts.has(words[index].folded) { shared.push(words[index]) }
+  }
+
+  shared
 }
 
 // Neighbouring words share one span, so that a blank doesn't show how long the name is.

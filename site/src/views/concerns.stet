@@ -39,6 +39,7 @@ fn describe(concern: Concern) -> Text {
     :name_in_notice(name) => blanked(name, "the notice")
     :name_in_title(name) => blanked(name, "the title of chapter {desk.handout.last_chapter}")
     :name_in_note(name, note) => blanked(name, "a note on chapter {note.chapter}")
+    :name_in_description(name, note) => "“{name}” is part of a later name, but prints because a name on chapter {note.chapter} has it."
     :no_questions => "This meeting has no questions."
   }
 }
@@ -66,7 +67,7 @@ fn attend_to(concern: Concern) {
       Window.focus("notice-{desk.meeting}")
     }
     :name_in_title(_) | :no_questions => desk.turn_to_chapter(desk.handout.last_chapter)
-    :name_in_note(_, note) => {
+    :name_in_note(_, note) | :name_in_description(_, note) => {
       desk.turn_to_chapter(note.chapter)
       notebook.open(note)
     }

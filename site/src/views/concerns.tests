@@ -1,6 +1,6 @@
 import test_tabs { css, open_tab }
 
-import ../reading { stops }
+import ../reading { names, stops, whole_sheet }
 
 with test_tabs
 
@@ -49,4 +49,23 @@ test "an earlier meeting's slip is pointed out only if it's printed again" {
     "Large print: chapter 11’s start is missing, and prints as a gap.",
     "“Silas” isn’t known yet, so it’s blanked in a note on chapter 4.",
   ]
+}
+
+test "a later name that's written into an early one is blanked or pointed out" {
+  tab = open_tab("/")
+  tab.click(css("#chapter-1 .summary", showing: "The lodger"))
+  tab.type("Name from this chapter on", "The lodger (Edmund)")
+  expect names(tab)[1] == "The lodger (———)" and not whole_sheet(tab).contains("Edmund")
+  expect tab.texts(css("#chapter-1 .early-name span"))
+    == ["“Edmund” isn’t known by meeting 1, so it prints as a blank."]
+
+  tab.type("Name from this chapter on", "Edmund Smith")
+  expect names(tab)[1] == "Edmund Smith" and tab.is_visible("Ready to print")
+  expect tab.texts(css("#chapter-1 .early-name span"))
+    == ["“Edmund” is part of a later name too. It prints, since readers know it from this one."]
+
+  tab.type("Name from this chapter on", "The lodger Edmund")
+  tab.click("1 thing to check")
+  expect tab.texts(css(".concern"))
+    == ["“Edmund” is part of a later name, but prints because a name on chapter 1 has it."]
 }

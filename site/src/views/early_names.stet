@@ -22,6 +22,14 @@ pub view EarlyNames(note: Note) {
       }
     </p>
   }
+  for index, name in proofreading.shared_names(note, desk.veils[meeting]) key index {
+    <p class="early-name">
+      <Icon name={icons.eye}/>
+      <span>
+        "“{name}” is part of a later name too. It prints, since readers know it from this one."
+      </span>
+    </p>
+  }
 }
 
 pub view EverydayWords() {

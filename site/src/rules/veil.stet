@@ -1,12 +1,12 @@
 // Leaving out later notes isn't enough, since the librarian has read the whole book and may use a
 // later name in an early note. A veil blanks such a name, as an old novel would. Swapping it for
 // the name that readers do know would tell them that the two are one person.
+import ./blanks { blank_out, is_clear, is_covered, spans_of, with_blanks }
 import ./cast { names_beyond, names_up_to }
 import ./name { Name, runs_on }
 import ./note { Note }
-import ./words { Word, begins_with, folded, words_of }
-
-pub const blank = "———"
+import ./phrases { is_in_a_phrase, marks_of_phrases }
+import ./words { Word, folded, words_of }
 
 // Text that has been through a veil. Only this file can make one.
 pub type Veiled { pub readonly text: Text }
@@ -68,14 +68,18 @@ fn plurals_of(phrase: List<Text>) -> List<List<Text>> {
 }
 
 pub fn Veil.over(self, text: Str) -> Veiled {
-  var veiled = "", done = 0
-  for (start, end) in @hidden_spans(text) {
-    veiled.add("{text[done..start]}{blank}")
-    done = end
+  // What prints is the text with a blank in place of each hidden word, and all of the other words.
+  claim if @hidden_spans(text) returns spans {
+    @is_blanked_by(spans, words_of(text)) and result.text == with_blanks(text, spans).trim()
   }
 
-  veiled.add(text[done..])
-  Veiled { text: veiled.trim() }
+  Veiled { text: blank_out(text, @hidden_spans(text)).trim() }
+}
+
+spec fn Veil.is_blanked_by(self, spans: [(Size, Size)], words: [Word]) -> Bool {
+  every at, word in words {
+    if @hides(words, at) { is_covered(word, spans) } else { is_clear(word, spans) }
+  }
 }
 
 // Returns what `over` would blank, as it was written, for the editor to warn of.
@@ -94,38 +98,23 @@ pub fn Veil.shared_in(self, name: Str) -> List<Word> {
   shared
 }
 
-// Neighbouring words share one span, so that a blank doesn't show how long the name is.
 fn Veil.hidden_spans(self, text: Str) -> List<(Size, Size)> {
-  words = words_of(text)
-  var spans = List<(Size, Size)>()
-  marks = @marks(words)
-  for index, word in words {
-    if not marks[index] { continue }
-    if index > 0 and marks[index - 1] and runs_on(words[index - 1], word) {
-      spans[spans.size - 1].1 = word.end
-    } else {
-      spans.push((word.start, word.end))
-    }
-  }
+  claim @is_blanked_by(result, words_of(text))
 
-  spans
+  words = words_of(text)
+  spans_of(words, @marks(words))
+}
+
+pub spec fn Veil.hides(self, words: [Word], at: Int) -> Bool {
+  0 <= at < words.size and (is_in_a_phrase(words, at, @phrases) or @hides_alone(words[at]))
 }
 
 // Says of each word whether it's hidden.
 fn Veil.marks(self, words: [Word]) -> List<Bool> {
+  claim result.size == words.size and every at in 0..words.size { result[at] == @hides(words, at) }
+
   in_phrase = marks_of_phrases(words, @phrases)
   List.filled_by(words.size, at => in_phrase[at] or @hides_alone(words[at]))
-}
-
-fn marks_of_phrases(words: [Word], phrases: [List<Text>]) -> List<Bool> {
-  var marks = List.filled(words.size, false)
-  for phrase in phrases {
-    for start in 0..words.size {
-      if begins_with(words[start..], phrase) { marks[start..start + phrase.size].fill(true) }
-    }
-  }
-
-  marks
 }
 
 // The plurals catch a family, as in "the Thornes". A very short name has none, or "Ye" would hide

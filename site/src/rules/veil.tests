@@ -1,3 +1,5 @@
+import ./blanks { blank }
+
 fn named(chapter: Int, name: Str) -> Note { Note { id: 0, chapter, subject: :character(0, name) } }
 
 fn cast() -> List<Note> {

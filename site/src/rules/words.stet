@@ -22,11 +22,19 @@ pub type Link = space | tie | full_stop | other
 pub data Word { start: Size, end: Size, folded: Text, is_lower_case: Bool, link: Link }
 
 pub fn words_of(text: Str) -> List<Word> {
-  var words = List<Word>(), letters = "", start = 0
+  claim are_in_order(result)
+
+  var words = List<Word>(), letters = "", start = 0, offset = 0
 
   // The added space ends the last word.
   padded = "{text} "
-  for (offset, character) in unicode.char_indices(padded) {
+  for character in padded.chars {
+    invariant are_in_order(words)
+    invariant letters.is_empty() or start < offset
+    invariant every word in words {
+      word.end <= if letters.is_empty() { offset } else { start }
+    }
+
     if is_in_a_word(character) {
       if letters.is_empty() { start = offset }
       letters.push_char(character)
@@ -35,9 +43,17 @@ pub fn words_of(text: Str) -> List<Word> {
       words.push(word_from(letters, start, offset, link_across(gap)))
       letters.clear()
     }
+
+    offset += character.utf8_size()
   }
 
   words
+}
+
+pub spec fn are_in_order(words: [Word]) -> Bool {
+  every later, word in words {
+    word.start < word.end and every earlier in 0..later { words[earlier].end <= word.start }
+  }
 }
 
 // Unicode counts two of the apostrophes as letters.
@@ -60,15 +76,6 @@ fn word_from(letters: Str, start: Size, end: Size, link: Link) -> Word {
 }
 
 pub fn folded(words: [Word]) -> List<Text> { words.map(word => word.folded) }
-
-pub fn begins_with(words: [Word], phrase: [Text]) -> Bool {
-  if words.size < phrase.size { return false }
-  for index, part in phrase {
-    if words[index].folded != part { return false }
-  }
-
-  true
-}
 
 expect words_of("Zoë’s half-BROTHER, Ed\u{ad}mund").map(word => word.folded)
   == ["zoe", "s", "half", "brother", "edmund"]

@@ -19,11 +19,23 @@ const aside_marks: List<Text> = [",", ";", ":", "/", "=", ">", "→", "–", "�
 
 // `main_words` leaves out the asides, as in "The lodger (Edmund)" or "The lodger, really Edmund",
 // which may be the librarian's reminders to herself.
-pub data Name { words: List<Word>, main_words: List<Word> }
+pub type Name {
+  pub readonly words: List<Word>,
+  pub readonly main_words: List<Word>,
+  pub readonly compounds: List<List<Text>> = [],
+}
+  claim every compound in @compounds {
+    every part in compound {
+      any word in @words { word.folded == part }
+    }
+  }
 
 pub fn Name.new(text: Str) -> Name {
+  claim result.words == words_of(text)
+
   words = words_of(text)
-  Name { words, main_words: words.filter(word => not ends_in_an_aside(text[..word.start])) }
+  name = Name { words, main_words: words.filter(word => not ends_in_an_aside(text[..word.start])) }
+  Name { ..name, compounds: name.find_compounds() }
 }
 
 fn ends_in_an_aside(text: Str) -> Bool {
@@ -34,6 +46,22 @@ fn ends_in_an_aside(text: Str) -> Bool {
 
 pub fn Name.is_same_as(self, other: Name) -> Bool {
   folded(@words) == folded(other.words) and folded(@main_words) == folded(other.main_words)
+}
+
+pub spec fn Name.has_word(self, part: Str) -> Bool {
+  any word in @words { word.folded == part }
+}
+
+pub spec fn Name.has_phrase(self, phrase: [Text]) -> Bool {
+  every part in phrase {
+    any word in @words { is_form_of(part, word.folded) }
+  }
+}
+
+pub spec fn is_form_of(written: Str, part: Str) -> Bool {
+  written == part
+    or written.bytes == part.bytes + "s".bytes
+    or written.bytes == part.bytes + "es".bytes
 }
 
 // "The widow Pell" and "Tom the ferryman" are descriptions, and "Maxim de Winter" isn't.
@@ -49,25 +77,28 @@ pub fn Name.is_description(self) -> Bool {
 
 // In "The woman in grey" no word is a name by itself, and in "Dr Ann Lee" two are. "Young" is one
 // in "Mr Young", but not in "Young Tom".
-pub fn Name.telling_words(self) -> List<Word> {
-  has_capitals = @words.any(word => not word.is_lower_case)
-  @words.filter(word => {
-    is_surname = not word.is_lower_case and (@words.last() == word or @main_words.last() == word)
-    @words.size == 1
-      or (word.folded.size > 1
-        and not (has_capitals and word.is_lower_case)
-        and (is_surname or not common_parts.has(word.folded)))
-  })
+pub fn Name.is_given_away_by(self, word: Word) -> Bool {
+  if @words.size == 1 { return true }
+  if word.folded.size <= 1 { return false }
+  if word.is_lower_case {
+    return @words.all(other => other.is_lower_case) and not common_parts.has(word.folded)
+  }
+
+  not common_parts.has(word.folded) or @words.last() == word or @main_words.last() == word
 }
 
 // Returns the runs of words that are said as one name, such as "O’Hara", "Jin-soo" or "de la Mare".
 // A longer run is covered by its overlapping twos and threes.
-pub fn Name.compounds(self) -> List<List<Text>> {
+fn Name.find_compounds(self) -> List<List<Text>> {
+  claim every compound in result {
+    every part in compound { @has_word(part) }
+  }
+
   var compounds = List<List<Text>>()
   for size in [2, 3] {
-    for start in 0..=@words.size - size {
+    for start in 0..@words.size - size + 1 {
       run = @words[start..start + size]
-      if is_said_as_one(run) and run.any(word => @telling_words().has(word)) {
+      if is_said_as_one(run) and run.any(word => @is_given_away_by(word)) {
         compounds.push(folded(run))
       }
     }

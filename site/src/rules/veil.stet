@@ -6,6 +6,7 @@ import ./cast { names_beyond, names_up_to }
 import ./name { Name, runs_on }
 import ./note { Note }
 import ./phrases { is_in_a_phrase, marks_of_phrases }
+import ./secrets { is_new, is_told, is_told_as_a_name }
 import ./words { Word, folded, words_of }
 
 // Text that has been through a veil. Only this file can make one.
@@ -22,49 +23,51 @@ pub type Veil {
 // Hides the names that are pinned beyond the bookmark. One of the `everyday_words`, such as "rose",
 // is let through where it's written in lower case.
 pub fn Veil.new(notes: [Note], bookmark: Int, everyday_words: [Text]) -> Veil {
-  from_names(names_up_to(notes, bookmark), names_beyond(notes, bookmark), everyday_words)
+  known = names_up_to(notes, bookmark).map(text => Name(text))
+  later = names_beyond(notes, bookmark).map(text => Name(text))
+  from_names(known, later, folded(everyday_words.flat_map(text => words_of(text))))
 }
 
-fn from_names(known_names: [Text], later_names: [Text], everyday_words: [Text]) -> Veil {
-  known = known_names.map(text => Name(text))
-  later = later_names
-    .map(text => Name(text))
-    .filter(name => not known.any(other => other.is_same_as(name)))
-  wholes = later.map(name => folded(name.words)).filter(phrase => phrase.size > 1)
+fn from_names(known: [Name], to_come: [Name], everyday_words: [Text]) -> Veil {
+  claim every name in to_come {
+    if is_new(name, known) { result.keeps_secret(name, known) }
+  }
+
+  claim every part in result.everyday_words { everyday_words.has(part) or is_told(part, known) }
+  claim every part in result.parts {
+    any name in to_come { name.has_word(part) }
+  }
+
+  claim every phrase in result.phrases {
+    any name in to_come { name.has_phrase(phrase) }
+  }
+
+  later = secrets.new_names(to_come, known)
+  wholes = secrets.whole_phrases(later)
+  parts = secrets.telling_parts(later)
 
   // A surname is no secret once a relative has been introduced by it. But "The woman in grey" only
   // makes an everyday word of "grey", and a Mrs Grey is still to come.
-  told = known.map(name => told_of(name, wholes))
-  told_words = told.flat_map(name => name.words)
-  told_parts = Set.of(folded(told_words.filter(word => not word.is_lower_case)))
-  told_compounds = Set.of(told.flat_map(name => name.compounds()))
-  compounds = later.flat_map(name => name.compounds()).filter(it => not told_compounds.has(it))
-  parts = folded(later.flat_map(name => name.telling_words()))
+  told = secrets.told_words(known, wholes)
+  told_parts = Set.of(folded(told.filter(word => not word.is_lower_case)))
   Veil {
-    phrases: wholes + compounds + compounds.flat_map(plurals_of),
+    phrases: wholes + secrets.secret_compounds(later, known, wholes),
     parts: Set.of(parts.filter(part => not told_parts.has(part))),
-    shared_parts: Set.of(folded(told_words).filter(part => parts.has(part))),
-    everyday_words: folded(
-      everyday_words.flat_map(text => words_of(text))
-        + told_words.filter(word => word.is_lower_case)
-    ),
+    shared_parts: Set.of(folded(told).filter(part => parts.has(part))),
+    everyday_words: everyday_words + folded(told.filter(word => word.is_lower_case)),
   }
 }
 
-// Returns as much of an early name as readers can be taken to know.
-fn told_of(name: Name, later_names: [List<Text>]) -> Name {
-  var words = List<Word>()
-  for index, is_hidden in marks_of_phrases(name.words, later_names) {
-    word = name.words[index]
-    if not is_hidden and name.main_words.has(word) { words.push(word) }
-  }
-
-  Name { words, main_words: words }
-}
-
-fn plurals_of(phrase: List<Text>) -> List<List<Text>> {
-  last = phrase.last() else return []
-  ["s", "es"].map(ending => phrase[..phrase.size - 1] + ["{last}{ending}"])
+spec fn Veil.keeps_secret(self, name: Name, known: [Name]) -> Bool {
+  (name.words.size <= 1 or @phrases.has(folded(name.words)))
+    and every word in name.words {
+      not name.is_given_away_by(word)
+        or @parts.has(word.folded)
+        or is_told_as_a_name(word.folded, known)
+    }
+    and every compound in name.compounds {
+      @phrases.has(compound) or every part in compound { is_told(part, known) }
+    }
 }
 
 pub fn Veil.over(self, text: Str) -> Veiled {

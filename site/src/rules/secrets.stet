@@ -1,0 +1,138 @@
+// Which pieces of the later names are secrets, given the names that readers know.
+import ./name { Name, is_form_of }
+import ./phrases { marks_of_phrases }
+import ./words { Word, folded }
+
+pub spec fn is_new(name: Name, known: [Name]) -> Bool {
+  every other in known { not other.is_same_as(name) }
+}
+
+pub spec fn is_told(part: Str, known: [Name]) -> Bool {
+  any name in known {
+    any word in name.main_words { word.folded == part }
+  }
+}
+
+pub spec fn is_told_as_a_name(part: Str, known: [Name]) -> Bool {
+  any name in known {
+    any word in name.main_words { word.folded == part and not word.is_lower_case }
+  }
+}
+
+pub fn new_names(names: [Name], known: [Name]) -> List<Name> {
+  claim every name in names {
+    if is_new(name, known) { result.has(name) }
+  }
+
+  claim every name in result { names.has(name) }
+
+  names.filter(name => not known.any(other => other.is_same_as(name)))
+}
+
+pub fn whole_phrases(later: [Name]) -> List<List<Text>> {
+  claim every name in later { name.words.size <= 1 or result.has(folded(name.words)) }
+  claim every phrase in result {
+    any name in later { name.has_phrase(phrase) }
+  }
+
+  later.filter(name => name.words.size > 1).map(name => folded(name.words))
+}
+
+pub fn telling_parts(later: [Name]) -> List<Text> {
+  claim every name in later {
+    every word in name.words {
+      if name.is_given_away_by(word) { result.has(word.folded) }
+    }
+  }
+
+  claim every part in result {
+    any name in later { name.has_word(part) }
+  }
+
+  var parts = List<Text>()
+  for name in later {
+    for word in name.words {
+      if name.is_given_away_by(word) { parts.push(word.folded) }
+    }
+  }
+
+  parts
+}
+
+// Returns the compounds that no known name has, with their plurals.
+pub fn secret_compounds(later: [Name], known: [Name], wholes: [List<Text>]) -> List<List<Text>> {
+  claim every name in later {
+    every compound in name.compounds {
+      result.has(compound) or every part in compound { is_told(part, known) }
+    }
+  }
+
+  claim every phrase in result {
+    any name in later { name.has_phrase(phrase) }
+  }
+
+  told = told_compounds(known, wholes)
+  var secrets = List<List<Text>>()
+  for name in later {
+    for compound in name.compounds {
+      if not told.has(compound) { secrets += forms_of(compound) }
+    }
+  }
+
+  secrets
+}
+
+fn told_compounds(known: [Name], wholes: [List<Text>]) -> List<List<Text>> {
+  claim every compound in result {
+    every part in compound { is_told(part, known) }
+  }
+
+  var compounds = List<List<Text>>()
+  for name in known {
+    invariant every compound in compounds {
+      every part in compound { is_told(part, known) }
+    }
+
+    if name.compounds.is_empty() { continue }
+    told = told_of(name, wholes)
+    compounds += name.compounds.filter(
+      compound => compound.all(part => told.any(word => word.folded == part))
+    )
+  }
+
+  compounds
+}
+
+pub fn told_words(known: [Name], wholes: [List<Text>]) -> List<Word> {
+  claim every word in result {
+    any name in known { name.main_words.has(word) }
+  }
+
+  known.flat_map(name => told_of(name, wholes))
+}
+
+// Returns as much of an early name as readers can be taken to know.
+fn told_of(name: Name, later_names: [List<Text>]) -> List<Word> {
+  claim every word in result { name.main_words.has(word) }
+
+  var words = List<Word>()
+  for index, is_hidden in marks_of_phrases(name.words, later_names) {
+    word = name.words[index]
+    if not is_hidden and name.main_words.has(word) { words.push(word) }
+  }
+
+  words
+}
+
+fn forms_of(phrase: List<Text>) -> List<List<Text>> {
+  claim result.has(phrase)
+  claim every form in result {
+    every written in form {
+      any part in phrase { is_form_of(written, part) }
+    }
+  }
+
+  last = phrase.last() else return [phrase]
+  before = phrase[..phrase.size - 1]
+  [phrase, before + ["{last}s"], before + ["{last}es"]]
+}

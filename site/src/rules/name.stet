@@ -2,7 +2,7 @@
 import ./words { Word, folded, words_of }
 
 // These are parts of names that identify nobody.
-const common_parts: List<Text> = [
+pub const common_parts: List<Text> = [
   "an", "and", "at", "aunt", "captain", "colonel", "de", "doctor", "dr", "father", "her", "his",
   "in", "lady", "little", "lord", "madame", "miss", "mother", "mr", "mrs", "ms", "my", "of", "old",
   "on", "reverend", "sir", "the", "uncle", "van", "von", "who", "with", "young",
@@ -36,6 +36,12 @@ pub fn Name.new(text: Str) -> Name {
   words = words_of(text)
   name = Name { words, main_words: words.filter(word => not ends_in_an_aside(text[..word.start])) }
   Name { ..name, compounds: name.find_compounds() }
+}
+
+pub fn names_from(texts: [Text]) -> List<Name> {
+  claim result.size == texts.size and every at, text in texts { result[at] == Name(text) }
+
+  texts.map(text => Name(text))
 }
 
 fn ends_in_an_aside(text: Str) -> Bool {

@@ -3,11 +3,11 @@
 // the name that readers do know would tell them that the two are one person.
 import ./blanks { blank_out, is_clear, is_covered, spans_of, with_blanks }
 import ./cast { names_beyond, names_up_to }
-import ./name { Name, runs_on }
+import ./name { Name, is_form_of, names_from }
 import ./note { Note }
 import ./phrases { is_in_a_phrase, marks_of_phrases }
 import ./secrets { is_new, is_told, is_told_as_a_name }
-import ./words { Word, folded, words_of }
+import ./words { Word, folded, folded_words_in, words_of }
 
 // Text that has been through a veil. Only this file can make one.
 pub type Veiled { pub readonly text: Text }
@@ -23,9 +23,8 @@ pub type Veil {
 // Hides the names that are pinned beyond the bookmark. One of the `everyday_words`, such as "rose",
 // is let through where it's written in lower case.
 pub fn Veil.new(notes: [Note], bookmark: Int, everyday_words: [Text]) -> Veil {
-  known = names_up_to(notes, bookmark).map(text => Name(text))
-  later = names_beyond(notes, bookmark).map(text => Name(text))
-  from_names(known, later, folded(everyday_words.flat_map(text => words_of(text))))
+  known = names_from(names_up_to(notes, bookmark))
+  from_names(known, names_from(names_beyond(notes, bookmark)), folded_words_in(everyday_words))
 }
 
 fn from_names(known: [Name], to_come: [Name], everyday_words: [Text]) -> Veil {
@@ -112,6 +111,10 @@ pub spec fn Veil.hides(self, words: [Word], at: Int) -> Bool {
   0 <= at < words.size and (is_in_a_phrase(words, at, @phrases) or @hides_alone(words[at]))
 }
 
+pub spec fn Veil.watches_for(self, part: Str) -> Bool { @parts.has(part) }
+
+pub spec fn Veil.takes_as_everyday(self, part: Str) -> Bool { @everyday_words.has(part) }
+
 // Says of each word whether it's hidden.
 fn Veil.marks(self, words: [Word]) -> List<Bool> {
   claim result.size == words.size and every at in 0..words.size { result[at] == @hides(words, at) }
@@ -120,13 +123,24 @@ fn Veil.marks(self, words: [Word]) -> List<Bool> {
   List.filled_by(words.size, at => in_phrase[at] or @hides_alone(words[at]))
 }
 
-// The plurals catch a family, as in "the Thornes". A very short name has none, or "Ye" would hide
-// "yes".
+// The plurals catch a family, as in "the Thornes".
 fn Veil.hides_alone(self, word: Word) -> Bool {
-  ["", "s", "es"].any(ending => {
-    part = word.folded.strip_suffix(ending) else return false
-    if not ending.is_empty() and part.size < 3 { return false }
-    if not @parts.has(part) { return false }
-    not (word.is_lower_case and (@everyday_words.has(part) or @everyday_words.has(word.folded)))
-  })
+  claim result == any part in @parts { is_form_of(word.folded, part) and @is_a_use_of(word, part) }
+
+  @is_part_with(word, "") or @is_part_with(word, "s") or @is_part_with(word, "es")
+}
+
+fn Veil.is_part_with(self, word: Word, ending: Str) -> Bool {
+  claim result == any part in @parts {
+    word.folded.bytes == part.bytes + ending.bytes and @is_a_use_of(word, part)
+  }
+
+  stem = word.folded.strip_suffix(ending) else return false
+  @parts.has(stem) and @is_a_use_of(word, stem)
+}
+
+// A very short name has no plural, or "Ye" would hide "yes".
+fn Veil.is_a_use_of(self, word: Word, part: Str) -> Bool {
+  if word.folded != part and part.size < 3 { return false }
+  not (word.is_lower_case and (@everyday_words.has(part) or @everyday_words.has(word.folded)))
 }

@@ -77,6 +77,10 @@ fn word_from(letters: Str, start: Size, end: Size, link: Link) -> Word {
 
 pub fn folded(words: [Word]) -> List<Text> { words.map(word => word.folded) }
 
+pub fn folded_words_in(texts: [Text]) -> List<Text> {
+  folded(texts.flat_map(text => words_of(text)))
+}
+
 expect words_of("Zoë’s half-BROTHER, Ed\u{ad}mund").map(word => word.folded)
   == ["zoe", "s", "half", "brother", "edmund"]
 

@@ -132,3 +132,8 @@ test "a name that readers do know isn't blanked because a later one shares it" {
   )
   expect between(early, later, early) == early
 }
+
+test "no word is left of any later name that's written out" (name: Text, before: Text) {
+  printed = between("", name, "{before} | {name}")
+  expect words_of(printed.cut_last('|').1 else printed).is_empty()
+}

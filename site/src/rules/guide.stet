@@ -73,6 +73,11 @@ pub fn Guide.questions_at(self, meeting: Int) -> List<Note> {
 }
 
 pub fn Guide.set_chapter_title(edit self, chapter: Int, title: Str) {
+  claim identical(self, Guide { ..old self, chapter_titles: @chapter_titles })
+  claim every index, before in old @chapter_titles {
+    @chapter_titles[index] == if index + 1 == chapter { title } else { before }
+  }
+
   @chapter_titles[chapter - 1] = title
 }
 
@@ -116,6 +121,7 @@ pub fn Guide.newcomer(self) -> Person { @next_id }
 // Adds a note at the end of `notes`.
 pub fn Guide.pin(edit self, chapter: Int, subject: Subject, text: Str = "") {
   require 1 <= chapter <= @chapter_count()
+  claim @notes == old @notes + [Note { id: old @next_id, chapter, subject, text }]
 
   @notes.push(Note { id: @next_id, chapter, subject, text })
   @next_id += 1
@@ -124,12 +130,19 @@ pub fn Guide.pin(edit self, chapter: Int, subject: Subject, text: Str = "") {
 // Replaces the note that has the same id, if it's still there.
 pub fn Guide.revise(edit self, revised: Note) {
   require 1 <= revised.chapter <= @chapter_count()
+  claim @notes.size == old @notes.size and every index, note in old @notes {
+    @notes[index] == if note.id == revised.id { revised } else { note }
+  }
 
   index = @notes.find_where(note => note.id == revised.id) else return
   @notes[index] = revised
 }
 
 pub fn Guide.unpin(edit self, id: Int) {
+  claim every note: Note {
+    @notes.has(note) == (note.id != id and (old @notes).has(note))
+  }
+
   index = @notes.find_where(note => note.id == id) else return
   _ = @notes.remove(index)
 }
@@ -147,6 +160,15 @@ pub fn Guide.rename_edition(edit self, edition: Int, name: Str) { @editions[edit
 pub fn Guide.remove_edition(edit self, edition: Int) { _ = @editions.remove(edition) }
 
 pub fn Guide.set_start(edit self, edition: Int, chapter: Int, place: Place?) {
+  // No other place is worked out from this one, in its own edition or another.
+  claim @editions.size == old @editions.size and @chapter_count() == old @chapter_count()
+  claim every index, before in old @editions {
+    every row, was in before.places {
+      @editions[index].places[row]
+        == if index == edition and row + 1 == chapter { place } else { was }
+    }
+  }
+
   @editions[edition].places[chapter - 1] = place
 }
 

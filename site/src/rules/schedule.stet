@@ -77,6 +77,9 @@ pub fn Schedule.move_bookmark(edit self, meeting: Int, chapter: Int) {
 pub fn Schedule.describe(edit self, meeting: Int, date: time.Date?, notice: Str) {
   require 0 <= meeting < @meetings.size
   claim @last_chapter() == old @last_chapter()
+  claim @meetings.size == old @meetings.size and every index, before in old @meetings {
+    @meetings[index] == if index == meeting { Meeting { ..before, date, notice } } else { before }
+  }
 
   @meetings[meeting] = Meeting { bookmark: @bookmark(meeting), date, notice }
 }

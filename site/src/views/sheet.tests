@@ -1,6 +1,7 @@
 import test_tabs { open_tab }
 
-import ../reading { names, on_sheet, questions, stops }
+import ../reading { names, on_sheet, questions, stops, whole_sheet }
+import ../sample { sample_guide }
 
 with test_tabs
 
@@ -44,4 +45,27 @@ test "the heir is announced once, and the last handout goes to the end of the bo
   expect on_sheet(tab, ".instruction") == ["Read on to the end of the book."]
   expect stops(tab) == ["page 478", "page 573", "page 842", "15:55:06"]
   expect tab.is_disabled("Next meeting")
+}
+
+test "each sheet has every note that's due, once, and no later note or name" {
+  guide = sample_guide()
+  tab = open_tab("/")
+  for index, (first, last) in [(1, 5), (6, 10), (11, 14), (15, 19), (20, 24)] {
+    tab.click("Meeting {index + 1}")
+    sheet = whole_sheet(tab)
+    unblanked = sheet.replace("———", "Judith Pell")
+    for note in guide.notes {
+      is_due = note.chapter <= last and (note.chapter >= first or note.kind() == :character)
+      expect unblanked.split_text(note.text).list().size - 1 == Int(is_due)
+      if note.chapter > last and note.given_name() is some(name) { expect not sheet.contains(name) }
+    }
+  }
+}
+
+test "a character's notes are under their own name, with the new ones after the old" {
+  tab = open_tab("/")
+  tab.click("Meeting 2")
+  earlier = "Comes for the winter, and pays in foreign silver."
+  expect names(tab)[1] == "The lodger" and on_sheet(tab, ".portrait .earlier")[1] == earlier
+  expect on_sheet(tab, ".portrait dd")[1] == "{earlier} He corrects the tide tables from memory."
 }

@@ -34,8 +34,11 @@ pub fn Name.new(text: Str) -> Name {
   claim result.words == words_of(text)
 
   words = words_of(text)
-  name = Name { words, main_words: words.filter(word => not ends_in_an_aside(text[..word.start])) }
-  Name { ..name, compounds: name.find_compounds() }
+  is_plain = words.all(word => word.link != :other)
+  main_words = words.filter(word => is_plain or not ends_in_an_aside(text[..word.start]))
+  var name = Name { words, main_words }
+  name.compounds = name.find_compounds()
+  name
 }
 
 pub fn names_from(texts: [Text]) -> List<Name> {
@@ -51,7 +54,11 @@ fn ends_in_an_aside(text: Str) -> Bool {
 }
 
 pub fn Name.is_same_as(self, other: Name) -> Bool {
-  folded(@words) == folded(other.words) and folded(@main_words) == folded(other.main_words)
+  are_alike(@words, other.words) and are_alike(@main_words, other.main_words)
+}
+
+fn are_alike(words: [Word], others: [Word]) -> Bool {
+  words.size == others.size and every at in 0..words.size { words[at].folded == others[at].folded }
 }
 
 pub spec fn Name.has_word(self, part: Str) -> Bool {

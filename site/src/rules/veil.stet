@@ -49,10 +49,14 @@ fn from_names(known: [Name], to_come: [Name], everyday_words: [Text]) -> Veil {
   // makes an everyday word of "grey", and a Mrs Grey is still to come.
   told = secrets.told_words(known, wholes)
   told_parts = Set.of(folded(told.filter(word => not word.is_lower_case)))
+
+  // This step keeps the proof quick.
+  prove every part in told_parts { is_told_as_a_name(part, known) }
+  told_in_any_case = Set.of(folded(told))
   Veil {
     phrases: wholes + secrets.secret_compounds(later, known, wholes),
     parts: Set.of(parts.filter(part => not told_parts.has(part))),
-    shared_parts: Set.of(folded(told).filter(part => parts.has(part))),
+    shared_parts: Set.of(parts.filter(part => told_in_any_case.has(part))),
     everyday_words: everyday_words + folded(told.filter(word => word.is_lower_case)),
   }
 }
@@ -91,6 +95,7 @@ pub fn Veil.hidden_in(self, text: Str) -> List<Text> {
 
 // Returns the words of a known name that print although a later name has them too.
 pub fn Veil.shared_in(self, name: Str) -> List<Word> {
+  if @shared_parts.is_empty() { return [] }
   words = words_of(name)
   var shared = List<Word>()
   for index, is_hidden in @marks(words) {

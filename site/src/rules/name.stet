@@ -24,6 +24,7 @@ pub type Name {
   pub readonly main_words: List<Word>,
   pub readonly compounds: List<List<Text>> = [],
 }
+  claim every word in @main_words { @words.has(word) }
   claim every compound in @compounds {
     every part in compound {
       any word in @words { word.folded == part }
@@ -57,7 +58,7 @@ pub fn Name.is_same_as(self, other: Name) -> Bool {
   are_alike(@words, other.words) and are_alike(@main_words, other.main_words)
 }
 
-fn are_alike(words: [Word], others: [Word]) -> Bool {
+pub fn are_alike(words: [Word], others: [Word]) -> Bool {
   words.size == others.size and every at in 0..words.size { words[at].folded == others[at].folded }
 }
 

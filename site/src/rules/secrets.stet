@@ -1,5 +1,5 @@
 // Which pieces of the later names are secrets, given the names that readers know.
-import ./name { Name, is_form_of }
+import ./name { Name, are_alike, is_form_of }
 import ./phrases { marks_of_phrases }
 import ./words { Word, folded }
 
@@ -7,6 +7,7 @@ pub spec fn is_new(name: Name, known: [Name]) -> Bool {
   every other in known { not other.is_same_as(name) }
 }
 
+// A known name has this word, outside any aside.
 pub spec fn is_told(part: Str, known: [Name]) -> Bool {
   any name in known {
     any word in name.main_words { word.folded == part }
@@ -36,6 +37,24 @@ pub fn whole_phrases(later: [Name]) -> List<List<Text>> {
   }
 
   later.filter(name => name.words.size > 1).map(name => folded(name.words))
+}
+
+// "The woman in grey (a ghost)" makes a secret of "the woman in grey" too.
+pub fn main_phrases(later: [Name], known: [Name]) -> List<List<Text>> {
+  claim every name in later {
+    if is_new_without_asides(name, known) { result.has(folded(name.main_words)) }
+  }
+
+  claim every phrase in result {
+    any name in later { name.has_phrase(phrase) }
+  }
+
+  later.filter(name => is_new_without_asides(name, known)).map(name => folded(name.main_words))
+}
+
+pub fn is_new_without_asides(name: Name, known: [Name]) -> Bool {
+  1 < name.main_words.size < name.words.size
+    and not known.any(other => are_alike(other.main_words, name.main_words))
 }
 
 pub fn telling_parts(later: [Name]) -> List<Text> {

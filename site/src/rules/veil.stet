@@ -42,7 +42,7 @@ fn from_names(known: [Name], to_come: [Name], everyday_words: [Text]) -> Veil {
   }
 
   later = secrets.new_names(to_come, known)
-  wholes = secrets.whole_phrases(later)
+  wholes = secrets.whole_phrases(later) + secrets.main_phrases(later, known)
   parts = secrets.telling_parts(later)
 
   // A surname is no secret once a relative has been introduced by it. But "The woman in grey" only
@@ -63,6 +63,7 @@ fn from_names(known: [Name], to_come: [Name], everyday_words: [Text]) -> Veil {
 
 spec fn Veil.keeps_secret(self, name: Name, known: [Name]) -> Bool {
   (name.words.size <= 1 or @phrases.has(folded(name.words)))
+    and (not secrets.is_new_without_asides(name, known) or @phrases.has(folded(name.main_words)))
     and every word in name.words {
       not name.is_given_away_by(word)
         or @parts.has(word.folded)

@@ -137,3 +137,9 @@ test "no word is left of any later name that's written out" (name: Text, before:
   printed = between("", name, "{before} | {name}")
   expect words_of(printed.cut_last('|').1 else printed).is_empty()
 }
+
+test "a later name is a secret without its aside too, unless that much is known" {
+  expect between("", "The woman in grey (a ghost)", "Who is the woman in grey?") == "Who is ———?"
+  expect between("", "Edmund Young, the heir", "Mr Young") == "Mr ———"
+  expect between("The lodger", "The lodger (Edmund)", "The lodger is Edmund") == "The lodger is ———"
+}

@@ -174,18 +174,24 @@ pub fn Guide.set_start(edit self, edition: Int, chapter: Int, place: Place?) {
 
 pub fn Guide.move_bookmark(edit self, meeting: Int, chapter: Int) {
   claim identical(self, Guide { ..old self, schedule: @schedule })
+  claim if 0 <= meeting < old @meeting_count()
+      and (old @schedule).reach(meeting).0 <= chapter <= (old @schedule).reach(meeting).1 {
+    @schedule.bookmark(meeting) == chapter
+  }
 
   @schedule.move_bookmark(meeting, chapter)
 }
 
 pub fn Guide.split_meeting(edit self, meeting: Int) {
   claim identical(self, Guide { ..old self, schedule: @schedule })
+  claim @meeting_count() == old @meeting_count() + 1
 
   @schedule.split(meeting)
 }
 
 pub fn Guide.cancel_meeting(edit self, meeting: Int) {
   claim identical(self, Guide { ..old self, schedule: @schedule })
+  claim @meeting_count() == old @meeting_count() - 1
 
   @schedule.cancel(meeting)
 }

@@ -13,6 +13,7 @@ pub fn spans_of(words: [Word], marks: [Bool]) -> List<(Size, Size)> {
 
   var spans = List<(Size, Size)>()
   for index, word in words {
+    // The claim holds of the words so far, and no span reaches past them.
     invariant every at in 0..index {
       if marks[at] { is_covered(words[at], spans) }
     }

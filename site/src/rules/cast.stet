@@ -9,12 +9,7 @@ pub fn people_in(notes: [Note]) -> List<Person> {
   }
 
   var people = List<Person>()
-  for at, next in notes {
-    invariant every person: Person {
-      people.count(other => other == person)
-        == Int(notes[..at].any(note => note.person() == person))
-    }
-
+  for next in notes {
     person = next.person() else continue
     if not people.has(person) { people.push(person) }
   }

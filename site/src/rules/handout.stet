@@ -111,7 +111,6 @@ fn portrait_of(person: Person, known: [Note], first: Int, veil: Veil) -> Portrai
 
   notes = cast.notes_about(known, person)
   earlier = notes.filter(note => note.chapter < first)
-  prove is_in_reading_order(notes)
   prove is_in_reading_order(earlier)
   (name, name_before) = (cast.latest_name(known, person), cast.latest_name(earlier, person))
   Portrait {

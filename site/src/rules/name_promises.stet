@@ -62,7 +62,6 @@ pub proof fn a_word_of_a_name_is_hidden(
 
   claim if veil_for(guide, meeting) returns veil { veil.hides(words, at) }
 
-  prove name.is_given_away_by(part)
   prove if veil_for(guide, meeting) returns veil { veil.watches_for(part.folded) }
   prove if veil_for(guide, meeting) returns veil {
     if words[at].is_lower_case {

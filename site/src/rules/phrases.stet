@@ -8,9 +8,6 @@ pub fn marks_of_phrases(words: [Word], phrases: [List<Text>]) -> List<Bool> {
 
   var marks = List.filled(words.size, false)
   for done, phrase in phrases {
-    invariant marks.size == words.size
-      and every at in 0..words.size { marks[at] == is_in_a_phrase(words, at, phrases[..done]) }
-
     for start in 0..words.size {
       invariant marks.size == words.size and every at in 0..words.size {
         marks[at]

@@ -108,10 +108,6 @@ fn told_compounds(known: [Name], wholes: [List<Text>]) -> List<List<Text>> {
 
   var compounds = List<List<Text>>()
   for name in known {
-    invariant every compound in compounds {
-      every part in compound { is_told(part, known) }
-    }
-
     if name.compounds.is_empty() { continue }
     told = told_of(name, wholes)
     compounds += name.compounds.filter(

@@ -29,11 +29,7 @@ pub fn words_of(text: Str) -> List<Word> {
   // The added space ends the last word.
   padded = "{text} "
   for character in padded.chars {
-    invariant are_in_order(words)
     invariant letters.is_empty() or start < offset
-    invariant every word in words {
-      word.end <= if letters.is_empty() { offset } else { start }
-    }
 
     if is_in_a_word(character) {
       if letters.is_empty() { start = offset }

@@ -30,8 +30,15 @@ chapter titles are left out. If a later name is written in an earlier note, a ch
 notice, it prints as ———, and the editor says so.
 
 - That covers the whole name and each capitalised word of it, whatever their case or accents, but not
-  a word such as "Mrs", or a surname that readers already know. A word that's listed as an everyday
-  one, such as "rose", is let through in lower case.
+  an initial or a word such as "Mrs" by itself. A compound such as "O’Hara", "Jin-soo" or "de Winter"
+  is one blank. A word that's listed as an everyday one, such as "rose", is let through in lower case.
+- A word that's also in a name that readers know prints, so Nell Garrity is still Nell although she'll
+  be Nell Thorne. If the known name has it in lower case, as in "The woman in grey", it prints only in
+  lower case. The note that gives the known name says so. "Edmund the lodger" is also listed among the
+  things to check, since the page can't tell that slip from "Tom the ferryman". "Tom, the ferryman"
+  isn't listed.
+- An aside in a name makes nothing known, so "The lodger (Edmund)" prints as "The lodger (———)". An
+  aside is in brackets, or follows a mark such as a comma, a slash or a dash.
 - The page only knows the names that character notes give, as whole words. It can't spot a misspelling
   or a hint, or a name in a language that's written without spaces.
 - The book's title and author, the group's name and the editions' names print as they're written.
@@ -45,21 +52,51 @@ minutes and seconds, since 12:30 could mean two things.
 
 ## What's proved, and what's only tested
 
-These are proved of the handout that's made for any meeting of any guide
+The proofs are about calls that return. That making a handout doesn't panic is only tested.
+
+**Proved of the handout that the page makes,** for any meeting of any guide
 ([promises.stet](site/src/rules/promises.stet)):
 
-- Apart from deciding which names are blanked, the notes and chapter titles beyond the bookmark make
-  no difference to it.
-- Each question that isn't empty is on exactly one meeting's handout, once. Moving a bookmark, or
-  splitting or removing a meeting, changes no note.
+- Apart from deciding which names are blanked, later notes, chapter titles and notices make no
+  difference to it. Of the later meetings it tells only their number, and the next one's date and
+  bookmark.
+- Each question that isn't empty is on exactly one meeting's handout, once, with its own words and
+  chapter. No other question is on any.
+- Everyone with a character note at or before the bookmark is on it once, and nobody else is. Each has
+  all of those notes, in order, and goes by the latest name in them. Of two names on one chapter, the
+  one whose note was added last counts.
+- It has just the quotations on the meeting's own chapters, in order, each with its speaker's latest
+  name at the bookmark. It has the meeting's own notice, and its last chapter's title.
+- All of those texts and names have been through the blanking.
 - Every edition is on it, with exactly the start and the stop that were entered, or a gap where none was.
 
-It's also proved that no edit leaves a meeting without a chapter, or a note outside the book.
+**Proved of blanking,** for any text ([name_promises.stet](site/src/rules/name_promises.stet), and
+`Veil.over`):
 
-**Finding and blanking names is only tested,** by examples and on generated text and guides. So is the
-rest: that making a handout doesn't panic, which name a character goes by, reading and writing pages
-and times, keeping notes and pages with their chapters when one is inserted or removed, and all that
-the page draws and does, including dragging, saving, Undo and printing.
+- A later name that's written out is blanked whole, unless readers already know that same name.
+- So is each capitalised word of it, or that word's plural, with the exceptions above. So is each of
+  its compounds, unless readers know every word of that.
+- No word is blanked unless it's a word of a later name, or the plural of one. The others print as
+  they were written.
+
+Those proofs start from words. **Splitting a text into words, ignoring their case and accents, and
+finding a name's compounds and asides are only tested,** by examples and on generated names with
+titles, apostrophes, hyphens and particles. So are that the exceptions do print, and the editor's
+warnings. The words such as "Mrs" are a fixed list, in [name.stet](site/src/rules/name.stet).
+
+**Proved of edits** ([guide.stet](site/src/rules/guide.stet) and
+[renumbering.stet](site/src/rules/renumbering.stet)):
+
+- None leaves a meeting without a chapter, or a note outside the book.
+- Moving a bookmark, or splitting or removing a meeting, changes no note and no page.
+- When a chapter is inserted or removed, every other chapter keeps its title, notes, pages and
+  meeting, so no meeting learns of a note sooner or later than it did. A new chapter's pages are gaps,
+  and inserting it leaves each stop as it was or makes it a gap.
+- Entering a page changes no other page, and adding, revising or deleting a note changes no other note.
+
+**The rest is only tested:** when a character is marked "new" or "until now", reading and writing pages
+and times, the list of things to check, and all that the page draws and does. That includes which
+meeting, chapter or edition a control acts on, and dragging, saving, Undo and printing.
 
 ## The code
 

@@ -7,6 +7,7 @@ pub const blank = "———"
 // Neighbouring words share one span, so that a blank doesn't show how long the name is.
 pub fn spans_of(words: [Word], marks: [Bool]) -> List<(Size, Size)> {
   proved require are_in_order(words) and marks.size == words.size
+  claim run_forward(result)
   claim every at, word in words {
     if marks[at] { is_covered(word, result) } else { is_clear(word, result) }
   }
@@ -33,6 +34,11 @@ pub fn spans_of(words: [Word], marks: [Bool]) -> List<(Size, Size)> {
   }
 
   spans
+}
+
+// If spans overlapped or ran backward, the text between two of them could hold a hidden word.
+pub spec fn run_forward(spans: [(Size, Size)]) -> Bool {
+  every index, span in spans { end_of(spans, index) <= span.0 < span.1 }
 }
 
 pub spec fn is_covered(word: Word, spans: [(Size, Size)]) -> Bool {

@@ -1,7 +1,7 @@
 // Leaving out later notes isn't enough, since the librarian has read the whole book and may use a
 // later name in an early note. A veil blanks such a name, as an old novel would. Swapping it for
 // the name that readers do know would tell them that the two are one person.
-import ./blanks { blank_out, is_clear, is_covered, spans_of, with_blanks }
+import ./blanks { blank_out, is_clear, is_covered, run_forward, spans_of, with_blanks }
 import ./cast { names_beyond, names_up_to }
 import ./name { Name, is_form_of, names_from }
 import ./note { Note }
@@ -84,7 +84,7 @@ pub fn Veil.over(self, text: Str) -> Veiled {
 }
 
 spec fn Veil.is_blanked_by(self, spans: [(Size, Size)], words: [Word]) -> Bool {
-  every at, word in words {
+  run_forward(spans) and every at, word in words {
     if @hides(words, at) { is_covered(word, spans) } else { is_clear(word, spans) }
   }
 }

@@ -143,3 +143,10 @@ test "a later name is a secret without its aside too, unless that much is known"
   expect between("", "Edmund Young, the heir", "Mr Young") == "Mr ———"
   expect between("The lodger", "The lodger (Edmund)", "The lodger is Edmund") == "The lodger is ———"
 }
+
+test "a later name is still a secret when it's shortened to words that readers know" {
+  notes = [named(1, "Nell Garrity"), named(1, "Edmund Thorne"), named(9, "Mrs Nell Thorne")]
+  expect Veil(notes, 4, []).over("Nell Thorne, or Mrs Thorne? Nell asks Thorne.").text
+    == "———, or ———? Nell asks Thorne."
+  expect between("Miss Harrowby", "Sir Edmund Harrowby", "Is he Edmund Harrowby?") == "Is he ———?"
+}

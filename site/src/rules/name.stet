@@ -1,12 +1,17 @@
 // How a character's name is built, and so which pieces of it would give it away.
 import ./words { Word, folded, words_of }
 
-// These are parts of names that identify nobody.
-pub const common_parts: List<Text> = [
-  "an", "and", "at", "aunt", "captain", "colonel", "de", "doctor", "dr", "father", "her", "his",
-  "in", "lady", "little", "lord", "madame", "miss", "mother", "mr", "mrs", "ms", "my", "of", "old",
-  "on", "reverend", "sir", "the", "uncle", "van", "von", "who", "with", "young",
+pub const titles: List<Text> = [
+  "aunt", "captain", "colonel", "doctor", "dr", "father", "lady", "little", "lord", "madame",
+  "miss", "mother", "mr", "mrs", "ms", "old", "reverend", "sir", "uncle", "young",
 ]
+
+const small_words: List<Text> = [
+  "an", "and", "at", "de", "her", "his", "in", "my", "of", "on", "the", "van", "von", "who", "with",
+]
+
+// These are parts of names that identify nobody.
+pub const common_parts: List<Text> = titles + small_words
 
 // These belong to the surname that follows them.
 const particles: List<Text> = [

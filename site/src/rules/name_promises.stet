@@ -3,9 +3,9 @@
 import ./cast { names_beyond, names_up_to }
 import ./guide { Guide }
 import ./handout { veil_for }
-import ./name { Name, common_parts, is_form_of, names_from }
+import ./name { Name, common_parts, is_form_of, names_from, titles }
 import ./phrases { is_written_at }
-import ./secrets { is_new, is_told, is_told_as_a_name }
+import ./secrets { are_told_together, is_new, is_told, is_told_as_a_name }
 import ./words { Word, folded, folded_words_in }
 
 // Wherever a later name is written out, all of it is hidden, even a title or a known surname.
@@ -37,6 +37,26 @@ pub proof fn a_compound_is_hidden(
   require is_written_at(words, start, compound)
   claim if veil_for(guide, meeting) returns veil {
     every at in start..start + compound.size { veil.hides(words, at) }
+  }
+}
+
+// So is a name that's shortened to two of its words, unless one known name has both. Readers who
+// know a Nell and a Thorne don't yet know "Mrs Nell Thorne" as "Nell Thorne" or "Mrs Thorne".
+pub proof fn a_shortened_name_is_hidden(
+  guide: Guide,
+  meeting: Int,
+  name: Name,
+  first: Word,
+  second: Word,
+  words: [Word],
+  start: Int,
+) {
+  require is_to_come(name, guide, meeting) and name.words.has(first) and first.start < second.start
+  require (identifies(first, name) or titles.has(first.folded)) and identifies(second, name)
+  require not are_told_together(first.folded, second.folded, known_names(guide, meeting))
+  require is_written_at(words, start, [first.folded, second.folded])
+  claim if veil_for(guide, meeting) returns veil {
+    veil.hides(words, start) and veil.hides(words, start + 1)
   }
 }
 

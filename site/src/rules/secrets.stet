@@ -20,6 +20,13 @@ pub spec fn is_told_as_a_name(part: Str, known: [Name]) -> Bool {
   }
 }
 
+pub spec fn are_told_together(first: Str, second: Str, known: [Name]) -> Bool {
+  any name in known {
+    (any word in name.main_words { word.folded == first })
+      and any word in name.main_words { word.folded == second }
+  }
+}
+
 pub fn new_names(names: [Name], known: [Name]) -> List<Name> {
   claim every name in names {
     if is_new(name, known) { result.has(name) }

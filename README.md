@@ -37,6 +37,8 @@ notice, it prints as ———, and the editor says so.
   lower case. The note that gives the known name says so. "Edmund the lodger" is also listed among the
   things to check, since the page can't tell that slip from "Tom the ferryman". "Tom, the ferryman"
   isn't listed.
+- Two words of a later name are blanked where they stand together, unless one known name has both. So
+  "Mrs Nell Thorne" hides "Nell Thorne" and "Mrs Thorne" from readers who know a Nell and a Thorne.
 - An aside in a name makes nothing known, so "The lodger (Edmund)" prints as "The lodger (———)". An
   aside is in brackets, or follows a mark such as a comma, a slash or a dash.
 - The page only knows the names that character notes give, as whole words. It can't spot a misspelling
@@ -76,6 +78,8 @@ The proofs are about calls that return. That making a handout doesn't panic is o
 - A later name that's written out is blanked whole, unless readers already know that same name.
 - So is each capitalised word of it, or that word's plural, with the exceptions above. So is each of
   its compounds, unless readers know every word of that.
+- So is the name when it's shortened to two such words, or to its title and one, unless one known name
+  has both.
 - No word is blanked unless it's a word of a later name, or the plural of one. The others print as
   they were written.
 

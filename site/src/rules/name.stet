@@ -106,6 +106,13 @@ pub fn Name.is_given_away_by(self, word: Word) -> Bool {
   not common_parts.has(word.folded) or @words.last() == word or @main_words.last() == word
 }
 
+// "Mrs Nell Thorne" may be shortened to "Mrs Thorne", and "Thorne, Nell" be written "Nell Thorne".
+pub fn Name.may_be_shortened_to(self, first: Word, second: Word) -> Bool {
+  (first.start < second.start or (@main_words.has(second) and not @main_words.has(first)))
+    and (titles.has(first.folded) or @is_given_away_by(first))
+    and @is_given_away_by(second)
+}
+
 // Returns the runs of words that are said as one name, such as "O’Hara", "Jin-soo" or "de la Mare".
 // A longer run is covered by its overlapping twos and threes.
 fn Name.find_compounds(self) -> List<List<Text>> {

@@ -58,6 +58,9 @@ pub proof fn a_shortened_name_is_hidden(
   claim if veil_for(guide, meeting) returns veil {
     veil.hides(words, start) and veil.hides(words, start + 1)
   }
+
+  prove name.may_be_shortened_to(first, second)
+  prove if veil_for(guide, meeting) returns veil { veil.watches_for_pair(first, second) }
 }
 
 // One word of a later name is hidden by itself, in any case and as a plural. It gets through only

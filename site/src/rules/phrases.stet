@@ -1,5 +1,5 @@
 // Finds runs of folded words in a text, whatever punctuation is between them.
-import ./words { Word }
+import ./words { Word, folded }
 
 // Says of each word whether it's part of one of the phrases.
 pub fn marks_of_phrases(words: [Word], phrases: [List<Text>]) -> List<Bool> {
@@ -7,7 +7,9 @@ pub fn marks_of_phrases(words: [Word], phrases: [List<Text>]) -> List<Bool> {
     and every at in 0..words.size { result[at] == is_in_a_phrase(words, at, phrases) }
 
   var marks = List.filled(words.size, false)
+  written = Set.of(folded(words))
   for done, phrase in phrases {
+    if not phrase.all(part => written.has(part)) { continue }
     for start in 0..words.size {
       invariant marks.size == words.size and every at in 0..words.size {
         marks[at]

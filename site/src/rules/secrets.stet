@@ -85,6 +85,49 @@ pub fn telling_parts(later: [Name]) -> List<Text> {
   parts
 }
 
+// Adds the two-word forms of the later names, unless one known name has both words.
+pub fn with_pairs(phrases: [List<Text>], later: [Name], known: [Name]) -> List<List<Text>> {
+  claim every phrase in phrases { result.has(phrase) }
+  claim every name in later { has_pairs_of(result, name, known) }
+  claim every phrase in result {
+    phrases.has(phrase) or any name in later { name.has_phrase(phrase) }
+  }
+
+  var secrets: List<List<Text>> = copy phrases
+  for name in later {
+    for first in name.words {
+      for second in name.words {
+        if name.may_be_shortened_to(first, second) and not is_known_pair(first, second, known) {
+          secrets.push([first.folded, second.folded])
+        }
+      }
+    }
+  }
+
+  secrets
+}
+
+pub spec fn has_pairs_of(phrases: [List<Text>], name: Name, known: [Name]) -> Bool {
+  opaque
+
+  every first in name.words {
+    every second in name.words {
+      not name.may_be_shortened_to(first, second)
+        or are_told_together(first.folded, second.folded, known)
+        or phrases.has([first.folded, second.folded])
+    }
+  }
+}
+
+fn is_known_pair(first: Word, second: Word, known: [Name]) -> Bool {
+  claim result == are_told_together(first.folded, second.folded, known)
+
+  known.any(name => {
+    name.main_words.any(word => word.folded == second.folded)
+      and name.main_words.any(word => word.folded == first.folded)
+  })
+}
+
 // Returns the compounds that no known name has, with their plurals.
 pub fn secret_compounds(later: [Name], known: [Name], wholes: [List<Text>]) -> List<List<Text>> {
   claim every name in later {

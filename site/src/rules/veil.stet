@@ -14,7 +14,7 @@ pub type Veiled { pub readonly text: Text }
 
 // All of its words are folded.
 pub type Veil {
-  phrases: List<List<Text>>,  // The later names that have several words, and their compounds.
+  phrases: List<List<Text>>,  // The later names of several words, with their pairs and compounds.
   parts: Set<Text>,           // The single words that would give one away.
   shared_parts: Set<Text>,    // Such words that are in a known name too.
   everyday_words: List<Text>,
@@ -32,6 +32,10 @@ fn from_names(known: [Name], to_come: [Name], everyday_words: [Text]) -> Veil {
     if is_new(name, known) { result.keeps_secret(name, known) }
   }
 
+  claim every name in to_come {
+    if is_new(name, known) { secrets.has_pairs_of(result.phrases, name, known) }
+  }
+
   claim every part in result.everyday_words { everyday_words.has(part) or is_told(part, known) }
   claim every part in result.parts {
     any name in to_come { name.has_word(part) }
@@ -43,6 +47,7 @@ fn from_names(known: [Name], to_come: [Name], everyday_words: [Text]) -> Veil {
 
   later = secrets.new_names(to_come, known)
   wholes = secrets.whole_phrases(later) + secrets.main_phrases(later, known)
+  compounds = secrets.secret_compounds(later, known, wholes)
   parts = secrets.telling_parts(later)
 
   // A surname is no secret once a relative has been introduced by it. But "The woman in grey" only
@@ -50,12 +55,15 @@ fn from_names(known: [Name], to_come: [Name], everyday_words: [Text]) -> Veil {
   told = secrets.told_words(known, wholes)
   told_parts = Set.of(folded(told.filter(word => not word.is_lower_case)))
 
-  // This step keeps the proof quick.
+  // These steps keep the proof quick.
+  prove every word in told { is_told(word.folded, known) }
   prove every part in told_parts { is_told_as_a_name(part, known) }
+  untold_parts = Set.of(parts.filter(part => not told_parts.has(part)))
+  prove every part in parts { untold_parts.has(part) or is_told_as_a_name(part, known) }
   told_in_any_case = Set.of(folded(told))
   Veil {
-    phrases: wholes + secrets.secret_compounds(later, known, wholes),
-    parts: Set.of(parts.filter(part => not told_parts.has(part))),
+    phrases: secrets.with_pairs(wholes + compounds, later, known),
+    parts: untold_parts,
     shared_parts: Set.of(parts.filter(part => told_in_any_case.has(part))),
     everyday_words: everyday_words + folded(told.filter(word => word.is_lower_case)),
   }
@@ -118,6 +126,10 @@ pub spec fn Veil.hides(self, words: [Word], at: Int) -> Bool {
 }
 
 pub spec fn Veil.watches_for(self, part: Str) -> Bool { @parts.has(part) }
+
+pub spec fn Veil.watches_for_pair(self, first: Word, second: Word) -> Bool {
+  @phrases.has([first.folded, second.folded])
+}
 
 pub spec fn Veil.takes_as_everyday(self, part: Str) -> Bool { @everyday_words.has(part) }
 

@@ -149,4 +149,6 @@ test "a later name is still a secret when it's shortened to words that readers k
   expect Veil(notes, 4, []).over("Nell Thorne, or Mrs Thorne? Nell asks Thorne.").text
     == "———, or ———? Nell asks Thorne."
   expect between("Miss Harrowby", "Sir Edmund Harrowby", "Is he Edmund Harrowby?") == "Is he ———?"
+  expect between("Nell Garrity", "Thorne, Nell", "Nell Thorne") == "———"
+  expect between("Mrs Ann Pell", "Mrs Judith Pell", "Mrs Pell") == "Mrs Pell"
 }

@@ -116,6 +116,10 @@ test "an aside in an early name doesn't make a later name known" {
     ("The lodger - Edmund", "The lodger - ———"),
     ("The lodger/Thorne", "The lodger/———"),
     ("The lodger → Edmund", "The lodger → ———"),
+    ("Lodger- Edmund", "Lodger- ———"),
+    ("Lodger <Edmund>", "Lodger <———>"),
+    ("Lodger | Edmund", "Lodger | ———"),
+    ("1) Lodger (Edmund)", "1) Lodger (———)"),
     ("Edmund (Thorne)", "——— (———)"),
   )
   expect between(early, "Edmund Thorne", early) == printed

@@ -1,3 +1,5 @@
+import unicode
+
 import ./blanks { blank }
 
 fn named(chapter: Int, name: Str) -> Note { Note { id: 0, chapter, subject: :character(0, name) } }
@@ -124,6 +126,17 @@ test "an aside in an early name doesn't make a later name known" {
   )
   expect between(early, "Edmund Thorne", early) == printed
   expect between(early, "Edmund Thorne", "Edmund, edmund or Thorne") == "———, ——— or ———"
+}
+
+test "every mark begins an aside, apart from the few that names are written with" {
+  for code in 0..0x20000 {
+    mark = Char.of(code) else continue
+    if not unicode.is_punctuation_or_symbol(mark) or unicode.is_word_char(mark) { continue }
+    printed = if ".&'’‘`´\"“”„«»)]}".contains("{mark}") { "Edmund" } else { blank }
+    for early in ["Lodger{mark} Edmund", "Lodger\u{a0}{mark}Edmund"] {
+      expect (early, between(early, "Edmund Thorne", "Edmund")) == (early, printed)
+    }
+  }
 }
 
 test "a name that readers do know isn't blanked because a later one shares it" {

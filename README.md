@@ -40,7 +40,8 @@ notice, it prints as ———, and the editor says so.
 - Two words of a later name are blanked where they stand together, unless one known name has both. So
   "Mrs Nell Thorne" hides "Nell Thorne" and "Mrs Thorne" from readers who know a Nell and a Thorne.
 - An aside in a name makes nothing known, so "The lodger (Edmund)" prints as "The lodger (———)". An
-  aside is in brackets, or follows a mark such as a comma, a slash or a dash.
+  aside is in brackets, or follows any mark but a full stop, a quotation mark, "&" or a hyphen that
+  joins two words.
 - The page only knows the names that character notes give, as whole words. It can't spot a misspelling
   or a hint, or a name in a language that's written without spaces.
 - The book's title and author, the group's name and the editions' names print as they're written.

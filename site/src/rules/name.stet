@@ -1,4 +1,6 @@
 // How a character's name is built, and so which pieces of it would give it away.
+import unicode
+
 import ./words { Word, folded, words_of }
 
 pub const titles: List<Text> = [
@@ -19,8 +21,9 @@ const particles: List<Text> = [
   "von",
 ]
 
-// All that follows one of these is an aside.
-const aside_marks: List<Text> = [",", ";", ":", "/", "=", ">", "→", "–", "—", " -", "--"]
+// Names are written with these, and with a hyphen between two words. Any other mark begins an
+// aside.
+const name_marks = ".&'’‘`´\"“”„«»"
 
 // `main_words` leaves out the asides, as in "The lodger (Edmund)" or "The lodger, really Edmund",
 // which may be the librarian's reminders to herself.
@@ -40,8 +43,7 @@ pub fn Name.new(text: Str) -> Name {
   claim result.words == words_of(text)
 
   words = words_of(text)
-  is_plain = words.all(word => word.link != :other)
-  main_words = words.filter(word => is_plain or not ends_in_an_aside(text[..word.start]))
+  main_words = outside_asides(words, text)
   var name = Name { words, main_words }
   name.compounds = name.find_compounds()
   name
@@ -53,10 +55,29 @@ pub fn names_from(texts: [Text]) -> List<Name> {
   texts.map(text => Name(text))
 }
 
-fn ends_in_an_aside(text: Str) -> Bool {
-  opened = text.bytes.count(byte => byte is '(' | '[' | '{')
-  closed = text.bytes.count(byte => byte is ')' | ']' | '}')
-  opened > closed or aside_marks.any(mark => text.contains(mark))
+// An aside in brackets ends with them, and any other runs to the end of the name.
+fn outside_asides(words: [Word], text: Str) -> List<Word> {
+  claim every word in result { words.has(word) }
+
+  var outside = List<Word>(), depth = 0, gap_start = 0
+  for word in words {
+    for mark in text[gap_start..word.start].chars {
+      match mark {
+        '(' | '[' | '{' => depth += 1
+        ')' | ']' | '}' => depth = max(0, depth - 1)
+        else => if word.link == :other and begins_an_aside(mark) { return outside }
+      }
+    }
+
+    if depth == 0 { outside.push(word) }
+    gap_start = word.end
+  }
+
+  outside
+}
+
+fn begins_an_aside(mark: Char) -> Bool {
+  unicode.is_punctuation_or_symbol(mark) and not name_marks.contains("{mark}")
 }
 
 pub fn Name.is_same_as(self, other: Name) -> Bool {

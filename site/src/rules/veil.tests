@@ -47,6 +47,8 @@ test "a later name doesn't become known by being part of an early one" {
 
 test "a name that was entered in lower case is still a secret" {
   expect Veil([named(9, "edmund thorne")], 4, []).over("Edmund").text == blank
+  expect between("", "Edmund thorne", "Mr Thorne") == "Mr ———"
+  expect between("", "Rabbi לוי", "לוי") == blank
 }
 
 test "an everyday word is let through only in lower case" {

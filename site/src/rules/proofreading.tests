@@ -51,8 +51,16 @@ table Setting | before: Str | after: Str {
 }
 
 type Piece = whole | untitled | forename | surname | family
-type Case = as_given | upper | lower
-data FullName { title: Title, forename: Forename, surname: Surname, apostrophe: Apostrophe }
+type Case = as_given | upper | lower | sentence
+
+data FullName {
+  title: Title,
+  forename: Forename,
+  surname: Surname,
+  case: Case,
+  apostrophe: Apostrophe,
+}
+
 data Mention { piece: Piece, case: Case, apostrophe: Apostrophe, hyphen: Hyphen, setting: Setting }
 
 fn FullName.piece(self, piece: Piece) -> Text {
@@ -66,18 +74,23 @@ fn FullName.piece(self, piece: Piece) -> Text {
 }
 
 fn Mention.spelling_of(self, name: FullName) -> Text {
-  text = name.piece(@piece).replace("’", @apostrophe.text).replace("-", @hyphen.text)
-  match @case {
+  @case.write(name.piece(@piece).replace("’", @apostrophe.text).replace("-", @hyphen.text))
+}
+
+fn Case.write(self, text: Str) -> Text {
+  match self {
     :as_given => text
     :upper => unicode.upper(text)
     :lower => unicode.lower(text)
+    :sentence => unicode.upper(text[..1]) + unicode.lower(text[1..])
   }
 }
 
 // The text is in every place that the first handout prints, and the name is on the second.
 fn guide_with(text: Str, name: FullName) -> Guide {
   var guide = Guide(Cover {}, 2, 2)
-  guide.pin(2, :character(0, name.piece(:whole).replace("’", name.apostrophe.text)))
+  entered = name.case.write(name.piece(:whole).replace("’", name.apostrophe.text))
+  guide.pin(2, :character(0, entered))
   guide.pin(1, :character(0, "The lodger: {text}"), text)
   guide.pin(1, :quotation(0), text)
   guide.pin(1, :question, text)

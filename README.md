@@ -32,6 +32,8 @@ notice, it prints as ———, and the editor says so.
 - That covers the whole name and each capitalised word of it, whatever their case or accents, but not
   an initial or a word such as "Mrs" by itself. A compound such as "O’Hara", "Jin-soo" or "de Winter"
   is one blank. A word that's listed as an everyday one, such as "rose", is let through in lower case.
+- A name that ends in lower case, such as "Edmund thorne" or "Old woman", counts as capitalised, unless
+  it has a possessive or a word such as "the".
 - A word that's also in a name that readers know prints, so Nell Garrity is still Nell although she'll
   be Nell Thorne. If the known name has it in lower case, as in "The woman in grey", it prints only in
   lower case. The note that gives the known name says so. "Edmund the lodger" is also listed among the

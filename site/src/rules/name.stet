@@ -120,11 +120,24 @@ pub fn Name.is_description(self) -> Bool {
 pub fn Name.is_given_away_by(self, word: Word) -> Bool {
   if @words.size == 1 { return true }
   if word.folded.size <= 1 { return false }
-  if word.is_lower_case {
+  if word.is_lower_case and not @may_lack_its_capital(word) {
     return @words.all(other => other.is_lower_case) and not common_parts.has(word.folded)
   }
 
   not common_parts.has(word.folded) or @words.last() == word or @main_words.last() == word
+}
+
+// "Edmund thorne" can't be told from "Old woman", so both are taken for names. A word such as
+// "the", or a possessive, shows that the lower case is meant.
+fn Name.may_lack_its_capital(self, word: Word) -> Bool {
+  @main_words.has(word)
+    and @main_words[@main_words.size - 1].is_lower_case
+    and not particles.has(word.folded)
+    and not @main_words.any(is_only_in_descriptions)
+}
+
+fn is_only_in_descriptions(word: Word) -> Bool {
+  word.folded is "a" | "s" or (small_words.has(word.folded) and not particles.has(word.folded))
 }
 
 // "Mrs Nell Thorne" may be shortened to "Mrs Thorne", and "Thorne, Nell" be written "Nell Thorne".

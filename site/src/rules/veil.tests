@@ -31,6 +31,9 @@ test "part of a name is blanked, however it's written" {
 test "a description is blanked only as a whole" {
   expect at(4, "Who is the Woman in Grey?") == "Who is ———?"
   expect at(4, "In the grey dawn a woman waits.") == "In the grey dawn a woman waits."
+  for later in ["A tall nurse", "Edmund’s man", "Nurse from Hull", "Ann Lee, tall"] {
+    expect between("", later, "a tall man from here") == "a tall man from here"
+  }
 }
 
 test "what readers already know is left alone" {

@@ -26,6 +26,7 @@ test "part of a name is blanked, however it's written" {
   expect at(4, "Edmund’s coat, Mr THORNE, edmund") == "———’s coat, Mr ———, ———"
   expect at(4, "the Thornes and Zoe") == "the ——— and ———"
   expect at(4, "Ed\u{ad}mund\nThorne") == "———"
+  expect at(4, "Nell❤\u{fe0f}Edmund") == "Nell❤\u{fe0f}———"
 }
 
 test "a description is blanked only as a whole" {

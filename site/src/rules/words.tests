@@ -37,3 +37,12 @@ test "a text is split into just the words that it was made of" (pieces: List<(Ga
 
   expect words_of(text) == expected
 }
+
+test "no invisible character changes a word, wherever it's put" {
+  for code in 0..0x110000 {
+    unseen = Char.of(code) else continue
+    if not unicode.is_default_ignorable(unseen) { continue }
+    found = folded(words_of("{unseen}Ed{unseen}mund{unseen} {unseen}"))
+    expect (code, found) == (code, ["edmund"])
+  }
+}

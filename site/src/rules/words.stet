@@ -54,7 +54,9 @@ pub spec fn are_in_order(words: [Word]) -> Bool {
 
 // Unicode counts two of the apostrophes as letters.
 fn is_in_a_word(character: Char) -> Bool {
-  unicode.is_word_char(character) and character is not '\u{2bc}' | '\u{2bb}'
+  unicode.is_word_char(character)
+    and not is_invisible(character)
+    and character is not '\u{2bc}' | '\u{2bb}'
 }
 
 fn link_across(gap: Str) -> Link {

@@ -152,6 +152,9 @@ test "a name that readers do know isn't blanked because a later one shares it" {
     ("Mrs Pell, the cook", "Judith Pell"),
     ("Eleanor (Nell) Garrity", "Mrs Garrity"),
     ("Pell, Judith", "Pell, Judith"),
+    ("Mrs Williams", "William Thorne"),
+    ("Miss Augusta Harrowby", "Augusta Harrowby"),
+    ("Miss Scarlett O’Hara", "Miss Scarlett"),
   )
   expect between(early, later, early) == early
 }

@@ -159,6 +159,31 @@ test "a name that readers do know isn't blanked because a later one shares it" {
   expect between(early, later, early) == early
 }
 
+test "someone whom readers have met keeps their name, whatever later name is like it" {
+  vocabulary = ["", "Miss", "Mrs", "Frances", "France", "Hughes", "Hugh", "Thorne"]
+  early = each("Miss Frances Hughes", "Frances Hughes", "Mrs Hughes")
+  for first in vocabulary {
+    for second in vocabulary {
+      for third in vocabulary {
+        later = "{first} {second} {third}"
+        expect (later, between(early, later, early)) == (later, early)
+      }
+    }
+  }
+}
+
+test "an early name that only mentions a later one doesn't make it known" {
+  (early, later, printed) = each(
+    ("Mother of Edmund Thorne", "Edmund Thorne", "Mother of ———"),
+    ("Mr Thorne’s Nurse", "Mr Thorne", "———’s Nurse"),
+    ("Mr Smith AKA Edmund Thorne", "Edmund Thorne", "Mr Smith AKA ———"),
+    ("Doctor (Edmund Thorne)", "Edmund Thorne", "Doctor (———)"),
+    ("Lodger Edmund Thorne", "Edmund Thorne", "Lodger ———"),
+    ("The last of the Thornes", "Edmund Thorne", "The last of the ———"),
+  )
+  expect between(early, later, early) == printed
+}
+
 test "no word is left of any later name that's written out" (name: Text, before: Text) {
   printed = between("", name, "{before} | {name}")
   expect words_of(printed.cut_last('|').1 else printed).is_empty()

@@ -39,6 +39,8 @@ notice, it prints as ———, and the editor says so.
   lower case. The note that gives the known name says so. "Edmund the lodger" is also listed among the
   things to check, since the page can't tell that slip from "Tom the ferryman". "Tom, the ferryman"
   isn't listed.
+- Mrs Williams prints although a William is to come. Readers who know "Miss Augusta Harrowby" know a
+  later "Miss Augusta" or "Augusta Harrowby". Otherwise a later name is blanked even inside a known one.
 - Two words of a later name are blanked where they stand together, unless one known name has both. So
   "Mrs Nell Thorne" hides "Nell Thorne" and "Mrs Thorne" from readers who know a Nell and a Thorne.
 - An aside in a name makes nothing known, so "The lodger (Edmund)" prints as "The lodger (———)". An
@@ -78,7 +80,8 @@ The proofs are about calls that return. That making a handout doesn't panic is o
 **Proved of blanking,** for any text ([name_promises.stet](site/src/rules/name_promises.stet), and
 `Veil.over`):
 
-- A later name that's written out is blanked whole, unless readers already know that same name.
+- A later name that's written out is blanked whole, unless readers already know that same name, or a
+  longer form of it that begins with a title.
 - So is each capitalised word of it, or that word's plural, with the exceptions above. So is each of
   its compounds, unless readers know every word of that.
 - So is the name when it's shortened to two such words, or to its title and one, unless one known name

@@ -80,8 +80,19 @@ fn begins_an_aside(mark: Char) -> Bool {
   unicode.is_punctuation_or_symbol(mark) and not name_marks.contains("{mark}")
 }
 
-pub fn Name.is_same_as(self, other: Name) -> Bool {
-  are_alike(@words, other.words) and are_alike(@main_words, other.main_words)
+// Whether readers who know this name know the other one too.
+pub fn Name.tells(self, other: Name) -> Bool {
+  (are_alike(@words, other.words) and are_alike(@main_words, other.main_words))
+    or @is_long_for(other)
+}
+
+// "Miss Augusta Harrowby" is long for "Miss Augusta" and for "Augusta Harrowby".
+fn Name.is_long_for(self, other: Name) -> Bool {
+  other.words.size < @words.size
+    and (are_alike(@words[..other.words.size], other.words) or are_alike(@words[1..], other.words))
+    and titles.has(@words[0].folded)
+    and @main_words.size == @words.size
+    and @is_proper()
 }
 
 pub fn are_alike(words: [Word], others: [Word]) -> Bool {
@@ -113,6 +124,11 @@ pub fn Name.is_description(self) -> Bool {
         and word.folded.size > 1
         and not particles.has(word.folded))
   })
+}
+
+// It's one person's own name, and mentions nobody else.
+pub fn Name.is_proper(self) -> Bool {
+  not @is_description() and not @main_words.any(is_only_in_descriptions)
 }
 
 // In "The woman in grey" no word is a name by itself, and in "Dr Ann Lee" two are. "Young" is one

@@ -5,7 +5,7 @@ import ./guide { Guide }
 import ./handout { veil_for }
 import ./name { Name, common_parts, is_form_of, names_from, titles }
 import ./phrases { is_written_at }
-import ./secrets { are_told_together, is_new, is_told, is_told_as_a_name }
+import ./secrets { are_told_together, is_in_a_proper_name, is_new, is_told, is_told_as_a_name }
 import ./words { Word, folded, folded_words_in }
 
 // Wherever a later name is written out, all of it is hidden, even a title or a known surname.
@@ -77,7 +77,9 @@ pub proof fn a_word_of_a_name_is_hidden(
   require not is_told_as_a_name(part.folded, known_names(guide, meeting))
   require 0 <= at < words.size
   require words[at].folded == part.folded
-    or (part.folded.size >= 3 and is_form_of(words[at].folded, part.folded))
+    or (part.folded.size >= 3
+      and is_form_of(words[at].folded, part.folded)
+      and not is_in_a_proper_name(words[at].folded, known_names(guide, meeting)))
   require if words[at].is_lower_case {
     not is_everyday(part.folded, guide, meeting)
       and not is_everyday(words[at].folded, guide, meeting)

@@ -4,7 +4,7 @@ import ./phrases { marks_of_phrases }
 import ./words { Word, folded }
 
 pub spec fn is_new(name: Name, known: [Name]) -> Bool {
-  every other in known { not other.is_same_as(name) }
+  every other in known { not other.tells(name) }
 }
 
 // A known name has this word, outside any aside.
@@ -17,6 +17,12 @@ pub spec fn is_told(part: Str, known: [Name]) -> Bool {
 pub spec fn is_told_as_a_name(part: Str, known: [Name]) -> Bool {
   any name in known {
     any word in name.main_words { word.folded == part and not word.is_lower_case }
+  }
+}
+
+pub spec fn is_in_a_proper_name(part: Str, known: [Name]) -> Bool {
+  any name in known {
+    name.is_proper() and any word in name.main_words { word.folded == part }
   }
 }
 
@@ -34,7 +40,7 @@ pub fn new_names(names: [Name], known: [Name]) -> List<Name> {
 
   claim every name in result { names.has(name) }
 
-  names.filter(name => not known.any(other => other.is_same_as(name)))
+  names.filter(name => not known.any(other => other.tells(name)))
 }
 
 pub fn whole_phrases(later: [Name]) -> List<List<Text>> {
@@ -174,6 +180,22 @@ pub fn told_words(known: [Name], wholes: [List<Text>]) -> List<Word> {
   }
 
   known.flat_map(name => told_of(name, wholes))
+}
+
+// Returns the known names' words that might be mistaken for plurals.
+pub fn told_plurals(known: [Name]) -> Set<Text> {
+  claim every part in result { is_in_a_proper_name(part, known) }
+
+  var plurals = Set<Text>()
+  for name in known {
+    for word in name.main_words {
+      if word.folded.ends_with("s") and not word.is_lower_case and name.is_proper() {
+        plurals.add(word.folded)
+      }
+    }
+  }
+
+  plurals
 }
 
 // Returns as much of an early name as readers can be taken to know.

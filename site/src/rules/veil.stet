@@ -17,6 +17,7 @@ pub type Veil {
   phrases: List<List<Text>>,  // The later names of several words, with their pairs and compounds.
   parts: Set<Text>,           // The single words that would give one away.
   shared_parts: Set<Text>,    // Such words that are in a known name too.
+  told_plurals: Set<Text>,    // "Williams" is no secret if readers have met Mrs Williams.
   everyday_words: List<Text>,
 }
 
@@ -37,6 +38,7 @@ fn from_names(known: [Name], to_come: [Name], everyday_words: [Text]) -> Veil {
   }
 
   claim every part in result.everyday_words { everyday_words.has(part) or is_told(part, known) }
+  claim every part in result.told_plurals { secrets.is_in_a_proper_name(part, known) }
   claim every part in result.parts {
     any name in to_come { name.has_word(part) }
   }
@@ -65,6 +67,7 @@ fn from_names(known: [Name], to_come: [Name], everyday_words: [Text]) -> Veil {
     phrases: secrets.with_pairs(wholes + compounds, later, known),
     parts: untold_parts,
     shared_parts: Set.of(parts.filter(part => told_in_any_case.has(part))),
+    told_plurals: secrets.told_plurals(known),
     everyday_words: everyday_words + folded(told.filter(word => word.is_lower_case)),
   }
 }
@@ -159,6 +162,6 @@ fn Veil.is_part_with(self, word: Word, ending: Str) -> Bool {
 
 // A very short name has no plural, or "Ye" would hide "yes".
 fn Veil.is_a_use_of(self, word: Word, part: Str) -> Bool {
-  if word.folded != part and part.size < 3 { return false }
+  if word.folded != part and (part.size < 3 or @told_plurals.has(word.folded)) { return false }
   not (word.is_lower_case and (@everyday_words.has(part) or @everyday_words.has(word.folded)))
 }

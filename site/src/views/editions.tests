@@ -71,3 +71,15 @@ test "the table's rows and columns are named for their chapters and editions" {
     == ["Chapter", "Hardback", "Paperback", "Large print", "Audiobook"]
   expect tab.texts(css("#places tr:has(#place-0-6) > :first-child")) == ["6. Samphire"]
 }
+
+test "a later name in an edition's name is blanked, and pointed out" {
+  tab = open_tab("/")
+  tab.click("Editions")
+  tab.type("Name of edition 2", "Edmund cover")
+  expect on_sheet(tab, ".stretches dt")[1] == "——— cover"
+  tab.click("1 thing to check")
+  tab.click("“Edmund” isn’t known yet, so it’s blanked in the name of edition 2.")
+  expect tab.is_focused("Name of edition 2")
+  tab.click("Meeting 4")
+  expect on_sheet(tab, ".stretches dt")[1] == "Edmund cover"
+}

@@ -59,7 +59,7 @@ pub fn handout_for(guide: Guide, meeting: Int) -> Handout {
     veil_for(guide, meeting),
   )
   claim promises.describes_its_meeting(result, guide, meeting, veil_for(guide, meeting))
-  claim promises.guesses_no_place(result.stretches, guide, meeting)
+  claim promises.guesses_no_place(result.stretches, guide, meeting, veil_for(guide, meeting))
 
   compose(guide, meeting, veil_for(guide, meeting))
 }

@@ -171,11 +171,11 @@ pub spec fn describes_its_meeting(
 
 // Every edition is on the handout, with just the places that were entered for it. So a gap is never
 // filled in, and a place that's known is never left out.
-pub spec fn guesses_no_place(stretches: [Stretch], guide: Guide, meeting: Int) -> Bool {
+pub spec fn guesses_no_place(stretches: [Stretch], guide: Guide, meeting: Int, veil: Veil) -> Bool {
   meetings = guide.schedule.meetings
   read_before = if meeting == 0 { 0 } else { meetings[meeting - 1].bookmark }
   stretches.size == guide.editions.size and every index, edition in guide.editions {
-    stretches[index].edition == edition.name
+    stretches[index].edition == veil.over(edition.name).text
       and stretches[index].medium == edition.medium
       and stretches[index].start == edition.places[read_before]
       and stretches[index].stop == edition.places[meetings[meeting].bookmark]

@@ -26,8 +26,8 @@ It's written in Stet, whose pages are experimental, and has been tried only in C
 ## The rules that it keeps
 
 **Nothing pinned beyond the bookmark is on that meeting's handout, even a name.** Later notes and
-chapter titles are left out. If a later name is written in an earlier note, a chapter's title or a
-notice, it prints as ———, and the editor says so.
+chapter titles are left out. If a later name is written in an earlier note, a chapter's title, a
+notice or an edition's name, it prints as ———, and the editor says so.
 
 - That covers the whole name and each capitalised word of it, whatever their case or accents, but not
   an initial or a word such as "Mrs" by itself. A compound such as "O’Hara", "Jin-soo" or "de Winter"
@@ -48,7 +48,7 @@ notice, it prints as ———, and the editor says so.
   joins two words.
 - The page only knows the names that character notes give, as whole words. It can't spot a misspelling
   or a hint, or a name in a language that's written without spaces.
-- The book's title and author, the group's name and the editions' names print as they're written.
+- The book's title and author and the group's name print as they're written.
 
 **Moving a bookmark never loses or repeats a question.** Every meeting keeps at least one chapter, and
 the last bookmark stays at the end of the book.
@@ -74,8 +74,8 @@ The proofs are about calls that return. That making a handout doesn't panic is o
   one whose note was added last counts.
 - It has just the quotations on the meeting's own chapters, in order, each with its speaker's latest
   name at the bookmark. It has the meeting's own notice, and its last chapter's title.
-- All of those texts and names have been through the blanking.
 - Every edition is on it, with exactly the start and the stop that were entered, or a gap where none was.
+- All of those texts and names have been through the blanking.
 
 **Proved of blanking,** for any text ([name_promises.stet](site/src/rules/name_promises.stet), and
 `Veil.over`):

@@ -27,7 +27,7 @@ pub data Handout {
 
 // What to read in one edition. `stop` is where the next chapter begins, and not the page before,
 // since that would be a guess: a chapter may begin halfway down a page.
-pub data Stretch { edition: Text, medium: Medium, start: Place?, stop: Place? }
+pub data Stretch { edition: Veiled, medium: Medium, start: Place?, stop: Place? }
 
 // `earlier` is what readers knew at the last meeting, and `latest` is what they've learned since.
 pub data Portrait {
@@ -79,7 +79,7 @@ pub fn compose(guide: Guide, meeting: Int, veil: Veil) -> Handout {
     first_chapter: first,
     last_chapter: last,
     last_title: veil.over(guide.chapter_titles[last - 1]),
-    stretches: guide.editions.map(edition => stretch_in(edition, first, last)),
+    stretches: guide.editions.map(edition => stretch_in(edition, first, last, veil)),
     portraits: portraits_from(known, first, veil),
     quotations: quotations_from(known, first, veil),
     questions: questions_for(guide, meeting, veil),
@@ -88,9 +88,9 @@ pub fn compose(guide: Guide, meeting: Int, veil: Veil) -> Handout {
   }
 }
 
-fn stretch_in(edition: Edition, first: Int, last: Int) -> Stretch {
+fn stretch_in(edition: Edition, first: Int, last: Int, veil: Veil) -> Stretch {
   Stretch {
-    edition: edition.name,
+    edition: veil.over(edition.name),
     medium: edition.medium,
     start: edition.start_of(first),
     stop: edition.start_of(last + 1),

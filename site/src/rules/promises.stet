@@ -175,7 +175,7 @@ pub spec fn guesses_no_place(stretches: [Stretch], guide: Guide, meeting: Int, v
   meetings = guide.schedule.meetings
   read_before = if meeting == 0 { 0 } else { meetings[meeting - 1].bookmark }
   stretches.size == guide.editions.size and every index, edition in guide.editions {
-    stretches[index].edition == veil.over(edition.name).text
+    stretches[index].edition == veil.over(edition.name)
       and stretches[index].medium == edition.medium
       and stretches[index].start == edition.places[read_before]
       and stretches[index].stop == edition.places[meetings[meeting].bookmark]

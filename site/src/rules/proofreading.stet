@@ -11,6 +11,7 @@ pub type Concern =
   | out_of_order(edition: Int, chapter: Int)
   | name_in_notice(name: Text)
   | name_in_title(name: Text)
+  | name_in_edition(name: Text, edition: Int)
   | name_in_note(name: Text, note: Note)
   | name_in_description(name: Text, note: Note)
   | no_questions
@@ -41,6 +42,10 @@ fn name_concerns(guide: Guide, meeting: Int) -> List<Concern> {
   for name in veil.hidden_in(details.notice) { concerns.push(:name_in_notice(name)) }
   for name in veil.hidden_in(guide.chapter_titles[details.bookmark - 1]) {
     concerns.push(:name_in_title(name))
+  }
+
+  for index, edition in guide.editions {
+    for name in veil.hidden_in(edition.name) { concerns.push(:name_in_edition(name, index)) }
   }
 
   for note in guide.known_at(meeting) {

@@ -96,6 +96,7 @@ fn guide_with(text: Str, name: FullName) -> Guide {
   guide.pin(1, :question, text)
   guide.set_chapter_title(1, text)
   guide.describe_meeting(0, none, text)
+  guide.add_edition(text, :print)
   guide
 }
 
@@ -113,6 +114,7 @@ test "a later name, however it's built and written, is one blank with a warning 
   for printed in [
     handout.notice,
     handout.last_title,
+    handout.stretches[0].edition,
     lodger.latest[0],
     quotation.text,
     handout.questions[0].text,
@@ -124,6 +126,7 @@ test "a later name, however it's built and written, is one blank with a warning 
   expect name_concerns(guide, 0) == [
     :name_in_notice(written),
     :name_in_title(written),
+    :name_in_edition(written, 0),
     :name_in_note(written, guide.notes[1]),
     :name_in_note(written, guide.notes[2]),
     :name_in_note(written, guide.notes[3]),

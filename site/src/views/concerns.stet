@@ -38,6 +38,7 @@ fn describe(concern: Concern) -> Text {
     :out_of_order(edition, chapter) => "{place_name(edition, chapter)} is out of order."
     :name_in_notice(name) => blanked(name, "the notice")
     :name_in_title(name) => blanked(name, "the title of chapter {desk.handout.last_chapter}")
+    :name_in_edition(name, edition) => blanked(name, "the name of edition {edition + 1}")
     :name_in_note(name, note) => blanked(name, "a note on chapter {note.chapter}")
     :name_in_description(name, note) => "“{name}” is part of a later name, but prints because a name on chapter {note.chapter} has it."
     :no_questions => "This meeting has no questions."
@@ -61,6 +62,10 @@ fn attend_to(concern: Concern) {
       desk.show(:editions)
       Window.reveal_row("places", "{chapter}")
       Window.focus("place-{edition}-{chapter}")
+    }
+    :name_in_edition(_, edition) => {
+      desk.show(:editions)
+      Window.focus("edition-{edition}")
     }
     :name_in_notice(_) => {
       desk.show(:meetings)

@@ -48,7 +48,7 @@ view WhereToStop(handout: Handout) {
     <dl class="stretches">
       for index, stretch in handout.stretches key index {
         <div>
-          <dt>{wording.edition_name(stretch.edition)}</dt>
+          <dt>{wording.edition_name(stretch.edition.text)}</dt>
           <dd class="stop"><PlaceOrGap medium={stretch.medium} place={stretch.stop}/></dd>
           <dd class="start">"from " <PlaceOrGap medium={stretch.medium} place={stretch.start}/></dd>
         </div>

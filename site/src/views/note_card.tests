@@ -48,6 +48,15 @@ test "an empty note is never printed, and goes when it's left" {
   expect tab.count(css("#chapter-4 .note")) == 1
 }
 
+test "a character who was added and never written about isn't printed" {
+  tab = open_tab("/")
+  before = whole_sheet(tab)
+  tab.click("Add a character note to chapter 2")
+  tab.click("Someone new")
+  tab.reload()
+  expect whole_sheet(tab) == before
+}
+
 test "an edit and a deletion are each one step to undo" {
   tab = open_tab("/")
   before = questions(tab)

@@ -46,16 +46,16 @@ pub fn Guide.chapter_count(self) -> Size { @chapter_titles.size }
 
 pub fn Guide.meeting_count(self) -> Size { @schedule.meetings.size }
 
-// Returns the notes up to a meeting's bookmark, in reading order.
+// Returns the notes up to a meeting's bookmark, in reading order. An empty one tells nothing.
 pub fn Guide.known_at(self, meeting: Int) -> List<Note> {
   require 0 <= meeting < @meeting_count()
   claim is_in_reading_order(result)
   claim every note in result {
-    @notes.has(note) and note.chapter <= @schedule.bookmark(meeting)
+    @notes.has(note) and note.chapter <= @schedule.bookmark(meeting) and not note.is_blank()
   }
 
   claim every note in @notes {
-    if note.chapter <= @schedule.bookmark(meeting) { result.has(note) }
+    if note.chapter <= @schedule.bookmark(meeting) and not note.is_blank() { result.has(note) }
   }
 
   pinned_between(@notes, 1, @schedule.bookmark(meeting))

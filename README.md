@@ -69,9 +69,9 @@ The proofs are about calls that return. That making a handout doesn't panic is o
   bookmark.
 - Each question that isn't empty is on exactly one meeting's handout, once, with its own words and
   chapter. No other question is on any.
-- Everyone with a character note at or before the bookmark is on it once, and nobody else is. Each has
-  all of those notes, in order, and goes by the latest name in them. Of two names on one chapter, the
-  one whose note was added last counts.
+- Everyone with a character note at or before the bookmark is on it once, and nobody else is. A note
+  with no name and no text doesn't count. Each person has all of those notes, in order, and goes by the
+  latest name in them. Of two names on one chapter, the one whose note was added last counts.
 - It has just the quotations on the meeting's own chapters, in order, each with its speaker's latest
   name at the bookmark. It has the meeting's own notice, and its last chapter's title.
 - Every edition is on it, with exactly the start and the stop that were entered, or a gap where none was.

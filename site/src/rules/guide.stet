@@ -58,7 +58,7 @@ pub fn Guide.known_at(self, meeting: Int) -> List<Note> {
     if note.chapter <= @schedule.bookmark(meeting) and not note.is_blank() { result.has(note) }
   }
 
-  pinned_between(@notes, 1, @schedule.bookmark(meeting))
+  pinned_between(@notes, 1, @schedule.bookmark(meeting)).filter(note => not note.is_blank())
 }
 
 pub fn Guide.questions_at(self, meeting: Int) -> List<Note> {

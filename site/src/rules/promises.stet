@@ -3,7 +3,7 @@
 import ./cast { is_latest_name, latest_name, names_beyond }
 import ./guide { Guide }
 import ./handout { Handout, Portrait, Question, Quotation, Stretch, compose, handout_for, veil_for }
-import ./note { Note, Person }
+import ./note { Note, Person, pinned_between }
 import ./veil { Veil, Veiled }
 
 // Two guides that agree up to a meeting give it the same handout, whatever notes, chapter titles
@@ -39,6 +39,7 @@ pub proof fn later_names_only_make_the_veil(one: Guide, other: Guide, meeting: I
   bookmark = one.schedule.bookmark(meeting)
   filter_same(one.notes, note => note.chapter <= bookmark, note => 1 <= note.chapter <= bookmark)
   filter_same(other.notes, note => note.chapter <= bookmark, note => 1 <= note.chapter <= bookmark)
+  prove identical(pinned_between(one.notes, 1, bookmark), pinned_between(other.notes, 1, bookmark))
   prove identical(one.known_at(meeting), other.known_at(meeting))
   prove identical(one.questions_at(meeting), other.questions_at(meeting))
 }
@@ -83,7 +84,7 @@ pub spec fn invents_no_question(questions: [Question], guide: Guide, veil: Veil)
 }
 
 // Everyone whom readers have met has one portrait, and nobody else has any. `known_at` claims to
-// return just the notes at or before the bookmark, in reading order.
+// return just the notes at or before the bookmark that aren't empty, in reading order.
 pub spec fn portrays_everyone_met(
   portraits: [Portrait],
   guide: Guide,

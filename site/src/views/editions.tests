@@ -19,6 +19,14 @@ test "a page that's entered reaches the handout, and one that's cleared leaves a
   expect tab.texts(css(".edition .badge")) == ["1 gap", "2 gaps"]
 }
 
+test "a page that's typed is kept without Enter" {
+  tab = open_tab("/")
+  tab.click("Editions")
+  tab.type("Hardback, chapter 6", "101")
+  tab.reload()
+  expect stops(tab)[0] == "page 101"
+}
+
 test "a mistyped place is refused with a reason, and one that runs backward is marked" {
   tab = open_tab("/")
   tab.click("Editions")

@@ -45,6 +45,29 @@ test "on a phone a finger drags a ribbon, and every part of the editor fits" {
   }
 }
 
+test "what's typed in any field outlasts a reload, or turning the phone" {
+  set_time_limit(5m)
+  is_reloaded = each(true, false)
+  tab = open_tab("/")
+  for (section, field, text) in [
+    ("Notes", "Title of chapter 5", "Marsh Lights"),
+    ("Book", "Title", "Tides"),
+    ("Book", "Author", "A Lady"),
+    ("Book", "Library or group", "Mondays"),
+    ("Meetings", "Notice for meeting 1", "Upstairs"),
+    ("Editions", "Name of edition 2", "Folio"),
+    ("Editions", "Hardback, chapter 6", "101"),
+    ("Editions", "Audiobook, chapter 6", "3:07:05"),
+  ] {
+    tab.resize(844, 390)
+    tab.click(section)
+    tab.type(field, text)
+    if is_reloaded { tab.reload() } else { tab.resize(390, 844) }
+    tab.resize(844, 390)
+    expect (field, whole_sheet(tab).contains(text)) == (field, true)
+  }
+}
+
 test "nothing that's clicked or typed at random breaks the page" {
   set_time_limit(5m)
   open_tab("/").run_random_steps(150)

@@ -9,8 +9,8 @@ to an invented novel, *The Lamps of Saltmere*.
 - **Notes** pins character notes, quotations and questions to the chapter where a reader would first
   know them. A character note can give someone a new name from that chapter on, and **Characters**
   shows each person's story.
-- **Editions** takes the page or the time at which each chapter begins. **Meetings** and **Book**
-  have the dates, the cover and the chapters.
+- **Editions** takes the page or the time at which each chapter begins, which counts once you leave
+  its box or the page. **Meetings** and **Book** have the dates, the cover and the chapters.
 - **Print** one handout at a time, in ordinary or large type. The button above it lists any gaps and
   blanked names, and leads to each.
 - The guide is saved in this browser as you go, and changes can be undone until the page is reloaded.

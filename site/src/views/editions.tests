@@ -27,6 +27,22 @@ test "a page that's typed is kept without Enter" {
   expect stops(tab)[0] == "page 101"
 }
 
+test "a page that's being typed never goes to another edition, or over a pasted column" {
+  (tab, other) = (open_tab("/"), open_tab("/"))
+  tab.click("Editions")
+  other.click("Editions")
+  tab.type("Hardback, chapter 6", "101")
+  other.click("Remove Hardback")
+  tab.press("enter")
+  expect stops(tab) == ["page 117", "page 176", "3:13:35"]
+  expect tab.value("Paperback, chapter 6") == "117"
+
+  tab.type("Paperback, chapter 6", "1")
+  tab.paste("Paperback, chapter 6", "120\n140")
+  tab.reload()
+  expect stops(tab)[0] == "page 120"
+}
+
 test "a mistyped place is refused with a reason, and one that runs backward is marked" {
   tab = open_tab("/")
   tab.click("Editions")

@@ -13,6 +13,19 @@ import ../wording
 pub data Row { chapter: Int, name: Text }
 pub Row is fields.Fields
 
+// What's been typed in a field and not yet entered, with the edition as it then was.
+data Draft { index: Int, edition: Edition, chapter: Int, text: Text }
+
+var draft: Draft? = none
+
+// A field sends no change when the page is closed or printed.
+task enter_on_leaving {
+  loop {
+    await Window.wait_for(["pagehide", "visibilitychange", "beforeprint"])
+    enter_draft()
+  }
+}
+
 pub view PlaceTable() {
   live columns = columns_for(desk.guide.editions)
   live rows = rows_for(desk.guide)
@@ -71,14 +84,29 @@ view PlaceField(index: Int, edition: Edition, chapter: Int) {
     inputmode={if edition.medium == :print { "numeric" } else { "text" }}
     placeholder={if edition.medium == :print { "page" } else { "h:mm:ss" }}
     autocomplete="off"
-    value={place.map(known => edition.medium.write(known)) else ""}
-    on.change={enter(index, chapter, [value])}
+    value={typed_in(index, chapter) else place.map(known => edition.medium.write(known)) else ""}
+    on.input={@draft = Draft { index, edition, chapter, text: value }}
+    on.change={enter_draft()}
+    on.blur={enter_draft()}
     on.keydown.enter={
       _ = edition.medium.read_place(value) catch _ { return }
       if not is_end { Window.focus("place-{index}-{chapter + 1}") }
     }
     on.paste={paste(index, chapter, event)}
   />
+}
+
+fn typed_in(index: Int, chapter: Int) -> Text? {
+  if @draft?.index == index and @draft?.chapter == chapter { @draft?.text } else { none }
+}
+
+pub fn enter_draft() {
+  Draft { index, edition, chapter, text } = @draft.take() else return
+  if store.saved.editions.get(index) != edition {
+    return refuse("“{text}” wasn’t entered, since its edition was changed in another tab.")
+  }
+
+  enter(index, chapter, [text])
 }
 
 fn paste(index: Int, chapter: Int, pasted: TextEvent) {
@@ -101,6 +129,7 @@ fn enter(index: Int, chapter: Int, entries: [Text]) {
     return refuse("“{error.typed}” wasn’t entered. {edition.medium.hint}")
   }
 
+  @draft = none
   store.change(guide => {
     for offset, place in places { guide.set_start(index, chapter + offset, place) }
   })

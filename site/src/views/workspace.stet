@@ -3,6 +3,7 @@ import extra/panes { Pane, Panes }
 
 import ../state/desk
 import ./editor { Editor }
+import ./places
 import ./preview { Preview }
 
 const least_width = 400
@@ -13,16 +14,20 @@ const layout = [
 ]
 
 pub view Workspace() {
-  var window_width = Window.size().0
+  var is_wide = has_room_for_both()
 
   task follow_window {
     loop {
       await Window.wait_for(["resize"])
-      @window_width = Window.size().0
+      if has_room_for_both() == @is_wide { continue }
+
+      // The editor is about to be drawn afresh.
+      places.enter_draft()
+      @is_wide = not @is_wide
     }
   }
 
-  if @window_width > 2 * least_width {
+  if @is_wide {
     <main>
       <Panes panes={layout}>
         view pane(index) {
@@ -44,3 +49,5 @@ pub view Workspace() {
     </div>
   }
 }
+
+fn has_room_for_both() -> Bool { Window.size().0 > 2 * least_width }

@@ -72,6 +72,9 @@ The proofs are about calls that return. That making a handout doesn't panic is o
 - Everyone with a character note at or before the bookmark is on it once, and nobody else is. A note
   with no name and no text doesn't count. Each person has all of those notes, in order, and goes by the
   latest name in them. Of two names on one chapter, the one whose note was added last counts.
+- A person is marked "new", or has an "until now" name, just when that's so since the last meeting.
+- It has the right number, and the next meeting's date and bookmark. Only a handout that reaches the
+  last chapter has no next meeting.
 - It has just the quotations on the meeting's own chapters, in order, each with its speaker's latest
   name at the bookmark. It has the meeting's own notice, and its last chapter's title.
 - Every edition is on it, with exactly the start and the stop that were entered, or a gap where none was.
@@ -104,7 +107,7 @@ warnings. The words such as "Mrs" are a fixed list, in [name.stet](site/src/rule
   and inserting it leaves each stop as it was or makes it a gap.
 - Entering a page changes no other page, and adding, revising or deleting a note changes no other note.
 
-**The rest is only tested:** when a character is marked "new" or "until now", reading and writing pages
+**The rest is only tested:** the order of a handout's questions, reading and writing pages
 and times, the list of things to check, and all that the page draws and does. That includes which
 meeting, chapter or edition a control acts on, and dragging, saving, Undo and printing.
 

@@ -108,16 +108,19 @@ pub spec fn has_each_person_once(portraits: [Portrait], known: [Note]) -> Bool {
 // before the meeting's first chapter are set apart from the rest.
 pub spec fn is_true_to(portrait: Portrait, known: [Note], first: Int, veil: Veil) -> Bool {
   notes = known.filter(note => note.person() == portrait.person)
+  earlier = notes.filter(note => note.chapter < first)
+  has_former_name = if latest_name(earlier, portrait.person)
+      == latest_name(known, portrait.person) {
+    portrait.former_name is none
+  } else {
+    goes_by_latest_name(portrait.former_name, portrait.person, earlier, veil)
+  }
+
   goes_by_latest_name(portrait.name, portrait.person, known, veil)
-    and tells_all_of(portrait.earlier, notes.filter(note => note.chapter < first), veil)
+    and has_former_name
+    and portrait.is_newcomer == (first > 1 and earlier.is_empty())
+    and tells_all_of(portrait.earlier, earlier, veil)
     and tells_all_of(portrait.latest, notes.filter(note => note.chapter >= first), veil)
-    and (portrait.former_name is none
-      or goes_by_latest_name(
-        portrait.former_name,
-        portrait.person,
-        notes.filter(note => note.chapter < first),
-        veil,
-      ))
 }
 
 spec fn goes_by_latest_name(shown: Veiled?, person: Person, notes: [Note], veil: Veil) -> Bool {
@@ -162,7 +165,12 @@ pub spec fn describes_its_meeting(
   veil: Veil,
 ) -> Bool {
   details = guide.schedule.meetings[meeting]
+  next = guide.schedule.meetings.get(meeting + 1)
   handout.cover == guide.cover
+    and handout.number == meeting + 1
+    and handout.meeting_count == guide.schedule.meetings.size
+    and handout.next?.date == next?.date
+    and handout.next?.last_chapter == next?.bookmark
     and handout.date == details.date
     and handout.notice == veil.over(details.notice)
     and handout.first_chapter == guide.schedule.first_chapter(meeting)

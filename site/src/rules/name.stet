@@ -1,6 +1,7 @@
 // How a character's name is built, and so which pieces of it would give it away.
 import unicode
 
+import ./phrases { is_written_at }
 import ./words { Word, folded, words_of }
 
 pub const titles: List<Text> = [
@@ -82,6 +83,10 @@ fn begins_an_aside(mark: Char) -> Bool {
 
 // Whether readers who know this name know the other one too.
 pub fn Name.tells(self, other: Name) -> Bool {
+  claim if result {
+    is_written_at(@words, 0, folded(other.words)) or is_written_at(@words, 1, folded(other.words))
+  }
+
   (are_alike(@words, other.words) and are_alike(@main_words, other.main_words))
     or @is_long_for(other)
 }
@@ -96,6 +101,8 @@ fn Name.is_long_for(self, other: Name) -> Bool {
 }
 
 pub fn are_alike(words: [Word], others: [Word]) -> Bool {
+  claim result == (folded(words) == folded(others))
+
   words.size == others.size and every at in 0..words.size { words[at].folded == others[at].folded }
 }
 

@@ -39,12 +39,22 @@ pub fn Note.person(self) -> Person? {
 
 // Returns the name that this note gives its character, if it gives one.
 pub fn Note.given_name(self) -> Text? {
+  claim (result is not none) == (@subject is :character(_, typed) and unicode.trim(typed) != "")
+  claim if result is some(given) {
+    @subject is :character(_, typed) and given == unicode.trim(typed)
+  }
+
   :character(_, name) = @subject else return none
   trimmed = unicode.trim(name)
   if trimmed.is_empty() { none } else { trimmed }
 }
 
-pub fn Note.is_blank(self) -> Bool { not @has_text() and @given_name() is none }
+pub fn Note.is_blank(self) -> Bool {
+  // A blank note is left off handouts and thrown away, so nothing may be written in it.
+  claim if result { @text.is_blank() and @given_name() is none }
+
+  not @has_text() and @given_name() is none
+}
 
 // Returns the note as it is once the chapters from `first` on have had `change` added to them.
 pub fn Note.renumbered(self, first: Int, change: Int) -> Note {

@@ -101,11 +101,13 @@ warnings. The words such as "Mrs" are a fixed list, in [name.stet](site/src/rule
 [renumbering.stet](site/src/rules/renumbering.stet)):
 
 - None leaves a meeting without a chapter, or a note outside the book.
-- Moving a bookmark, or splitting or removing a meeting, changes no note and no page.
+- Moving a bookmark, or splitting or removing a meeting, changes no note and no page. The other meetings
+  keep their dates, notices and bookmarks, except that the last one always ends the book.
 - When a chapter is inserted or removed, every other chapter keeps its title, notes, pages and
   meeting, so no meeting learns of a note sooner or later than it did. A new chapter's pages are gaps,
   and inserting it leaves each stop as it was or makes it a gap.
 - Entering a page changes no other page, and adding, revising or deleting a note changes no other note.
+  Removing an edition leaves the others as they were.
 
 **The rest is only tested:** the order of a handout's questions, reading and writing pages
 and times, the list of things to check, and all that the page draws and does. That includes which

@@ -5,7 +5,7 @@ import time
 import ./edition { Edition, Medium, Place }
 import ./note { Note, Person, Subject, is_in_reading_order, pinned_between }
 import ./renumbering { has_extra_chapter, notes_keep_their_meetings, stops_stay_or_become_gaps }
-import ./schedule { Schedule }
+import ./schedule { Schedule, is_split_at, lacks_only }
 
 // What every reader knows before they open the book.
 pub data Cover { title: Text = "", author: Text = "", group: Text = "" }
@@ -157,7 +157,12 @@ pub fn Guide.add_edition(edit self, name: Str, medium: Medium) {
 
 pub fn Guide.rename_edition(edit self, edition: Int, name: Str) { @editions[edition].name = name }
 
-pub fn Guide.remove_edition(edit self, edition: Int) { _ = @editions.remove(edition) }
+pub fn Guide.remove_edition(edit self, edition: Int) {
+  require 0 <= edition < @editions.size
+  claim identical(@editions[..], (old @editions)[..edition] + (old @editions)[edition + 1..])
+
+  _ = @editions.remove(edition)
+}
 
 pub fn Guide.set_start(edit self, edition: Int, chapter: Int, place: Place?) {
   // No other place is worked out from this one, in its own edition or another.
@@ -179,12 +184,17 @@ pub fn Guide.move_bookmark(edit self, meeting: Int, chapter: Int) {
     @schedule.bookmark(meeting) == chapter
   }
 
+  claim @meeting_count() == old @meeting_count() and every other, was in old @schedule.meetings {
+    other == meeting or @schedule.meetings[other] == was
+  }
+
   @schedule.move_bookmark(meeting, chapter)
 }
 
 pub fn Guide.split_meeting(edit self, meeting: Int) {
   claim identical(self, Guide { ..old self, schedule: @schedule })
   claim @meeting_count() == old @meeting_count() + 1
+  claim is_split_at(@schedule.meetings, old @schedule.meetings, meeting)
 
   @schedule.split(meeting)
 }
@@ -192,6 +202,7 @@ pub fn Guide.split_meeting(edit self, meeting: Int) {
 pub fn Guide.cancel_meeting(edit self, meeting: Int) {
   claim identical(self, Guide { ..old self, schedule: @schedule })
   claim @meeting_count() == old @meeting_count() - 1
+  claim lacks_only(@schedule.meetings, old @schedule.meetings, meeting)
 
   @schedule.cancel(meeting)
 }

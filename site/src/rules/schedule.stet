@@ -92,20 +92,45 @@ pub fn Schedule.has_spare_chapter(self, meeting: Int) -> Bool {
 pub fn Schedule.split(edit self, meeting: Int) {
   require 0 <= meeting < @meetings.size and @has_spare_chapter(meeting)
   claim @meetings.size == old @meetings.size + 1 and @last_chapter() == old @last_chapter()
+  claim is_split_at(@meetings, old @meetings, meeting)
 
   (first, last) = (@first_chapter(meeting), @bookmark(meeting))
   @meetings[meeting].bookmark = first + (last - first) / 2
   @meetings.insert(meeting + 1, Meeting { bookmark: last })
 }
 
+// Every meeting keeps its date and notice, and all but the one that's split keep their bookmarks.
+pub spec fn is_split_at(now: [Meeting], before: [Meeting], meeting: Int) -> Bool {
+  now.size == before.size + 1 and every index, was in before {
+    if index == meeting {
+      now[index].date == was.date
+        and now[index].notice == was.notice
+        and now[index + 1] == Meeting { bookmark: was.bookmark }
+    } else {
+      now[index + Int(index > meeting)] == was
+    }
+  }
+}
+
 // The meeting's chapters go to the next one, or to the one before if there's no next.
 pub fn Schedule.cancel(edit self, meeting: Int) {
   require 0 <= meeting < @meetings.size and @meetings.size > 1
   claim @meetings.size == old @meetings.size - 1 and @last_chapter() == old @last_chapter()
+  claim lacks_only(@meetings, old @meetings, meeting)
 
   end = @last_chapter()
   _ = @meetings.remove(meeting)
   @meetings[@meetings.size - 1].bookmark = end
+}
+
+// The other meetings keep their dates and notices, and all but the last keep their bookmarks.
+pub spec fn lacks_only(now: [Meeting], before: [Meeting], meeting: Int) -> Bool {
+  now.size == before.size - 1 and every index, kept in now {
+    was = before[index + Int(index >= meeting)]
+    kept.date == was.date
+      and kept.notice == was.notice
+      and (kept.bookmark == was.bookmark or index == now.size - 1)
+  }
 }
 
 // Gives a meeting one chapter more or one fewer, and the later meetings as many as they had.

@@ -1,5 +1,8 @@
 import json
 
+import ./handout { handout_for }
+import ./proofreading { concerns_for }
+
 fn small_guide() -> Guide {
   var guide = Guide(Cover { title: "Tides" }, 4, 2)
   guide.pin(3, :character(guide.newcomer(), "Ann"), "Rows the ferry.")
@@ -52,4 +55,48 @@ test "a chapter that's inserted anywhere can be removed again, leaving the guide
   expect guide.why_chapter_stays(chapter) is none
   guide.remove_chapter(chapter)
   expect guide == small_guide()
+}
+
+type Edit =
+  | pin(Subject, Text)
+  | unpin
+  | retitle(Text)
+  | insert_chapter
+  | remove_chapter
+  | add_edition(Text, Medium)
+  | set_start(u32?)
+  | move_bookmark(u8)
+  | split_meeting
+  | cancel_meeting
+  | describe(time.Date?, Text)
+
+// Makes an edit if the page would offer it. `at` picks the chapter, meeting or note.
+fn apply(edit guide: Guide, change: Edit, at: Int) {
+  (chapter, meeting) = (at % guide.chapter_count() + 1, at % guide.meeting_count())
+  match change {
+    :pin(subject, text) => guide.pin(chapter, subject, text)
+    :unpin => guide.unpin(at % 8)
+    :retitle(title) => guide.set_chapter_title(chapter, title)
+    :insert_chapter => guide.insert_chapter(at % (guide.chapter_count() + 1) + 1)
+    :remove_chapter => if guide.why_chapter_stays(chapter) is none { guide.remove_chapter(chapter) }
+    :add_edition(name, medium) => guide.add_edition(name, medium)
+    :set_start(place) => guide.set_start(0, chapter, place.map(known => Place(known)))
+    :move_bookmark(to) => guide.move_bookmark(meeting, to)
+    :split_meeting => if guide.schedule.has_spare_chapter(meeting) { guide.split_meeting(meeting) }
+    :cancel_meeting => if guide.meeting_count() > 1 { guide.cancel_meeting(meeting) }
+    :describe(date, notice) => guide.describe_meeting(meeting, date, notice)
+  }
+}
+
+test "after any edits, a guide reads back as it was saved, and has all of its handouts" (
+  edits: List<(Edit, u8)>,
+) {
+  var guide = small_guide()
+  for (change, at) in edits { apply(edit guide, change, at) }
+  expect json.try_decode<Guide>(json.encode(guide)) == guide
+  for meeting in 0..guide.meeting_count() {
+    chapters = handout_for(guide, meeting).questions.map(question => question.chapter)
+    expect chapters == chapters.sorted()
+    expect concerns_for(guide, meeting).has(:no_questions) == chapters.is_empty()
+  }
 }

@@ -203,3 +203,8 @@ test "a later name is still a secret when it's shortened to words that readers k
   expect between("Nell Garrity", "Thorne, Nell", "Nell Thorne") == "———"
   expect between("Mrs Ann Pell", "Mrs Judith Pell", "Mrs Pell") == "Mrs Pell"
 }
+
+test "a passage that's pasted in as a name doesn't hang the editor" {
+  passage = each("the tide rose ", "Edmund Thorne ", "-11-11-11").repeat(1000)
+  expect between("", "Judith {passage}", "Is it Judith?") == "Is it ———?"
+}

@@ -99,6 +99,9 @@ pub fn with_pairs(phrases: [List<Text>], later: [Name], known: [Name]) -> List<L
     phrases.has(phrase) or any name in later { name.has_phrase(phrase) }
   }
 
+  // However long a name is, it adds only so much to the work of blanking a text.
+  claim result.size <= phrases.size + 150 * later.size
+
   var secrets: List<List<Text>> = copy phrases
   for name in later {
     for first in name.words {

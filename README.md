@@ -87,8 +87,8 @@ The proofs are about calls that return. That making a handout doesn't panic is o
   longer form of it that begins with a title.
 - So is each capitalised word of it, or that word's plural, with the exceptions above. So is each of
   its compounds, unless readers know every word of that.
-- So is the name when it's shortened to two such words, or to its title and one, unless one known name
-  has both.
+- So is a name of up to twelve words when it's shortened to two such words, or to its title and one,
+  unless one known name has both.
 - No word is blanked unless it's a word of a later name, or the plural of one. The others print as
   they were written.
 

@@ -32,6 +32,7 @@ pub type Name {
   pub readonly words: List<Word>,
   pub readonly main_words: List<Word>,
   pub readonly compounds: List<List<Text>> = [],
+  lacks_capitals: Bool,
 }
   claim every word in @main_words { @words.has(word) }
   claim every compound in @compounds {
@@ -45,7 +46,7 @@ pub fn Name.new(text: Str) -> Name {
 
   words = words_of(text)
   main_words = outside_asides(words, text)
-  var name = Name { words, main_words }
+  var name = Name { words, main_words, lacks_capitals: lack_capitals(main_words) }
   name.compounds = name.find_compounds()
   name
 }
@@ -150,18 +151,22 @@ pub fn Name.is_given_away_by(self, word: Word) -> Bool {
   not common_parts.has(word.folded) or @words.last() == word or @main_words.last() == word
 }
 
+fn Name.may_lack_its_capital(self, word: Word) -> Bool {
+  @lacks_capitals and @main_words.has(word) and not particles.has(word.folded)
+}
+
 // "Edmund thorne" can't be told from "Old woman", so both are taken for names. A word such as
 // "the", or a possessive, shows that the lower case is meant.
-fn Name.may_lack_its_capital(self, word: Word) -> Bool {
-  @main_words.has(word)
-    and @main_words[@main_words.size - 1].is_lower_case
-    and not particles.has(word.folded)
-    and not @main_words.any(is_only_in_descriptions)
+fn lack_capitals(words: [Word]) -> Bool {
+  words.last() is some(last) and last.is_lower_case and not words.any(is_only_in_descriptions)
 }
 
 fn is_only_in_descriptions(word: Word) -> Bool {
   word.folded is "a" | "s" or (small_words.has(word.folded) and not particles.has(word.folded))
 }
+
+// Only these are paired, or a passage that's pasted in as a name would hang the page.
+pub fn Name.first_dozen(self) -> [Word] { @words[..min(@words.size, 12)] }
 
 // "Mrs Nell Thorne" may be shortened to "Mrs Thorne", and "Thorne, Nell" be written "Nell Thorne".
 pub fn Name.may_be_shortened_to(self, first: Word, second: Word) -> Bool {

@@ -51,7 +51,8 @@ pub proof fn a_shortened_name_is_hidden(
   words: [Word],
   start: Int,
 ) {
-  require is_to_come(name, guide, meeting) and name.words.has(first) and first.start < second.start
+  require is_to_come(name, guide, meeting) and first.start < second.start
+  require name.words.size <= 12 and name.words.has(first)
   require (identifies(first, name) or titles.has(first.folded)) and identifies(second, name)
   require not are_told_together(first.folded, second.folded, known_names(guide, meeting))
   require is_written_at(words, start, [first.folded, second.folded])

@@ -103,29 +103,63 @@ pub fn with_pairs(phrases: [List<Text>], later: [Name], known: [Name]) -> List<L
   claim result.size <= phrases.size + 150 * later.size
 
   var secrets: List<List<Text>> = copy phrases
-  for name in later {
-    for first in name.words {
-      for second in name.words {
-        if name.may_be_shortened_to(first, second) and not is_known_pair(first, second, known) {
-          secrets.push([first.folded, second.folded])
-        }
-      }
-    }
+  for done, name in later {
+    invariant secrets.size <= phrases.size + 150 * done
+
+    secrets += pairs_of(name, known)
   }
 
   secrets
 }
 
+fn pairs_of(name: Name, known: [Name]) -> List<List<Text>> {
+  claim has_pairs_of(result, name, known) and result.size <= 150
+  claim every phrase in result { name.has_phrase(phrase) }
+
+  var pairs = List<List<Text>>()
+  words = name.first_dozen()
+  for row, first in words {
+    invariant pairs.size <= 12 * row
+    invariant every done in 0..row {
+      every second in words { has_pair(pairs, words[done], second, name, known) }
+    }
+
+    for column, second in words {
+      invariant pairs.size <= 12 * row + column
+      invariant every done in 0..row {
+        every other in words { has_pair(pairs, words[done], other, name, known) }
+      }
+
+      invariant every done in 0..column { has_pair(pairs, first, words[done], name, known) }
+
+      if name.may_be_shortened_to(first, second) and not is_known_pair(first, second, known) {
+        pairs.push([first.folded, second.folded])
+      }
+    }
+  }
+
+  pairs
+}
+
 pub spec fn has_pairs_of(phrases: [List<Text>], name: Name, known: [Name]) -> Bool {
   opaque
 
-  every first in name.words {
-    every second in name.words {
-      not name.may_be_shortened_to(first, second)
-        or are_told_together(first.folded, second.folded, known)
-        or phrases.has([first.folded, second.folded])
-    }
+  every first in name.first_dozen() {
+    every second in name.first_dozen() { has_pair(phrases, first, second, name, known) }
   }
+}
+
+// The two words are among the phrases, if they need to be.
+spec fn has_pair(
+  phrases: [List<Text>],
+  first: Word,
+  second: Word,
+  name: Name,
+  known: [Name],
+) -> Bool {
+  not name.may_be_shortened_to(first, second)
+    or are_told_together(first.folded, second.folded, known)
+    or phrases.has([first.folded, second.folded])
 }
 
 fn is_known_pair(first: Word, second: Word, known: [Name]) -> Bool {

@@ -23,6 +23,21 @@ It's written in Stet, whose pages are experimental, and has been tried only in C
     stet prove
     stet release        # writes the site to site/dist
 
+## Open questions for the owner
+
+The spec allows no later name on a handout. In these cases the page can't tell a spoiler from something
+that readers know.
+
+- **Should the book's title, its author and the group's name be blanked too?** They print as they're
+  written, with no warning, since *Rebecca* is on the cover and "Thorne Library" is over the door.
+- **Should a word print once any known name has it?** It does, so Nell Garrity keeps her "Nell". But so
+  "Lodger Edmund" lets "Edmund" print, and "Young Tom" a later Edmund's "Mr Young". Only the note says
+  so. The alternative is to blank such a word until the librarian allows it.
+- **Should near misses be caught?** "Edmund1", "OHara", a name that's hyphenated across two lines, and
+  "Thorne" when only "The Thornes" is pinned all print. A looser match would blank innocent words too.
+- **Should she be able to overrule one blank?** While a Will is to come, "Will Nell stay?" prints as
+  "——— Nell stay?". She's warned, and has to reword it.
+
 ## The rules that it keeps
 
 **Nothing pinned beyond the bookmark is on that meeting's handout, even a name.** Later notes and
@@ -83,8 +98,8 @@ The proofs are about calls that return. That making a handout doesn't panic is o
 **Proved of blanking,** for any text ([name_promises.stet](site/src/rules/name_promises.stet), and
 `Veil.over`):
 
-- A later name that's written out is blanked whole, unless readers already know that same name, or a
-  longer form of it that begins with a title.
+- A later name that's written out is blanked whole, unless a known name has all of it, from its first
+  or second word on. Which of those names count as known is only tested.
 - So is each capitalised word of it, or that word's plural, with the exceptions above. So is each of
   its compounds, unless readers know every word of that.
 - So is a name of up to twelve words when it's shortened to two such words, or to its title and one,
@@ -94,8 +109,9 @@ The proofs are about calls that return. That making a handout doesn't panic is o
 
 Those proofs start from words. **Splitting a text into words, ignoring their case and accents, and
 finding a name's compounds and asides are only tested,** by examples and on generated names with
-titles, apostrophes, hyphens and particles. So are that the exceptions do print, and the editor's
-warnings. The words such as "Mrs" are a fixed list, in [name.stet](site/src/rules/name.stet).
+titles, apostrophes, hyphens and particles. So are telling a description from a proper name, blanking a
+name that was typed without its capitals, that the exceptions do print, and the editor's warnings.
+The words such as "Mrs" are a fixed list, in [name.stet](site/src/rules/name.stet).
 
 **Proved of edits** ([guide.stet](site/src/rules/guide.stet) and
 [renumbering.stet](site/src/rules/renumbering.stet)):

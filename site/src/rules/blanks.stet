@@ -19,6 +19,7 @@ pub fn spans_of(words: [Word], marks: [Bool]) -> List<(Size, Size)> {
       if marks[at] { is_covered(words[at], spans) }
     }
 
+    // The words that aren't marked are left alone.
     invariant every at in 0..index { marks[at] or is_clear(words[at], spans) }
     invariant every span in spans { index > 0 and span.0 < span.1 <= words[index - 1].end }
     invariant if index > 0 and marks[index - 1] {

@@ -37,8 +37,6 @@ pub proof fn later_names_only_make_the_veil(one: Guide, other: Guide, meeting: I
   prove identical(one.schedule.meetings[meeting], other.schedule.meetings[meeting])
 
   bookmark = one.schedule.bookmark(meeting)
-  filter_same(one.notes, note => note.chapter <= bookmark, note => 1 <= note.chapter <= bookmark)
-  filter_same(other.notes, note => note.chapter <= bookmark, note => 1 <= note.chapter <= bookmark)
   prove identical(pinned_between(one.notes, 1, bookmark), pinned_between(other.notes, 1, bookmark))
   prove identical(one.known_at(meeting), other.known_at(meeting))
   prove identical(one.questions_at(meeting), other.questions_at(meeting))

@@ -105,8 +105,12 @@ pub fn with_pairs(phrases: [List<Text>], later: [Name], known: [Name]) -> List<L
   var secrets: List<List<Text>> = copy phrases
   for done, name in later {
     invariant secrets.size <= phrases.size + 150 * done
+    invariant every at in 0..done { has_pairs_of(secrets, later[at], known) }
 
     secrets += pairs_of(name, known)
+
+    // This step keeps the proof quick.
+    prove has_pairs_of(secrets, name, known)
   }
 
   secrets
@@ -119,7 +123,6 @@ fn pairs_of(name: Name, known: [Name]) -> List<List<Text>> {
   var pairs = List<List<Text>>()
   words = name.first_dozen()
   for row, first in words {
-    invariant pairs.size <= 12 * row
     invariant every done in 0..row {
       every second in words { has_pair(pairs, words[done], second, name, known) }
     }
@@ -129,8 +132,6 @@ fn pairs_of(name: Name, known: [Name]) -> List<List<Text>> {
       invariant every done in 0..row {
         every other in words { has_pair(pairs, words[done], other, name, known) }
       }
-
-      invariant every done in 0..column { has_pair(pairs, first, words[done], name, known) }
 
       if name.may_be_shortened_to(first, second) and not is_known_pair(first, second, known) {
         pairs.push([first.folded, second.folded])

@@ -1,13 +1,9 @@
-import test_tabs { BrowserTab, css, open_tab }
+import test_tabs { css, open_tab }
 
+import ../opening { open_file }
 import ../reading { bookmarks, on_sheet, whole_sheet }
 
 with test_tabs
-
-fn open_file(tab: BrowserTab, name: Str, text: Str) {
-  tab.add_file(name, "application/json", text.bytes)
-  tab.type(css("input[type=file]"), name)
-}
 
 test "a new guide starts empty and says what it lacks, and Undo brings back the old one" {
   tab = open_tab("/")

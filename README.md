@@ -15,6 +15,7 @@ to an invented novel, *The Lamps of Saltmere*.
   blanked names, and leads to each.
 - The guide is saved in this browser as you go, and changes can be undone until the page is reloaded.
   The page holds one guide, so use **Download** and **Open** to keep several.
+- If a saved guide can't be read, a warning offers to download its text, exactly as it was stored.
 
 It's written in Stet, whose pages are experimental, and has been tried only in Chromium.
 
@@ -72,6 +73,10 @@ the last bookmark stays at the end of the book.
 where the next chapter begins, since the page before might not be the right one. A time needs hours,
 minutes and seconds, since 12:30 could mean two things.
 
+**While an unreadable guide is kept, the page says so and she can download it.** Each such text has its
+own warning, which stays through edits, reloads and opening another guide, until she discards that text
+and confirms it. Downloading discards nothing, and Undo doesn't bring back what was discarded.
+
 ## What's proved, and what's only tested
 
 The proofs are about calls that return. That making a handout doesn't panic is only tested.
@@ -124,6 +129,9 @@ The words such as "Mrs" are a fixed list, in [name.stet](site/src/rules/name.ste
   and inserting it leaves each stop as it was or makes it a gap.
 - Entering a page changes no other page, and adding, revising or deleting a note changes no other note.
   Removing an edition leaves the others as they were.
+
+**Proved of the page:** it runs the code that discards an unreadable guide only after she has confirmed.
+That the right text goes, and that the others stay on offer, is only tested.
 
 **The rest is only tested:** the order of a handout's questions, reading and writing pages
 and times, the list of things to check, and all that the page draws and does. That includes which

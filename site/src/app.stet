@@ -4,11 +4,15 @@ import widgets/toasts
 import widgets/tooltips
 
 import ./state/desk
+import ./state/rescue
 import ./state/store
 import ./views/fore_edge { ForeEdge }
 import ./views/sheet { Sheet }
 import ./views/top_bar { TopBar }
+import ./views/unread_guides { UnreadGuides }
 import ./views/workspace { Workspace }
+
+claim before rescue.erase(_) { dialog.confirm returned true }
 
 type Shortcut = undo | redo
 
@@ -22,11 +26,7 @@ view Page() {
 
   <div class="app" on.keydown={if @listener.press(event, commands) is some(id) { run(id) }}>
     <TopBar/>
-    if store.is_unreadable {
-      <p class="alert warning" role="alert">
-        "The guide that was saved in this browser can’t be read, so this is the sample. If you downloaded a copy, open that."
-      </p>
-    }
+    <UnreadGuides/>
     <ForeEdge/>
     <Workspace/>
     <div class="paper">

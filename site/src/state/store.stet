@@ -1,9 +1,12 @@
 // The guide as it's saved in this browser, and its history for Undo.
+import json
 import storage
 import extra/undo { History }
 
 import ../rules/guide { Guide }
 import ../sample { sample_guide }
+
+pub const guide_key = "guide"
 
 var history = History<Guide>.new(max_steps: 200)
 
@@ -11,7 +14,7 @@ var history = History<Guide>.new(max_steps: 200)
 var last_field = ""
 
 live slot =
-  storage.slot("guide", sample_guide(), area: :unsent, on.outside_change: forget_history())
+  storage.slot(guide_key, sample_guide(), area: :unsent, on.outside_change: forget_history())
 
 pub live saved = @slot.value
 pub live is_unreadable = @slot.is_unreadable
@@ -24,6 +27,16 @@ pub fn change(make_change: pure fn(edit Guide), field: Str = "") {
   if @saved == before { return }
   if field.is_empty() or field != @last_field { @history.record(before) }
   @last_field = field
+}
+
+// A slot that has failed to save stops following what's stored, so then we look for ourselves.
+pub fn holds_unreadable_text() -> Bool {
+  if not @slot.has_failed { return @is_unreadable }
+  Storage.get(:unsent, guide_key) is some(text) and json.try_decode<Guide>(text) is none
+}
+
+pub fn save_if_missing() {
+  if Storage.get(:unsent, guide_key) is none { @slot.set(copy @saved) }
 }
 
 pub fn end_step() { @last_field = "" }

@@ -24,21 +24,6 @@ It's written in Stet, whose pages are experimental, and has been tried only in C
     stet prove
     stet release        # writes the site to site/dist
 
-## Open questions for the owner
-
-The spec allows no later name on a handout. In these cases the page can't tell a spoiler from something
-that readers know.
-
-- **Should the book's title, its author and the group's name be blanked too?** They print as they're
-  written, with no warning, since *Rebecca* is on the cover and "Thorne Library" is over the door.
-- **Should a word print once any known name has it?** It does, so Nell Garrity keeps her "Nell". But so
-  "Lodger Edmund" lets "Edmund" print, and "Young Tom" a later Edmund's "Mr Young". Only the note says
-  so. The alternative is to blank such a word until the librarian allows it.
-- **Should near misses be caught?** "Edmund1", "OHara", a name that's hyphenated across two lines, and
-  "Thorne" when only "The Thornes" is pinned all print. A looser match would blank innocent words too.
-- **Should she be able to overrule one blank?** While a Will is to come, "Will Nell stay?" prints as
-  "——— Nell stay?". She's warned, and has to reword it.
-
 ## The rules that it keeps
 
 **Nothing pinned beyond the bookmark is on that meeting's handout, even a name.** Later notes and
@@ -62,9 +47,20 @@ notice or an edition's name, it prints as ———, and the editor says so.
 - An aside in a name makes nothing known, so "The lodger (Edmund)" prints as "The lodger (———)". An
   aside is in brackets, or follows any mark but a full stop, a quotation mark, "&" or a hyphen that
   joins two words.
-- The page only knows the names that character notes give, as whole words. It can't spot a misspelling
-  or a hint, or a name in a language that's written without spaces.
-- The book's title and author and the group's name print as they're written.
+
+**She can overrule a blank,** since the page can't tell "Will Nell stay?" from a spoiler. Each blank is
+listed under its text in the editor, with the words around it and **Print it here**. A chapter's title
+has blanks only while a meeting stops there, since it isn't printed otherwise.
+
+- That allows just those words, at that place in that text, on every handout that prints it. It makes
+  nothing known, so the same words are blanked anywhere else, even in the same sentence.
+- A later name of two words or more that's written out whole can't be allowed. It's blanked whole, even
+  if some of its words were allowed before it was pinned. A word that only shares its blank, as "Will"
+  does in "Will May Archer stay?", can be allowed by itself.
+- What she has allowed stays in the list, with **Take it back**. Each of the two is one step for Undo.
+- Any change to a text takes back what was allowed in that text, and no other edit does. A character
+  note's name and its words are two texts. No edit passes what she allowed to other words or another text.
+- What's allowed is saved and downloaded with the guide. Older guides open with nothing allowed.
 
 **Moving a bookmark never loses or repeats a question.** Every meeting keeps at least one chapter, and
 the last bookmark stays at the end of the book.
@@ -76,6 +72,20 @@ minutes and seconds, since 12:30 could mean two things.
 **While an unreadable guide is kept, the page says so and she can download it.** Each such text has its
 own warning, which stays through edits, reloads and opening another guide, until she discards that text
 and confirms it. Downloading discards nothing, and Undo doesn't bring back what was discarded.
+
+## Limits
+
+- The book's title, its author and the group's name print as they're written, with no warning. Readers
+  see them before they begin.
+- A word of a known name prints although a later name shares it. That goes for Nell Garrity's "Nell",
+  and for the "Edmund" of "Lodger Edmund". The only warnings are those above.
+- Near misses and initials aren't caught. "Edmund1", "OHara", a name that's hyphenated across two lines,
+  "Thorne" when only "The Thornes" is pinned, and the "E." of "E. ———" all print.
+- The page only knows the names that character notes give, as whole words. It can't spot a misspelling
+  or a hint, or a name in a language that's written without spaces.
+- A name counts as written out whole without its asides, and whatever punctuation is between its words.
+  So while a May Welland is to come, "in May. Welland" can't be allowed. A compound's parts count as
+  words, so nor can "Jin-soo", if that's all of someone's name. She has to reword those.
 
 ## What's proved, and what's only tested
 

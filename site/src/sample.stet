@@ -4,6 +4,7 @@ import time
 import ./rules/edition { Medium, Place }
 import ./rules/guide { Cover, Guide }
 import ./rules/note { Person }
+import ./rules/passage { Passage }
 
 const chapter_titles: List<Text> = [
   "The Last Ferry", "A Room to Let", "The House on the Point", "Mr Crake Reads the Will",
@@ -30,11 +31,11 @@ pub fn sample_guide() -> Guide {
   }
 
   var guide = Guide(cover, chapter_titles.size, bookmarks.size)
-  for index, title in chapter_titles { guide.set_chapter_title(index + 1, title) }
+  for index, title in chapter_titles { guide.set_chapter_title(index + 1, Passage(title)) }
   plan_meetings(edit guide)
   add_editions(edit guide)
   for (chapter, role, name, text) in characters {
-    guide.pin(chapter, :character(role.person(), name), text)
+    guide.pin(chapter, :character(role.person(), Passage(name)), text)
   }
 
   for (chapter, role, text) in quotations { guide.pin(chapter, :quotation(role?.person()), text) }
@@ -52,7 +53,11 @@ fn plan_meetings(edit guide: Guide) {
       else => ""
     }
 
-    guide.describe_meeting(meeting, time.Date.of(2027, 1, 14)?.plus_days(7 * meeting), notice)
+    guide.describe_meeting(
+      meeting,
+      time.Date.of(2027, 1, 14)?.plus_days(7 * meeting),
+      Passage(notice),
+    )
   }
 }
 

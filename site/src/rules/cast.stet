@@ -26,21 +26,20 @@ pub fn names_of(notes: [Note], person: Person) -> List<Text> {
 }
 
 pub fn latest_name(notes: [Note], person: Person) -> Text? {
-  claim if is_in_reading_order(notes) { is_latest_name(result, notes, person) }
-
-  notes.last_where(note => note.person() == person and note.given_name() is not none)?.given_name()
+  latest_naming(notes, person)?.given_name()
 }
 
-// It's the name that the person was given last, or none if they haven't been given one.
-pub spec fn is_latest_name(name: Text?, notes: [Note], person: Person) -> Bool {
-  if name is none {
-    return every note in notes { not gives_a_name(note, person) }
-  }
+pub fn latest_naming(notes: [Note], person: Person) -> Note? {
+  claim if is_in_reading_order(notes) { is_latest_naming(result, notes, person) }
 
-  any note in notes {
-    note.person() == person and note.given_name() == name and every other in notes {
-      not (gives_a_name(other, person) and comes_before(note, other))
-    }
+  notes.last_where(note => note.person() == person and note.given_name() is not none)
+}
+
+// It's the last note to give the person a name, or none if they haven't been given one.
+pub spec fn is_latest_naming(naming: Note?, notes: [Note], person: Person) -> Bool {
+  note = naming else return every other in notes { not gives_a_name(other, person) }
+  notes.has(note) and gives_a_name(note, person) and every other in notes {
+    not (gives_a_name(other, person) and comes_before(note, other))
   }
 }
 

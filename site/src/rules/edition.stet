@@ -1,6 +1,8 @@
 // An edition on loan, and where each chapter begins in it.
 import json { Json }
 
+import ./passage { Passage }
+
 pub table Medium | hint: Str {
   print          | "Write a page number, such as 112."
   audio          | "Write hours, minutes and seconds, such as 2:15:00."
@@ -12,7 +14,7 @@ pub Medium is Json
 pub type Place = Int where it >= 0
 
 // `places` has the start of each chapter, and then the end of the book. None is a gap.
-pub data Edition { name: Text, medium: Medium, places: List<Place?> }
+pub data Edition { name: Passage, medium: Medium, places: List<Place?> }
 pub Edition is Json
 
 // The chapter after the last stands for the end of the book.

@@ -20,6 +20,6 @@ test "a place reads back as it's written" (medium: Medium, number: u16) {
 }
 
 test "two places that run backward are both out of order, even across a gap" {
-  edition = Edition { name: "Hardback", medium: :print, places: [5, 5, 40, none, 31, 52] }
+  edition = Edition { name: Passage("Hardback"), medium: :print, places: [5, 5, 40, none, 31, 52] }
   expect [1, 2, 3, 4, 5, 6].filter(chapter => edition.is_out_of_order_at(chapter)) == [3, 5]
 }

@@ -4,6 +4,7 @@ import time
 
 import ./edition { Edition, Medium, Place }
 import ./note { Note, Person, Subject, is_in_reading_order, pinned_between }
+import ./passage { Passage }
 import ./renumbering { has_extra_chapter, notes_keep_their_meetings, stops_stay_or_become_gaps }
 import ./schedule { Schedule, is_split_at, lacks_only }
 
@@ -12,7 +13,7 @@ pub data Cover { title: Text = "", author: Text = "", group: Text = "" }
 
 pub type Guide {
   pub cover: Cover,
-  pub readonly chapter_titles: List<Text>,
+  pub readonly chapter_titles: List<Passage>,
   pub readonly notes: List<Note> = [],
   pub readonly editions: List<Edition> = [],
   pub readonly schedule: Schedule,
@@ -37,7 +38,7 @@ pub fn Guide.new(cover: Cover, chapter_count: Size, meeting_count: Size) -> Guid
 
   Guide {
     cover,
-    chapter_titles: List.filled(chapter_count, ""),
+    chapter_titles: List.filled(chapter_count, Passage("")),
     schedule: Schedule(chapter_count, meeting_count),
   }
 }
@@ -72,7 +73,7 @@ pub fn Guide.questions_at(self, meeting: Int) -> List<Note> {
   @known_at(meeting).filter(note => note.is_question() and note.chapter >= first)
 }
 
-pub fn Guide.set_chapter_title(edit self, chapter: Int, title: Str) {
+pub fn Guide.set_chapter_title(edit self, chapter: Int, title: Passage) {
   claim identical(self, Guide { ..old self, chapter_titles: @chapter_titles })
   claim every index, before in old @chapter_titles {
     @chapter_titles[index] == if index + 1 == chapter { title } else { before }
@@ -86,12 +87,12 @@ pub fn Guide.insert_chapter(edit self, chapter: Int) {
   require 1 <= chapter <= @chapter_count() + 1
   claim has_extra_chapter(self, old self, chapter)
   claim notes_keep_their_meetings(self, old self)
-  claim @chapter_titles[chapter - 1] == ""
+  claim @chapter_titles[chapter - 1] == Passage("")
   claim every edition in @editions { edition.places[chapter - 1] is none }
   claim stops_stay_or_become_gaps(self, old self)
 
   @schedule.resize(@schedule.meeting_for(min(chapter, @chapter_count())), 1)
-  @chapter_titles.insert(chapter - 1, "")
+  @chapter_titles.insert(chapter - 1, Passage(""))
   @notes = @notes.map(note => note.renumbered(chapter, 1))
   for edit edition in @editions { edition.places.insert(chapter - 1, none) }
 }
@@ -121,9 +122,9 @@ pub fn Guide.newcomer(self) -> Person { @next_id }
 // Adds a note at the end of `notes`.
 pub fn Guide.pin(edit self, chapter: Int, subject: Subject, text: Str = "") {
   require 1 <= chapter <= @chapter_count()
-  claim @notes == old @notes + [Note { id: old @next_id, chapter, subject, text }]
+  claim @notes == old @notes + [Note { id: old @next_id, chapter, subject, text: Passage(text) }]
 
-  @notes.push(Note { id: @next_id, chapter, subject, text })
+  @notes.push(Note { id: @next_id, chapter, subject, text: Passage(text) })
   @next_id += 1
 }
 
@@ -152,10 +153,16 @@ pub fn Guide.add_edition(edit self, name: Str, medium: Medium) {
   claim every place in @editions[@editions.size - 1].places { place is none }
 
   gap: Place? = none
-  @editions.push(Edition { name, medium, places: List.filled(@chapter_count() + 1, gap) })
+  @editions.push(Edition {
+    name: Passage(name),
+    medium,
+    places: List.filled(@chapter_count() + 1, gap),
+  })
 }
 
-pub fn Guide.rename_edition(edit self, edition: Int, name: Str) { @editions[edition].name = name }
+pub fn Guide.rename_edition(edit self, edition: Int, name: Passage) {
+  @editions[edition].name = name
+}
 
 pub fn Guide.remove_edition(edit self, edition: Int) {
   require 0 <= edition < @editions.size
@@ -207,6 +214,6 @@ pub fn Guide.cancel_meeting(edit self, meeting: Int) {
   @schedule.cancel(meeting)
 }
 
-pub fn Guide.describe_meeting(edit self, meeting: Int, date: time.Date?, notice: Str) {
+pub fn Guide.describe_meeting(edit self, meeting: Int, date: time.Date?, notice: Passage) {
   @schedule.describe(meeting, date, notice)
 }

@@ -5,7 +5,7 @@ import ./proofreading { concerns_for }
 
 fn small_guide() -> Guide {
   var guide = Guide(Cover { title: "Tides" }, 4, 2)
-  guide.pin(3, :character(guide.newcomer(), "Ann"), "Rows the ferry.")
+  guide.pin(3, :character(guide.newcomer(), Passage("Ann")), "Rows the ferry.")
   guide.pin(1, :quotation(none), "Mind the mud.")
   guide.add_edition("Hardback", :print)
   guide.set_start(0, 2, 17)
@@ -15,14 +15,31 @@ fn small_guide() -> Guide {
 test "a note is revised and unpinned by its id, and a newcomer is never someone who has gone" {
   var guide = small_guide()
   guide.unpin(0)
-  guide.revise(Note { id: 1, chapter: 4, subject: :question, text: "Why?" })
-  guide.revise(Note { id: 0, chapter: 2, subject: :question, text: "This one has gone." })
-  expect guide.notes == [Note { id: 1, chapter: 4, subject: :question, text: "Why?" }]
+  guide.revise(Note { id: 1, chapter: 4, subject: :question, text: Passage("Why?") })
+  guide.revise(Note { id: 0, chapter: 2, subject: :question, text: Passage("This one has gone.") })
+  expect guide.notes == [Note { id: 1, chapter: 4, subject: :question, text: Passage("Why?") }]
   expect guide.newcomer() == 2
 }
 
 expect small_guide().editions[0].places == [none, 17, none, none, none]
 expect json.try_decode<Guide>(json.encode(small_guide())) == small_guide()
+
+test "a guide that was saved before blanks could be overruled opens with nothing allowed" {
+  older = `{"cover":{"title":"Tides","author":"","group":""},`
+    + `"chapter_titles":["","Ann Rows","",""],`
+    + `"notes":[{"id":0,"chapter":3,"subject":{"character":[0,"Ann"]},"text":"Rows the ferry."},`
+    + `{"id":1,"chapter":1,"subject":{"quotation":null},"text":"Mind the mud."}],`
+    + `"editions":[{"name":"Hardback","medium":"print","places":[null,17,null,null,null]}],`
+    + `"schedule":{"meetings":[{"bookmark":2,"notice":"Ask Ann"},{"bookmark":4,"notice":""}]},`
+    + `"everyday_words":[],"next_id":2}`
+  var guide = small_guide()
+  guide.set_chapter_title(2, Passage("Ann Rows"))
+  guide.describe_meeting(0, none, Passage("Ask Ann"))
+  expect json.try_decode<Guide>(older) == guide and json.encode(guide) == older
+  expect json.try_decode<Guide>(older.replace(`,"notice":""`, "")) == guide
+  without_text = json.decode<Guide>(older.replace(`,"text":"Mind the mud."`, ""))
+  expect without_text.notes[1].text == Passage("")
+}
 
 test "a saved guide that breaks a rule isn't read" {
   (good, bad) = each(
@@ -76,7 +93,7 @@ fn apply(edit guide: Guide, change: Edit, at: Int) {
   match change {
     :pin(subject, text) => guide.pin(chapter, subject, text)
     :unpin => guide.unpin(at % 8)
-    :retitle(title) => guide.set_chapter_title(chapter, title)
+    :retitle(title) => guide.set_chapter_title(chapter, Passage(title))
     :insert_chapter => guide.insert_chapter(at % (guide.chapter_count() + 1) + 1)
     :remove_chapter => if guide.why_chapter_stays(chapter) is none { guide.remove_chapter(chapter) }
     :add_edition(name, medium) => guide.add_edition(name, medium)
@@ -84,7 +101,7 @@ fn apply(edit guide: Guide, change: Edit, at: Int) {
     :move_bookmark(to) => guide.move_bookmark(meeting, to)
     :split_meeting => if guide.schedule.has_spare_chapter(meeting) { guide.split_meeting(meeting) }
     :cancel_meeting => if guide.meeting_count() > 1 { guide.cancel_meeting(meeting) }
-    :describe(date, notice) => guide.describe_meeting(meeting, date, notice)
+    :describe(date, notice) => guide.describe_meeting(meeting, date, Passage(notice))
   }
 }
 

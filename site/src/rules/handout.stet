@@ -115,11 +115,12 @@ fn portrait_of(person: Person, known: [Note], first: Int, veil: Veil) -> Portrai
   notes = cast.notes_about(known, person)
   earlier = notes.filter(note => note.chapter < first)
   prove is_in_reading_order(earlier)
-  (name, name_before) = (cast.latest_name(known, person), cast.latest_name(earlier, person))
+  (naming, before) = (cast.latest_naming(known, person), cast.latest_naming(earlier, person))
+  is_renamed = before?.given_name() != naming?.given_name()
   Portrait {
     person,
-    name: name.map(text => veil.over(text)),
-    former_name: if name_before == name { none } else { name_before.map(text => veil.over(text)) },
+    name: naming.map(note => veil.over_name(note)),
+    former_name: if is_renamed { before.map(note => veil.over_name(note)) } else { none },
     is_newcomer: first > 1 and earlier.is_empty(),
     earlier: texts_of(earlier, veil),
     latest: texts_of(notes.filter(note => note.chapter >= first), veil),
@@ -145,8 +146,8 @@ fn quotations_from(known: [Note], first: Int, veil: Veil) -> List<Quotation> {
 fn quotation_of(note: Note, known: [Note], veil: Veil) -> Quotation {
   claim if is_in_reading_order(known) { promises.quotes(result, note, known, veil) }
 
-  name = if note.subject is :quotation(some(speaker)) {
-    cast.latest_name(known, speaker)
+  naming = if note.subject is :quotation(some(speaker)) {
+    cast.latest_naming(known, speaker)
   } else {
     none
   }
@@ -154,7 +155,7 @@ fn quotation_of(note: Note, known: [Note], veil: Veil) -> Quotation {
   Quotation {
     chapter: note.chapter,
     text: veil.over(note.text),
-    speaker: name.map(text => veil.over(text)),
+    speaker: naming.map(it => veil.over_name(it)),
   }
 }
 

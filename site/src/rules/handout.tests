@@ -1,19 +1,21 @@
+import ./passage { Passage }
+
 // Six chapters, with bookmarks after 2, 4 and 6. The notes are written out of order on purpose.
 fn tides() -> Guide {
   var guide = Guide(Cover { title: "Tides" }, 6, 3)
   (lodger, ann) = (100, 101)
-  guide.pin(3, :character(lodger, "Edmund Thorne"), "He is the heir.")
-  guide.pin(4, :character(ann, "Ann"), "Rows the ferry.")
-  guide.pin(1, :character(lodger, "The lodger"), "Pays in advance.")
-  guide.pin(2, :character(lodger, ""), "Edmund walks at night.")
+  guide.pin(3, :character(lodger, Passage("Edmund Thorne")), "He is the heir.")
+  guide.pin(4, :character(ann, Passage("Ann")), "Rows the ferry.")
+  guide.pin(1, :character(lodger, Passage("The lodger")), "Pays in advance.")
+  guide.pin(2, :character(lodger, Passage("")), "Edmund walks at night.")
   guide.pin(2, :quotation(lodger), "I am nobody.")
   guide.pin(1, :quotation(ann), "Mind the mud, Edmund.")
   guide.pin(3, :question, "Did you guess?")
   guide.pin(2, :question, "Why does Thorne hide?")
   guide.pin(1, :question, "Where are we?")
   guide.pin(1, :question, "  ")
-  guide.set_chapter_title(2, "Edmund Walks")
-  guide.describe_meeting(0, none, "Don't mention Ann.")
+  guide.set_chapter_title(2, Passage("Edmund Walks"))
+  guide.describe_meeting(0, none, Passage("Don't mention Ann."))
   guide
 }
 
@@ -34,8 +36,11 @@ test "the lodger stays a lodger until the meeting where he's found out" {
 
 test "of two names on one chapter the one added last wins, and a blank one is no name" {
   var guide = tides()
-  for name in ["The painter", " Mr Smith ", "\u{a0}"] { guide.pin(2, :character(100, name)) }
-  guide.pin(1, :character(100, "The stranger"))
+  for name in ["The painter", " Mr Smith ", "\u{a0}"] {
+    guide.pin(2, :character(100, Passage(name)))
+  }
+
+  guide.pin(1, :character(100, Passage("The stranger")))
   expect handout_for(guide, 0).portraits[0].name?.text == "Mr Smith"
   expect handout_for(guide, 1).portraits[0].former_name?.text == "Mr Smith"
 }
@@ -73,14 +78,17 @@ test "with the veil too, no handout has a later note, title or name" (
   guide.move_bookmark(0, bookmark % 8)
   last = guide.schedule.bookmark(0)
   names = picks.filter(pick => pick.1 % 3 == 0).map(pick => "Name{pick.0 % 8 + 1}").join(", ")
-  guide.describe_meeting(0, none, names)
-  for chapter in 1..=8 { guide.set_chapter_title(chapter, "Fact{chapter} {names}") }
+  guide.describe_meeting(0, none, Passage(names))
+  for chapter in 1..=8 {
+    guide.set_chapter_title(chapter, Passage("Fact{chapter} {names}"))
+  }
+
   for (place, kind, person) in picks {
     chapter = Int(place % 8) + 1
     guide.pin(
       chapter,
       match kind % 3 {
-        0 => :character(person % 3, "Name{chapter}")
+        0 => :character(person % 3, Passage("Name{chapter}"))
         1 => :quotation(Int(person % 3))
         else => :question
       },

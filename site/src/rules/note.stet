@@ -2,16 +2,18 @@
 import json { Json }
 import unicode
 
+import ./passage { Passage }
+
 // A person is nothing but the number that their notes share. So they have no name of their own that
 // could slip out, only the names that are pinned to chapters.
 pub type Person = Int
 
 pub type Subject =
-  | character(person: Person, name: Text)  // A blank name leaves them the one they had.
+  | character(person: Person, name: Passage)  // A blank name leaves them the one they had.
   | quotation(speaker: Person?)
   | question
 
-pub data Note { key id: Int, chapter: Int, subject: Subject, text: Text = "" }
+pub data Note { key id: Int, chapter: Int, subject: Subject, text: Passage = Passage("") }
 pub Note is Json
 
 pub table Kind | label: Str {
@@ -37,15 +39,20 @@ pub fn Note.person(self) -> Person? {
   if @subject is :character(person, _) { person } else { none }
 }
 
+pub fn Note.typed_name(self) -> Passage {
+  if @subject is :character(_, name) { name } else { Passage("") }
+}
+
 // Returns the name that this note gives its character, if it gives one.
 pub fn Note.given_name(self) -> Text? {
-  claim (result is not none) == (@subject is :character(_, typed) and unicode.trim(typed) != "")
+  claim (result is not none)
+    == (@subject is :character(_, typed) and unicode.trim(typed.text) != "")
   claim if result is some(given) {
-    @subject is :character(_, typed) and given == unicode.trim(typed)
+    @subject is :character(_, typed) and given == unicode.trim(typed.text)
   }
 
   :character(_, name) = @subject else return none
-  trimmed = unicode.trim(name)
+  trimmed = unicode.trim(name.text)
   if trimmed.is_empty() { none } else { trimmed }
 }
 

@@ -1,6 +1,6 @@
 // The brief's three rules, stated of whole handouts. `handout_for` claims each of those that
 // are about a single handout.
-import ./cast { is_latest_name, latest_name, names_beyond }
+import ./cast { is_latest_naming, latest_name, latest_naming, names_beyond }
 import ./guide { Guide }
 import ./handout { Handout, Portrait, Question, Quotation, Stretch, compose, handout_for, veil_for }
 import ./note { Note, Person, pinned_between }
@@ -122,8 +122,8 @@ pub spec fn is_true_to(portrait: Portrait, known: [Note], first: Int, veil: Veil
 }
 
 spec fn goes_by_latest_name(shown: Veiled?, person: Person, notes: [Note], veil: Veil) -> Bool {
-  name = latest_name(notes, person)
-  is_latest_name(name, notes, person) and shown == name.map(text => veil.over(text))
+  naming = latest_naming(notes, person)
+  is_latest_naming(naming, notes, person) and shown == naming.map(note => veil.over_name(note))
 }
 
 pub spec fn tells_all_of(shown: [Veiled], notes: [Note], veil: Veil) -> Bool {

@@ -2,6 +2,7 @@ import unicode
 
 import ./guide { Cover }
 import ./handout { handout_for }
+import ./passage { Passage }
 
 table Title | text: Str {
   untitled  | ""
@@ -90,12 +91,12 @@ fn Case.write(self, text: Str) -> Text {
 fn guide_with(text: Str, name: FullName) -> Guide {
   var guide = Guide(Cover {}, 2, 2)
   entered = name.case.write(name.piece(:whole).replace("’", name.apostrophe.text))
-  guide.pin(2, :character(0, entered))
-  guide.pin(1, :character(0, "The lodger: {text}"), text)
+  guide.pin(2, :character(0, Passage(entered)))
+  guide.pin(1, :character(0, Passage("The lodger: {text}")), text)
   guide.pin(1, :quotation(0), text)
   guide.pin(1, :question, text)
-  guide.set_chapter_title(1, text)
-  guide.describe_meeting(0, none, text)
+  guide.set_chapter_title(1, Passage(text))
+  guide.describe_meeting(0, none, Passage(text))
   guide.add_edition(text, :print)
   guide
 }

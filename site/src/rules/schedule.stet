@@ -3,8 +3,10 @@
 import json { Json }
 import time
 
+import ./passage { Passage }
+
 // The bookmark is the number of the last chapter to read for this meeting.
-pub data Meeting { bookmark: Int, date: time.Date? = none, notice: Text = "" }
+pub data Meeting { bookmark: Int, date: time.Date? = none, notice: Passage = Passage("") }
 pub Meeting is Json
 
 pub type Schedule { pub readonly meetings: List<Meeting> }
@@ -74,7 +76,7 @@ pub fn Schedule.move_bookmark(edit self, meeting: Int, chapter: Int) {
   @meetings[meeting].bookmark = chapter.clamp(lowest, highest)
 }
 
-pub fn Schedule.describe(edit self, meeting: Int, date: time.Date?, notice: Str) {
+pub fn Schedule.describe(edit self, meeting: Int, date: time.Date?, notice: Passage) {
   require 0 <= meeting < @meetings.size
   claim @last_chapter() == old @last_chapter()
   claim @meetings.size == old @meetings.size and every index, before in old @meetings {

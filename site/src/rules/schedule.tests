@@ -25,10 +25,10 @@ test "a bookmark stops short of its neighbours, and the last one doesn't move" {
 test "a meeting that's split keeps its date and the first half of its chapters" {
   var schedule = Schedule(10, 2)
   date = time.Date.of(2027, 2, 4)
-  schedule.describe(1, date, "Upstairs")
+  schedule.describe(1, date, Passage("Upstairs"))
   schedule.split(1)
   expect schedule.meetings[1..]
-    == [Meeting { bookmark: 8, date, notice: "Upstairs" }, Meeting { bookmark: 10 }]
+    == [Meeting { bookmark: 8, date, notice: Passage("Upstairs") }, Meeting { bookmark: 10 }]
 }
 
 test "a canceled meeting's chapters go to a neighbour" {

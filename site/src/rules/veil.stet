@@ -1,10 +1,13 @@
 // Leaving out later notes isn't enough, since the librarian has read the whole book and may use a
 // later name in an early note. A veil blanks such a name, as an old novel would. Swapping it for
 // the name that readers do know would tell them that the two are one person.
+import unicode
+
 import ./blanks { blank_out, is_clear, is_covered, run_forward, spans_of, with_blanks }
 import ./cast { names_beyond, names_up_to }
 import ./name { Name, is_form_of, names_from }
 import ./note { Note }
+import ./passage { Passage }
 import ./phrases { is_in_a_phrase, marks_of_phrases }
 import ./secrets { is_new, is_told, is_told_as_a_name }
 import ./words { Word, folded, folded_words_in, words_of }
@@ -85,13 +88,21 @@ spec fn Veil.keeps_secret(self, name: Name, known: [Name]) -> Bool {
     }
 }
 
-pub fn Veil.over(self, text: Str) -> Veiled {
+pub fn Veil.over(self, passage: Passage) -> Veiled {
   // What prints is the text with a blank in place of each hidden word, and all of the other words.
-  claim if @hidden_spans(text) returns spans {
-    @is_blanked_by(spans, words_of(text)) and result.text == with_blanks(text, spans).trim()
+  claim if @hidden_spans(passage) returns spans {
+    @is_blanked_by(spans, words_of(passage.text))
+      and result.text == with_blanks(passage.text, spans).trim()
   }
 
-  Veiled { text: blank_out(text, @hidden_spans(text)).trim() }
+  Veiled { text: blank_out(passage.text, @hidden_spans(passage)).trim() }
+}
+
+// A name is trimmed only afterwards, or what's allowed in it would be out of place.
+pub fn Veil.over_name(self, naming: Note) -> Veiled {
+  claim if naming.subject is :character(_, name) { result.text == unicode.trim(@over(name).text) }
+
+  Veiled { text: unicode.trim(@over(naming.typed_name()).text) }
 }
 
 spec fn Veil.is_blanked_by(self, spans: [(Size, Size)], words: [Word]) -> Bool {
@@ -101,8 +112,8 @@ spec fn Veil.is_blanked_by(self, spans: [(Size, Size)], words: [Word]) -> Bool {
 }
 
 // Returns what `over` would blank, as it was written, for the editor to warn of.
-pub fn Veil.hidden_in(self, text: Str) -> List<Text> {
-  @hidden_spans(text).map(((start, end)) => "{text[start..end]}")
+pub fn Veil.hidden_in(self, passage: Passage) -> List<Text> {
+  @hidden_spans(passage).map(((start, end)) => "{passage.text[start..end]}")
 }
 
 // Returns the words of a known name that print although a later name has them too.
@@ -117,10 +128,10 @@ pub fn Veil.shared_in(self, name: Str) -> List<Word> {
   shared
 }
 
-fn Veil.hidden_spans(self, text: Str) -> List<(Size, Size)> {
-  claim @is_blanked_by(result, words_of(text))
+fn Veil.hidden_spans(self, passage: Passage) -> List<(Size, Size)> {
+  claim @is_blanked_by(result, words_of(passage.text))
 
-  words = words_of(text)
+  words = words_of(passage.text)
   spans_of(words, @marks(words))
 }
 

@@ -2,7 +2,9 @@ import unicode
 
 import ./blanks { blank }
 
-fn named(chapter: Int, name: Str) -> Note { Note { id: 0, chapter, subject: :character(0, name) } }
+fn named(chapter: Int, name: Str) -> Note {
+  Note { id: 0, chapter, subject: :character(0, Passage(name)) }
+}
 
 fn cast() -> List<Note> {
   [
@@ -15,7 +17,7 @@ fn cast() -> List<Note> {
   ]
 }
 
-fn at(bookmark: Int, text: Str) -> Text { Veil(cast(), bookmark, []).over(text).text }
+fn at(bookmark: Int, text: Str) -> Text { Veil(cast(), bookmark, []).over(Passage(text)).text }
 
 test "a name is blanked until the bookmark reaches its chapter" {
   expect at(8, "Is the lodger Edmund Thorne?") == "Is the lodger ———?"
@@ -41,16 +43,17 @@ test "what readers already know is left alone" {
   expect at(4, "Miss Pell and Miss Rose Pell") == "Miss Pell and ———"
   expect at(4, "Edmundsbury hawthorne") == "Edmundsbury hawthorne"
   twice = [named(1, "Ann Lee"), named(6, "Ann Lee"), named(7, "Ann")]
-  expect Veil(twice, 1, []).over("Ann Lee").text == "Ann Lee"
+  expect Veil(twice, 1, []).over(Passage("Ann Lee")).text == "Ann Lee"
 }
 
 test "a later name doesn't become known by being part of an early one" {
   veil = Veil([named(1, "The lodger (Edmund Thorne)"), named(9, "Edmund Thorne")], 4, [])
-  expect veil.over("The lodger (Edmund Thorne), or Edmund").text == "The lodger (———), or ———"
+  expect veil.over(Passage("The lodger (Edmund Thorne), or Edmund")).text
+    == "The lodger (———), or ———"
 }
 
 test "a name that was entered in lower case is still a secret" {
-  expect Veil([named(9, "edmund thorne")], 4, []).over("Edmund").text == blank
+  expect Veil([named(9, "edmund thorne")], 4, []).over(Passage("Edmund")).text == blank
   expect between("", "Edmund thorne", "Mr Thorne") == "Mr ———"
   expect between("", "Rabbi לוי", "לוי") == blank
 }
@@ -58,10 +61,11 @@ test "a name that was entered in lower case is still a secret" {
 test "an everyday word is let through only in lower case" {
   expect at(4, "The tide rose.") == "The tide ———."
   veil = Veil(cast(), 4, ["rose"])
-  expect veil.over("Rose rose, as miss rose pell does.").text == "——— rose, as ——— does."
+  expect veil.over(Passage("Rose rose, as miss rose pell does.")).text == "——— rose, as ——— does."
 }
 
-expect Veil(cast(), 4, []).hidden_in("Zoë met Edmund  Thorne.") == ["Zoë", "Edmund  Thorne"]
+expect Veil(cast(), 4, []).hidden_in(Passage("Zoë met Edmund  Thorne."))
+  == ["Zoë", "Edmund  Thorne"]
 
 test "no arrangement of words lets a later name through, or loses another word" (
   picks: List<(u8, u8)>,
@@ -76,12 +80,13 @@ test "no arrangement of words lets a later name through, or loses another word" 
 
 test "a word in someone's description doesn't make it known as a name" {
   veil = Veil([named(1, "The woman in grey"), named(9, "Judith Grey")], 4, [])
-  expect veil.over("The woman in grey is Mrs Grey.").text == "The woman in grey is Mrs ———."
+  expect veil.over(Passage("The woman in grey is Mrs Grey.")).text
+    == "The woman in grey is Mrs ———."
 }
 
 // How a text prints when readers know one name, and another is still to come.
 fn between(early: Str, later: Str, text: Str) -> Text {
-  Veil([named(1, early), named(9, later)], 4, []).over(text).text
+  Veil([named(1, early), named(9, later)], 4, []).over(Passage(text)).text
 }
 
 test "no piece of a name with an apostrophe, a hyphen or a particle is left showing" {
@@ -197,7 +202,7 @@ test "a later name is a secret without its aside too, unless that much is known"
 
 test "a later name is still a secret when it's shortened to words that readers know" {
   notes = [named(1, "Nell Garrity"), named(1, "Edmund Thorne"), named(9, "Mrs Nell Thorne")]
-  expect Veil(notes, 4, []).over("Nell Thorne, or Mrs Thorne? Nell asks Thorne.").text
+  expect Veil(notes, 4, []).over(Passage("Nell Thorne, or Mrs Thorne? Nell asks Thorne.")).text
     == "———, or ———? Nell asks Thorne."
   expect between("Miss Harrowby", "Sir Edmund Harrowby", "Is he Edmund Harrowby?") == "Is he ———?"
   expect between("Nell Garrity", "Thorne, Nell", "Nell Thorne") == "———"

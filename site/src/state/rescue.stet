@@ -1,5 +1,6 @@
 // Saved guides that couldn't be read. Such a text stays under the guide's own key until the next
-// save, when the slot copies it to "guide.unread", or to "guide.unread.2" and so on if that's taken.
+// save, when the slot copies it to "guide.unread", or to "guide.unread.2" and so on if that's
+// taken.
 import storage
 import widgets/dialog
 
@@ -27,7 +28,8 @@ fn look_again() {
 
 fn unread_keys() -> List<Text> {
   Storage.keys(:unsent).filter(key => {
-    key.starts_with("{store.guide_key}.unread") or (key == store.guide_key and store.holds_unreadable_text())
+    key.starts_with("{store.guide_key}.unread")
+      or (key == store.guide_key and store.holds_unreadable_text())
   })
 }
 

@@ -3,6 +3,7 @@ import icons { Icon }
 import widgets/toasts
 
 import ../rules/guide { Cover, WhyChapterStays }
+import ../rules/passage { Passage }
 import ../state/desk
 import ../state/store
 import ./outline { ChapterTitle }
@@ -57,7 +58,7 @@ view CoverFields(cover: Cover) {
   </div>
 }
 
-view ChapterRow(chapter: Int, title: Str) {
+view ChapterRow(chapter: Int, title: Passage) {
   <div class="chapter-row">
     <span class="muted">"{chapter}"</span>
     <ChapterTitle
@@ -110,8 +111,9 @@ fn paste(first: Int, pasted: TextEvent) {
   pasted.prevent_default()
   store.change(guide => {
     for offset, title in titles {
-      if first + offset > guide.chapter_count() { guide.insert_chapter(first + offset) }
-      guide.set_chapter_title(first + offset, title)
+      chapter = first + offset
+      if chapter > guide.chapter_count() { guide.insert_chapter(chapter) }
+      guide.set_chapter_title(chapter, guide.chapter_titles[chapter - 1].reworded(title))
     }
   })
 }

@@ -47,7 +47,7 @@ fn describe(concern: Concern) -> Text {
 
 fn place_name(edition: Int, chapter: Int) -> Text {
   place = if chapter > desk.guide.chapter_count() { "the end" } else { "chapter {chapter}’s start" }
-  "{wording.edition_name(desk.guide.editions[edition].name)}: {place}"
+  "{wording.edition_name(desk.guide.editions[edition].name.text)}: {place}"
 }
 
 fn blanked(name: Str, source: Str) -> Text {

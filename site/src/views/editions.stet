@@ -39,16 +39,19 @@ view EditionCard(index: Int, edition: Edition) {
       id="edition-{index}"
       aria-label="Name of edition {index + 1}"
       placeholder="Name this edition"
-      value={edition.name}
-      on.input={store.change(guide => guide.rename_edition(index, value), field: "edition {index}")}
+      value={edition.name.text}
+      on.input={store.change(
+        guide => guide.rename_edition(index, edition.name.reworded(value)),
+        field: "edition {index}",
+      )}
     />
     if edition.gap_count() > 0 {
       <span class="badge warning">{edition.gap_count().with_noun("gap", "gaps")}</span>
     }
     <button
       class="ghost icon small"
-      aria-label="Remove {wording.edition_name(edition.name)}"
-      on.click={remove(index, edition.name)}
+      aria-label="Remove {wording.edition_name(edition.name.text)}"
+      on.click={remove(index, edition.name.text)}
     >
       <Icon name={icons.trash_2}/>
     </button>

@@ -111,7 +111,7 @@ view Leaf(chapter: Int) {
     tabindex="-1"
     class.current={desk.guide.schedule.covers(desk.meeting, chapter)}
     class.unread={chapter > desk.handout.last_chapter}
-    data-tip={wording.chapter_name(chapter, desk.guide.chapter_titles[chapter - 1])}
+    data-tip={wording.chapter_name(chapter, desk.guide.chapter_titles[chapter - 1].text)}
     style.grid-column="{chapter}"
     on.click={desk.turn_to_chapter(chapter)}
   >

@@ -3,6 +3,7 @@ import icons { Icon }
 import time
 import widgets/toasts
 
+import ../rules/passage { Passage }
 import ../rules/schedule { Meeting }
 import ../state/desk
 import ../state/store
@@ -61,13 +62,13 @@ view MeetingCard(index: Int, meeting: Meeting) {
       class="notice"
       aria-label="Notice for meeting {number}"
       placeholder="A notice for the top of the handout"
-      value={meeting.notice}
-      on.input={describe(index, meeting.date, value)}
+      value={meeting.notice.text}
+      on.input={describe(index, meeting.date, meeting.notice.reworded(value))}
     />
   </section>
 }
 
-fn describe(index: Int, date: time.Date?, notice: Str) {
+fn describe(index: Int, date: time.Date?, notice: Passage) {
   store.change(guide => guide.describe_meeting(index, date, notice), field: "meeting {index}")
 }
 

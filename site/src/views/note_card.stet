@@ -3,6 +3,7 @@ import icons { Icon }
 
 import ../rules/cast
 import ../rules/note { Kind, Note, Person }
+import ../rules/passage { Passage }
 import ../state/desk
 import ../state/notebook
 import ../wording
@@ -17,7 +18,7 @@ pub view NoteCard(note: Note) {
     } else {
       <button id="note-{note.id}" class="summary plain" on.click={notebook.open(note)}>
         <b>{heading(note)}</b>
-        <span>{note.text}</span>
+        <span>{note.text.text}</span>
       </button>
     }
     <EarlyNames note={note}/>
@@ -58,8 +59,8 @@ view NoteForm(note: Note) {
       {text_label(note.kind())}
       <textarea
         autofocus={not @needs_name}
-        value={note.text}
-        on.input={notebook.revise(Note { ..note, text: value })}
+        value={note.text.text}
+        on.input={notebook.revise(Note { ..note, text: note.text.reworded(value) })}
       ></textarea>
     </label>
     if note.subject is :quotation(speaker) { <SpeakerField note={note} speaker={speaker}/> }
@@ -73,13 +74,13 @@ view NoteForm(note: Note) {
   </form>
 }
 
-view NameField(note: Note, person: Person, name: Str, ...input) {
+view NameField(note: Note, person: Person, name: Passage, ...input) {
   <label class="whole-row">
     "Name from this chapter on"
     <input
       aria-label="Name from this chapter on"
-      value={name}
-      on.input={notebook.revise(Note { ..note, subject: :character(person, value) })}
+      value={name.text}
+      on.input={notebook.revise(Note { ..note, subject: :character(person, name.reworded(value)) })}
       ...
     />
     <small>
@@ -116,7 +117,7 @@ view ChapterField(note: Note) {
     "Pinned to"
     <select id="pinned-to" value={note.chapter} on.change={repin(value)}>
       for index, title in desk.guide.chapter_titles key index {
-        <option value="{index + 1}">{wording.chapter_name(index + 1, title)}</option>
+        <option value="{index + 1}">{wording.chapter_name(index + 1, title.text)}</option>
       }
     </select>
   </label>

@@ -2,6 +2,7 @@
 import icons { Icon }
 import widgets/menus
 
+import ../rules/passage { Passage }
 import ../state/desk
 import ../state/notebook
 import ../state/store
@@ -23,7 +24,7 @@ pub view Outline() {
   }
 }
 
-view Chapter(chapter: Int, title: Str) {
+view Chapter(chapter: Int, title: Passage) {
   <section
     id="chapter-{chapter}"
     class="chapter"
@@ -38,13 +39,13 @@ view Chapter(chapter: Int, title: Str) {
   </section>
 }
 
-pub view ChapterTitle(chapter: Int, title: Str, ...input) {
+pub view ChapterTitle(chapter: Int, title: Passage, ...input) {
   <input
     aria-label="Title of chapter {chapter}"
     placeholder="Chapter {chapter}"
-    value={title}
+    value={title.text}
     on.input={store.change(
-      guide => guide.set_chapter_title(chapter, value),
+      guide => guide.set_chapter_title(chapter, title.reworded(value)),
       field: "title {chapter}",
     )}
     ...
@@ -58,11 +59,13 @@ view AddButtons(chapter: Int) {
       aria-label="Add a character note to chapter {chapter}"
     >
       view label() { <Icon name={icons.plus}/>"Character" }
-      <menus.MenuItem on.click={notebook.add(chapter, :character(desk.guide.newcomer(), ""))}>
+      <menus.MenuItem
+        on.click={notebook.add(chapter, :character(desk.guide.newcomer(), Passage("")))}
+      >
         "Someone new"
       </menus.MenuItem>
       for person in desk.people {
-        <menus.MenuItem on.click={notebook.add(chapter, :character(person, ""))}>
+        <menus.MenuItem on.click={notebook.add(chapter, :character(person, Passage("")))}>
           {desk.full_name(person)}
         </menus.MenuItem>
       }

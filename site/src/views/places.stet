@@ -50,7 +50,7 @@ pub view PlaceTable() {
 
 fn rows_for(guide: Guide) -> List<Row> {
   List.filled_by(guide.chapter_count() + 1, index => {
-    name = guide.chapter_titles.get(index).map(title => wording.chapter_name(index + 1, title))
+    name = guide.chapter_titles.get(index).map(title => wording.chapter_name(index + 1, title.text))
     Row { chapter: index + 1, name: name else "The book ends" }
   })
 }
@@ -61,7 +61,7 @@ fn columns_for(editions: [Edition]) -> List<data_table.Column> {
     data_table.column("name", "Chapter", sortable: false, width: 170),
   ]
   for index, edition in editions {
-    name = wording.edition_name(edition.name)
+    name = wording.edition_name(edition.name.text)
     columns.push(data_table.column("{index}", name, width: 112, numeric: true, has_data: false))
   }
 
@@ -78,7 +78,7 @@ view PlaceField(index: Int, edition: Edition, chapter: Int) {
   <input
     id="place-{index}-{chapter}"
     class.gap={place is none}
-    aria-label="{wording.edition_name(edition.name)}, {row_name}"
+    aria-label="{wording.edition_name(edition.name.text)}, {row_name}"
     aria-invalid={is_out_of_order}
     data-tip={if is_out_of_order { "This is out of order with its neighbour." } else { none }}
     inputmode={if edition.medium == :print { "numeric" } else { "text" }}

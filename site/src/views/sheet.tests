@@ -56,7 +56,7 @@ test "each sheet has every note that's due, once, and no later note or name" {
     unblanked = sheet.replace("———", "Judith Pell")
     for note in guide.notes {
       is_due = note.chapter <= last and (note.chapter >= first or note.kind() == :character)
-      expect unblanked.split_text(note.text).list().size - 1 == Int(is_due)
+      expect unblanked.split_text(note.text.text).list().size - 1 == Int(is_due)
       if note.chapter > last and note.given_name() is some(name) { expect not sheet.contains(name) }
     }
   }

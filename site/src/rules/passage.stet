@@ -3,6 +3,8 @@
 import format { Coded }
 import json { Json }
 
+import ./words { Word }
+
 // Some words as they're written, and the byte offset at which they start in their text.
 pub data Piece { start: Size, words: Text }
 
@@ -11,6 +13,8 @@ pub fn Piece.end(self) -> Int { Int(@start) + @words.size }
 pub fn Piece.is_in(self, text: Str) -> Bool {
   @end() <= text.size and text.bytes[@start..@end()] == @words.bytes
 }
+
+pub fn Piece.overlaps(self, other: Piece) -> Bool { @start < other.end() and other.start < @end() }
 
 pub type Passage { pub readonly text: Text, pub readonly allowed: List<Piece> = [] }
   // The words that she allowed are still the words at that place.
@@ -23,6 +27,14 @@ pub fn Passage.new(text: Str) -> Passage {
 }
 
 pub fn Passage.is_blank(self) -> Bool { @text.is_blank() }
+
+pub fn Passage.allows(self, word: Word) -> Bool {
+  claim result == any piece in @allowed {
+    piece.start <= word.start and word.end <= piece.start + piece.words.size
+  }
+
+  @allowed.any(piece => piece.start <= word.start and word.end <= piece.end())
+}
 
 pub fn Passage.reworded(self, text: Str) -> Passage {
   claim result.text == text

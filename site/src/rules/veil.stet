@@ -7,7 +7,7 @@ import ./blanks { blank_out, is_clear, is_covered, run_forward, spans_of, with_b
 import ./cast { names_beyond, names_up_to }
 import ./name { Name, is_form_of, names_from }
 import ./note { Note }
-import ./passage { Passage }
+import ./passage { Passage, Piece }
 import ./phrases { is_in_a_phrase, marks_of_phrases }
 import ./secrets { is_new, is_told, is_told_as_a_name }
 import ./words { Word, folded, folded_words_in, words_of }
@@ -18,6 +18,7 @@ pub type Veiled { pub readonly text: Text }
 // All of its words are folded.
 pub type Veil {
   phrases: List<List<Text>>,  // The later names of several words, with their pairs and compounds.
+  wholes: List<List<Text>>,   // Just those names, which the librarian can't allow.
   parts: Set<Text>,           // The single words that would give one away.
   shared_parts: Set<Text>,    // Such words that are in a known name too.
   told_plurals: Set<Text>,    // "Williams" is no secret if readers have met Mrs Williams.
@@ -68,6 +69,7 @@ fn from_names(known: [Name], to_come: [Name], everyday_words: [Text]) -> Veil {
   told_in_any_case = Set.of(folded(told))
   Veil {
     phrases: secrets.with_pairs(wholes + compounds, later, known),
+    wholes,
     parts: untold_parts,
     shared_parts: Set.of(parts.filter(part => told_in_any_case.has(part))),
     told_plurals: secrets.told_plurals(known),
@@ -76,8 +78,8 @@ fn from_names(known: [Name], to_come: [Name], everyday_words: [Text]) -> Veil {
 }
 
 spec fn Veil.keeps_secret(self, name: Name, known: [Name]) -> Bool {
-  (name.words.size <= 1 or @phrases.has(folded(name.words)))
-    and (not secrets.is_new_without_asides(name, known) or @phrases.has(folded(name.main_words)))
+  (name.words.size <= 1 or @hides_whole(name.words))
+    and (not secrets.is_new_without_asides(name, known) or @hides_whole(name.main_words))
     and every word in name.words {
       not name.is_given_away_by(word)
         or @parts.has(word.folded)
@@ -88,11 +90,15 @@ spec fn Veil.keeps_secret(self, name: Name, known: [Name]) -> Bool {
     }
 }
 
+spec fn Veil.hides_whole(self, name: [Word]) -> Bool {
+  @phrases.has(folded(name)) and @wholes.has(folded(name))
+}
+
 pub fn Veil.over(self, passage: Passage) -> Veiled {
-  // What prints is the text with a blank in place of each hidden word, and all of the other words.
+  // What prints is the text with a blank in place of each word that's kept back, and all the
+  // others.
   claim if @hidden_spans(passage) returns spans {
-    @is_blanked_by(spans, words_of(passage.text))
-      and result.text == with_blanks(passage.text, spans).trim()
+    @is_blanked_by(spans, passage) and result.text == with_blanks(passage.text, spans).trim()
   }
 
   Veiled { text: blank_out(passage.text, @hidden_spans(passage)).trim() }
@@ -105,15 +111,28 @@ pub fn Veil.over_name(self, naming: Note) -> Veiled {
   Veiled { text: unicode.trim(@over(naming.typed_name()).text) }
 }
 
-spec fn Veil.is_blanked_by(self, spans: [(Size, Size)], words: [Word]) -> Bool {
+spec fn Veil.is_blanked_by(self, spans: [(Size, Size)], passage: Passage) -> Bool {
+  words = words_of(passage.text)
   run_forward(spans) and every at, word in words {
-    if @hides(words, at) { is_covered(word, spans) } else { is_clear(word, spans) }
+    if @keeps_back(passage, words, at) { is_covered(word, spans) } else { is_clear(word, spans) }
   }
 }
 
 // Returns what `over` would blank, as it was written, for the editor to warn of.
 pub fn Veil.hidden_in(self, passage: Passage) -> List<Text> {
   @hidden_spans(passage).map(((start, end)) => "{passage.text[start..end]}")
+}
+
+// Returns each blank, and whether it's a whole name. One that has other words too is cut in pieces.
+pub fn Veil.blanks_in(self, passage: Passage) -> List<(Piece, Bool)> {
+  words = words_of(passage.text)
+  marks = @marks_in(passage, words)
+  if not marks.has(true) { return [] }
+  whole = marks_of_phrases(words, @wholes)
+  [true, false].flat_map(is_whole => {
+    spans_of(words, List.filled_by(words.size, at => marks[at] and whole[at] == is_whole))
+      .map(((start, end)) => (Piece { start, words: passage.text[start..end] }, is_whole))
+  })
 }
 
 // Returns the words of a known name that print although a later name has them too.
@@ -129,10 +148,26 @@ pub fn Veil.shared_in(self, name: Str) -> List<Word> {
 }
 
 fn Veil.hidden_spans(self, passage: Passage) -> List<(Size, Size)> {
-  claim @is_blanked_by(result, words_of(passage.text))
+  claim @is_blanked_by(result, passage)
 
   words = words_of(passage.text)
-  spans_of(words, @marks(words))
+  spans_of(words, @marks_in(passage, words))
+}
+
+// A word prints unless the veil hides it. Then it prints only if she has allowed it at that very
+// place, and it's not in a later name that's written out whole.
+pub spec fn Veil.keeps_back(self, passage: Passage, words: [Word], at: Int) -> Bool {
+  @hides(words, at) and (not passage.allows(words[at]) or is_in_a_phrase(words, at, @wholes))
+}
+
+fn Veil.marks_in(self, passage: Passage, words: [Word]) -> List<Bool> {
+  claim result.size == words.size
+    and every at in 0..words.size { result[at] == @keeps_back(passage, words, at) }
+
+  hidden = @marks(words)
+  if passage.allowed.is_empty() { return hidden }
+  whole = marks_of_phrases(words, @wholes)
+  List.filled_by(words.size, at => hidden[at] and (whole[at] or not passage.allows(words[at])))
 }
 
 pub spec fn Veil.hides(self, words: [Word], at: Int) -> Bool {

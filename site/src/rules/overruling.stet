@@ -3,6 +3,7 @@ import ./guide { Guide }
 import ./note { Note }
 import ./passage { Passage, Piece }
 import ./veil { Veil }
+import ./words { Word }
 
 // An allowed piece is overridden while it's in a later name that's written out whole.
 pub type Standing = blanked | whole_name | allowed | overridden
@@ -51,4 +52,20 @@ pub fn spots_in(passage: Passage, printings: Printings, veils: [Veil]) -> List<S
   }
 
   spots.sorted_by(spot => spot.piece.start)
+}
+
+const words_each_side = 4
+
+// Returns the few words before a piece and after it. `words` are those of the text.
+pub fn surroundings(piece: Piece, text: Str, words: [Word]) -> (Text, Text) {
+  first = words.partition_point(word => word.start < piece.start) - words_each_side
+  end = words.partition_point(word => word.start < piece.end()) + words_each_side
+  before = if first > 0 {
+    "…{text[words[first].start..piece.start]}"
+  } else {
+    "{text[..piece.start]}"
+  }
+
+  if end >= words.size { return (before, text[piece.end()..]) }
+  (before, "{text[piece.end()..words[end - 1].end]}…")
 }

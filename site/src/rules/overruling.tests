@@ -1,5 +1,6 @@
 import ./guide { Cover }
 import ./handout { handout_for, veil_for }
+import ./words { words_of }
 
 // Each chapter has a meeting and one of the names. The text is in the first of those notes.
 fn guide_with(text: Str, names: [Str]) -> Guide {
@@ -84,6 +85,16 @@ test "what's allowed in a name prints as a former name too, and is no change of 
   (next, former) = each(("Miss Bennet", "The girl (Lizzy)"), ("The girl (Lizzy)", ""))
   guide.pin(2, :character(0, Passage(next)))
   expect (handout_for(guide, 1).portraits[0].former_name?.text else "") == former
+}
+
+test "a piece is shown with up to four words on each side" {
+  (text, start, shown) = each(
+    ("Will", 0, ("", "")),
+    ("(a b c d Will e f g h)", 9, ("(a b c d ", " e f g h)")),
+    ("a b c d e, Will’s f g h i", 11, ("…b c d e, ", "’s f g h…")),
+  )
+  (before, after) = surroundings(Piece { start, words: "Will" }, text, words_of(text))
+  expect before == shown.0 and after == shown.1
 }
 
 const vocabulary = ["Will", "May", "Miss", "Archer", "Archers", "the", "may", "(May)"]

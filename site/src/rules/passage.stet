@@ -11,7 +11,7 @@ pub data Piece { start: Size, words: Text }
 pub fn Piece.end(self) -> Int { Int(@start) + @words.size }
 
 pub fn Piece.is_in(self, text: Str) -> Bool {
-  @end() <= text.size and text.bytes[@start..@end()] == @words.bytes
+  @start < @end() <= text.size and text.bytes[@start..@end()] == @words.bytes
 }
 
 pub fn Piece.overlaps(self, other: Piece) -> Bool { @start < other.end() and other.start < @end() }

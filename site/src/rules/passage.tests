@@ -20,3 +20,6 @@ test "a file that's been changed by hand doesn't allow other words" {
   saved = json.encode(allowed()).replace("Will she stay?", text)
   expect json.try_decode<Passage>(saved) == Passage(text)
 }
+
+// The editor would cut a character in two, to show what's around this piece.
+expect json.try_decode<Passage>(`{"text":"ë","allowed":[{"start":1,"words":""}]}`) == Passage("ë")

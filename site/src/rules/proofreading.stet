@@ -59,7 +59,7 @@ fn name_concerns(guide: Guide, meeting: Int) -> List<Concern> {
 }
 
 // Returns the names in a note that the veil blanks, each once.
-pub fn early_names(note: Note, veil: Veil) -> List<Text> {
+fn early_names(note: Note, veil: Veil) -> List<Text> {
   var names = List<Text>()
   for name in veil.hidden_in(note.typed_name()) + veil.hidden_in(note.text) {
     if not names.has(name) { names.push(name) }

@@ -6,7 +6,7 @@ import ../rules/guide { Cover, WhyChapterStays }
 import ../rules/passage { Passage }
 import ../state/desk
 import ../state/store
-import ./outline { ChapterTitle }
+import ./outline { ChapterTitle, TitleBlanks }
 
 pub view Book() {
   <div class="stack">
@@ -18,6 +18,7 @@ pub view Book() {
     <div>
       for index, title in desk.guide.chapter_titles key index {
         <ChapterRow chapter={index + 1} title={title}/>
+        <TitleBlanks chapter={index + 1} title={title}/>
       }
     </div>
     <div>

@@ -1,34 +1,104 @@
-// Warnings of names that are blanked, and the way to say that one is only an everyday word.
+// Warnings of names that are blanked, and the ways to say that one is innocent.
 import icons { Icon }
 import widgets/combobox { MultiSelect, Option }
 
 import ../rules/note { Note }
+import ../rules/overruling { Printings, Spot, spots_in, surroundings }
+import ../rules/passage { Passage }
 import ../rules/proofreading
 import ../rules/words { words_of }
 import ../state/desk
 import ../state/store
 
 pub view EarlyNames(note: Note) {
-  meeting = desk.guide.schedule.meeting_for(note.chapter)
+  printings = Printings.of_note(desk.guide, note)
 
-  for name in proofreading.early_names(note, desk.veils[meeting]) {
-    <p class="early-name">
-      <Icon name={icons.eye_off}/>
-      <span>"“{name}” isn’t known by meeting {meeting + 1}, so it prints as a blank."</span>
-      if words_of(name) is [word] and word.is_lower_case {
-        <button class="link" on.click={store.change(guide => guide.everyday_words.push(name))}>
-          "It’s an everyday word"
-        </button>
-      }
-    </p>
+  if note.subject is :character(person, name) {
+    <Blanks
+      passage={name}
+      printings={printings}
+      caption="In the name: "
+      on.change={revise(Note { ..note, subject: :character(person, value) })}
+    />
   }
-  for index, name in proofreading.shared_names(note, desk.veils[meeting]) key index {
+  <Blanks
+    passage={note.text}
+    printings={printings}
+    on.change={revise(Note { ..note, text: value })}
+  />
+  for index, name in proofreading.shared_names(note, desk.veils[printings.first]) key index {
     <p class="early-name">
       <Icon name={icons.eye}/>
       <span>
         "“{name}” is part of a later name too. It prints, since readers know it from this one."
       </span>
     </p>
+  }
+}
+
+// Unlike a run of typing in the note, each of these changes is a step of its own for Undo.
+fn revise(note: Note) { store.change(guide => guide.revise(note)) }
+
+// Lists a text's blanks and what's allowed in it. A row keeps its place and its button when it's
+// allowed, so the focus stays, and a double click can't allow the next blank too.
+pub view Blanks(passage: Passage, printings: Printings, caption: Str = "", on.change: Passage) {
+  live spots = spots_in(passage, printings, desk.veils)
+  live words = words_of(passage.text)
+
+  for index, spot in @spots key index {
+    (before, after) = surroundings(spot.piece, passage.text, @words)
+    which = "{caption}{rank(spot, @spots)}"
+    is_allowed = spot.standing is :allowed | :overridden
+    <p class="early-name" class.allowed={spot.standing == :allowed}>
+      <Icon name={if spot.standing == :allowed { icons.eye } else { icons.eye_off }}/>
+      <span>{describe(spot)}</span>
+      <small>{which}<i>{before}<mark>{spot.piece.words}</mark>{after}</i></small>
+      if spot.standing == :whole_name {
+        <em>"A whole name can’t be allowed."</em>
+      } else {
+        <button
+          class="link"
+          aria-description="“{spot.piece.words}”. {which}{before}{spot.piece.words}{after}"
+          on.click={on.change(
+            if is_allowed { passage.taking_back(spot.piece) } else { passage.allowing(spot.piece) }
+          )}
+        >
+          if is_allowed { "Take it back" } else { "Print it here" }
+        </button>
+      }
+      if spot.standing == :blanked { <EverydayButton name={spot.piece.words}/> }
+    </p>
+  }
+}
+
+fn describe(spot: Spot) -> Text {
+  (words, meeting) = ("“{spot.piece.words}”", "meeting {spot.meeting + 1}")
+  match spot.standing {
+    :blanked | :whole_name => "{words} isn’t known by {meeting}, so it prints as a blank."
+    :allowed => "{words} prints here, since you allowed it."
+    :overridden =>
+      "You allowed {words} here, but it’s blanked for {meeting} with the rest of a later name."
+  }
+}
+
+// Tells apart the same words at several places in a text.
+fn rank(spot: Spot, spots: [Spot]) -> Text {
+  twins = spots.filter_map(it => if it.piece.words == spot.piece.words {
+    some(it.piece.start)
+  } else {
+    none
+  })
+
+  count = Set.of(twins).size
+  if count == 1 { return "" }
+  "{Set.of(twins.filter(start => start <= spot.piece.start)).size} of {count}: "
+}
+
+view EverydayButton(name: Str) {
+  if words_of(name) is [word] and word.is_lower_case {
+    <button class="link" on.click={store.change(guide => guide.everyday_words.push(name))}>
+      "It’s an everyday word"
+    </button>
   }
 }
 

@@ -3,9 +3,11 @@ import icons { Icon }
 import widgets/toasts
 
 import ../rules/edition { Edition, Medium }
+import ../rules/overruling { Printings }
 import ../state/desk
 import ../state/store
 import ../wording
+import ./early_names { Blanks }
 import ./places { PlaceTable }
 
 pub view Editions() {
@@ -16,7 +18,14 @@ pub view Editions() {
     </hgroup>
     <div class="editions">
       for index, edition in desk.guide.editions key index {
-        <EditionCard index={index} edition={edition}/>
+        <div>
+          <EditionCard index={index} edition={edition}/>
+          <Blanks
+            passage={edition.name}
+            printings={Printings { first: 0, end: desk.guide.meeting_count() }}
+            on.change={store.change(guide => guide.rename_edition(index, value))}
+          />
+        </div>
       }
     </div>
     <div class="row">

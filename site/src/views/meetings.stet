@@ -3,11 +3,13 @@ import icons { Icon }
 import time
 import widgets/toasts
 
+import ../rules/overruling { Printings }
 import ../rules/passage { Passage }
 import ../rules/schedule { Meeting }
 import ../state/desk
 import ../state/store
 import ../wording
+import ./early_names { Blanks }
 
 pub view Meetings() {
   <div class="stack">
@@ -65,6 +67,13 @@ view MeetingCard(index: Int, meeting: Meeting) {
       value={meeting.notice.text}
       on.input={describe(index, meeting.date, meeting.notice.reworded(value))}
     />
+    <div class="blanks">
+      <Blanks
+        passage={meeting.notice}
+        printings={Printings.only(index)}
+        on.change={store.change(guide => guide.describe_meeting(index, meeting.date, value))}
+      />
+    </div>
   </section>
 }
 

@@ -2,10 +2,12 @@
 import icons { Icon }
 import widgets/menus
 
+import ../rules/overruling { Printings }
 import ../rules/passage { Passage }
 import ../state/desk
 import ../state/notebook
 import ../state/store
+import ./early_names { Blanks }
 import ./note_card { NoteCard }
 
 pub view Outline() {
@@ -35,6 +37,7 @@ view Chapter(chapter: Int, title: Passage) {
       <ChapterTitle chapter={chapter} title={title}/>
       <AddButtons chapter={chapter}/>
     </header>
+    <TitleBlanks chapter={chapter} title={title}/>
     for note in desk.all_notes.filter(note => note.chapter == chapter) { <NoteCard note={note}/> }
   </section>
 }
@@ -49,6 +52,14 @@ pub view ChapterTitle(chapter: Int, title: Passage, ...input) {
       field: "title {chapter}",
     )}
     ...
+  />
+}
+
+pub view TitleBlanks(chapter: Int, title: Passage) {
+  <Blanks
+    passage={title}
+    printings={Printings.of_title(desk.guide, chapter)}
+    on.change={store.change(guide => guide.set_chapter_title(chapter, value))}
   />
 }
 

@@ -86,8 +86,11 @@ pub fn compose(guide: Guide, meeting: Int, veil: Veil) -> Handout {
     portraits: portraits_from(known, first, veil),
     quotations: quotations_from(known, first, veil),
     questions: questions_for(guide, meeting, veil),
-    next: schedule.meetings.get(meeting + 1)
-      .map(next => { NextMeeting { date: next.date, last_chapter: next.bookmark } }),
+    next: if schedule.meetings.get(meeting + 1) is some(next) {
+      NextMeeting { date: next.date, last_chapter: next.bookmark }
+    } else {
+      none
+    },
   }
 }
 

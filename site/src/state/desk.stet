@@ -1,7 +1,8 @@
 // What the librarian is looking at. None of this is saved.
 import ../rules/cast
-import ../rules/handout { handout_for, veil_for }
+import ../rules/handout { handout_for }
 import ../rules/note { Person, pinned_between }
+import ../rules/veil { Veil }
 import ../wording
 import ./ribbon
 
@@ -25,7 +26,12 @@ pub live guide = ribbon.previewed
 pub live meeting = min(@chosen_meeting, @guide.meeting_count() - 1)
 pub live handout = handout_for(@guide, @meeting)
 
-pub live veils = List.filled_by(@guide.meeting_count(), index => veil_for(@guide, index))
+// The veils follow only these, so they aren't all made again at each key of a title or a notice.
+live notes = @guide.notes
+live bookmarks = @guide.schedule.meetings.map(it => it.bookmark)
+live everyday_words = @guide.everyday_words
+pub live veils = @bookmarks.map(bookmark => Veil(@notes, bookmark, @everyday_words))
+
 pub live all_notes = pinned_between(@guide.notes, 1, @guide.chapter_count())
 pub live people = cast.people_in(@all_notes)
 

@@ -4,7 +4,7 @@ import widgets/combobox { MultiSelect, Option }
 
 import ../rules/note { Note }
 import ../rules/overruling { Printings, Spot, spots_in, surroundings }
-import ../rules/passage { Passage }
+import ../rules/passage { Passage, Piece }
 import ../rules/proofreading
 import ../rules/words { words_of }
 import ../state/desk
@@ -43,11 +43,12 @@ fn revise(note: Note) { store.change(guide => guide.revise(note)) }
 // allowed, so the focus stays, and a double click can't allow the next blank too.
 pub view Blanks(passage: Passage, printings: Printings, caption: Str = "", on.change: Passage) {
   live spots = spots_in(passage, printings, desk.veils)
+  live starts = starts_by_words(@spots)
   live words = words_of(passage.text)
 
   for index, spot in @spots key index {
     (before, after) = surroundings(spot.piece, passage.text, @words)
-    which = "{caption}{rank(spot, @spots)}"
+    which = "{caption}{rank(spot.piece, @starts)}"
     is_allowed = spot.standing is :allowed | :overridden
     <p class="early-name" class.allowed={spot.standing == :allowed}>
       <Icon name={if spot.standing == :allowed { icons.eye } else { icons.eye_off }}/>
@@ -81,17 +82,21 @@ fn describe(spot: Spot) -> Text {
   }
 }
 
-// Tells apart the same words at several places in a text.
-fn rank(spot: Spot, spots: [Spot]) -> Text {
-  twins = spots.filter_map(it => if it.piece.words == spot.piece.words {
-    some(it.piece.start)
-  } else {
-    none
-  })
+fn starts_by_words(spots: [Spot]) -> Map<Text, List<Size>> {
+  var starts = Map<Text, List<Size>>()
+  for spot in spots {
+    edit twins = starts.get_or_insert(spot.piece.words, [])
+    if twins.last() != spot.piece.start { twins.push(spot.piece.start) }
+  }
 
-  count = Set.of(twins).size
-  if count == 1 { return "" }
-  "{Set.of(twins.filter(start => start <= spot.piece.start)).size} of {count}: "
+  starts
+}
+
+// Tells apart the same words at several places in a text.
+fn rank(piece: Piece, starts: Map<Text, List<Size>>) -> Text {
+  twins = starts.get(piece.words) else panic("every piece has its start")
+  if twins.size == 1 { return "" }
+  "{twins.partition_point(start => start <= piece.start)} of {twins.size}: "
 }
 
 view EverydayButton(name: Str) {

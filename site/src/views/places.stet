@@ -50,8 +50,9 @@ pub view PlaceTable() {
 
 fn rows_for(guide: Guide) -> List<Row> {
   List.filled_by(guide.chapter_count() + 1, index => {
-    name = guide.chapter_titles.get(index).map(title => wording.chapter_name(index + 1, title.text))
-    Row { chapter: index + 1, name: name else "The book ends" }
+    chapter = index + 1
+    title = guide.chapter_titles.get(index) else return Row { chapter, name: "The book ends" }
+    Row { chapter, name: wording.chapter_name(chapter, title.text) }
   })
 }
 

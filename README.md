@@ -28,7 +28,7 @@ It's written in Stet, whose pages are experimental, and has been tried only in C
 
 **Nothing pinned beyond the bookmark is on that meeting's handout, even a name.** Later notes and
 chapter titles are left out. If a later name is written in an earlier note, a chapter's title, a
-notice or an edition's name, it prints as ———, and the editor says so.
+notice or an edition's name, it prints as ——— unless she overrules that, and the editor says so.
 
 - That covers the whole name and each capitalised word of it, whatever their case or accents, but not
   an initial or a word such as "Mrs" by itself. A compound such as "O’Hara", "Jin-soo" or "de Winter"
@@ -119,6 +119,8 @@ The proofs are about calls that return. That making a handout doesn't panic is o
   its compounds, unless readers know every word of that.
 - So is a name of up to twelve words when it's shortened to two such words, or to its title and one,
   unless one known name has both.
+- Such a word prints after all just when she has allowed it at that place in that text, and it isn't in
+  a later name of two words or more that's written out whole.
 - No word is blanked unless it's a word of a later name, or the plural of one. The others print as
   they were written.
 
@@ -128,8 +130,8 @@ titles, apostrophes, hyphens and particles. So are telling a description from a 
 name that was typed without its capitals, that the exceptions do print, and the editor's warnings.
 The words such as "Mrs" are a fixed list, in [name.stet](site/src/rules/name.stet).
 
-**Proved of edits** ([guide.stet](site/src/rules/guide.stet) and
-[renumbering.stet](site/src/rules/renumbering.stet)):
+**Proved of edits** ([guide.stet](site/src/rules/guide.stet), [passage.stet](site/src/rules/passage.stet)
+and [renumbering.stet](site/src/rules/renumbering.stet)):
 
 - None leaves a meeting without a chapter, or a note outside the book.
 - Moving a bookmark, or splitting or removing a meeting, changes no note and no page. The other meetings
@@ -138,14 +140,18 @@ The words such as "Mrs" are a fixed list, in [name.stet](site/src/rules/name.ste
   meeting, so no meeting learns of a note sooner or later than it did. A new chapter's pages are gaps,
   and inserting it leaves each stop as it was or makes it a gap.
 - Entering a page changes no other page, and adding, revising or deleting a note changes no other note.
-  Removing an edition leaves the others as they were.
+  Adding, renaming or removing an edition leaves the others as they were.
+- Wherever those edits keep a text, they keep what's allowed in it. The words that she allowed are always
+  the words at that place, and rewording a text leaves nothing allowed. Allowing one blank, or taking one
+  back, changes no other. That each field rewords its own text is only tested.
 
 **Proved of the page:** it runs the code that discards an unreadable guide only after she has confirmed.
 That the right text goes, and that the others stay on offer, is only tested.
 
 **The rest is only tested:** the order of a handout's questions, reading and writing pages
-and times, the list of things to check, and all that the page draws and does. That includes which
-meeting, chapter or edition a control acts on, and dragging, saving, Undo and printing.
+and times, the list of things to check, which words "Print it here" offers, opening older guides, and all
+that the page draws and does. That includes which meeting, chapter or edition a control acts on, and
+dragging, saving, Undo and printing.
 
 ## The code
 

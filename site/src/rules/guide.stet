@@ -6,7 +6,7 @@ import ./edition { Edition, Medium, Place }
 import ./note { Note, Person, Subject, is_in_reading_order, pinned_between }
 import ./passage { Passage }
 import ./renumbering { has_extra_chapter, notes_keep_their_meetings, stops_stay_or_become_gaps }
-import ./schedule { Schedule, is_split_at, lacks_only }
+import ./schedule { Meeting, Schedule, is_split_at, lacks_only }
 
 // What every reader knows before they open the book.
 pub data Cover { title: Text = "", author: Text = "", group: Text = "" }
@@ -151,6 +151,8 @@ pub fn Guide.unpin(edit self, id: Int) {
 pub fn Guide.add_edition(edit self, name: Str, medium: Medium) {
   // Even the first chapter starts out as a gap, since it needn't begin on page 1.
   claim every place in @editions[@editions.size - 1].places { place is none }
+  claim @editions[@editions.size - 1].name == Passage(name)
+  claim identical(@editions[..@editions.size - 1], (old @editions)[..])
 
   gap: Place? = none
   @editions.push(Edition {
@@ -161,6 +163,11 @@ pub fn Guide.add_edition(edit self, name: Str, medium: Medium) {
 }
 
 pub fn Guide.rename_edition(edit self, edition: Int, name: Passage) {
+  claim identical(self, Guide { ..old self, editions: @editions })
+  claim @editions.size == old @editions.size and every index, before in old @editions {
+    @editions[index] == if index == edition { Edition { ..before, name } } else { before }
+  }
+
   @editions[edition].name = name
 }
 
@@ -181,6 +188,8 @@ pub fn Guide.set_start(edit self, edition: Int, chapter: Int, place: Place?) {
     }
   }
 
+  claim every index, before in old @editions { @editions[index].name == before.name }
+
   @editions[edition].places[chapter - 1] = place
 }
 
@@ -192,7 +201,8 @@ pub fn Guide.move_bookmark(edit self, meeting: Int, chapter: Int) {
   }
 
   claim @meeting_count() == old @meeting_count() and every other, was in old @schedule.meetings {
-    other == meeting or @schedule.meetings[other] == was
+    kept = @schedule.meetings[other]
+    kept == if other == meeting { Meeting { ..was, bookmark: kept.bookmark } } else { was }
   }
 
   @schedule.move_bookmark(meeting, chapter)

@@ -1,11 +1,15 @@
 // "Even a name". These say which words of any text a meeting's veil hides. `Veil.over` claims to
-// blank just those, and `handout_for` that every note, name, title and notice has been through it.
+// blank just those, unless they're allowed, and `handout_for` that every note, name, title and
+// notice has been through it.
 import ./cast { names_beyond, names_up_to }
 import ./guide { Guide }
 import ./handout { veil_for }
 import ./name { Name, common_parts, is_form_of, names_from, titles }
-import ./phrases { is_written_at }
-import ./secrets { are_told_together, is_in_a_proper_name, is_new, is_told, is_told_as_a_name }
+import ./passage { Passage }
+import ./phrases { is_in_phrase, is_written_at }
+import ./secrets {
+  are_told_together, is_a_whole_name, is_in_a_proper_name, is_new, is_told, is_told_as_a_name,
+}
 import ./words { Word, folded, folded_words_in }
 
 // Wherever a later name is written out, all of it is hidden, even a title or a known surname.
@@ -103,6 +107,43 @@ pub proof fn only_later_names_are_hidden(guide: Guide, meeting: Int, words: [Wor
     if veil.hides(words, at) {
       any name in later_names(guide, meeting) {
         any part in name.words { is_form_of(words[at].folded, part.folded) }
+      }
+    }
+  }
+}
+
+// Whatever she has allowed, no word prints of a later name that's written out whole.
+pub proof fn a_whole_name_is_never_allowed(
+  guide: Guide,
+  meeting: Int,
+  name: Name,
+  passage: Passage,
+  words: [Word],
+  start: Int,
+) {
+  require is_to_come(name, guide, meeting) and name.words.size > 1
+  require is_written_at(words, start, folded(name.words))
+  claim if veil_for(guide, meeting) returns veil {
+    every at in start..start + name.words.size { veil.keeps_back(passage, words, at) }
+  }
+}
+
+// Nothing else keeps back a word that she has allowed.
+pub proof fn an_allowed_word_prints(
+  guide: Guide,
+  meeting: Int,
+  passage: Passage,
+  words: [Word],
+  at: Int,
+) {
+  require 0 <= meeting < guide.meeting_count()
+    and 0 <= at < words.size
+    and passage.allows(words[at])
+  claim if veil_for(guide, meeting) returns veil {
+    if veil.keeps_back(passage, words, at) {
+      any phrase: List<Text> {
+        is_in_phrase(words, at, phrase, words.size)
+          and is_a_whole_name(phrase, later_names(guide, meeting))
       }
     }
   }

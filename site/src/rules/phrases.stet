@@ -28,7 +28,7 @@ pub spec fn is_in_a_phrase(words: [Word], at: Int, phrases: [List<Text>]) -> Boo
 }
 
 // The word is in a copy of the phrase that starts before `limit`.
-spec fn is_in_phrase(words: [Word], at: Int, phrase: [Text], limit: Int) -> Bool {
+pub spec fn is_in_phrase(words: [Word], at: Int, phrase: [Text], limit: Int) -> Bool {
   any start in 0..limit {
     start <= at < start + phrase.size and is_written_at(words, start, phrase)
   }

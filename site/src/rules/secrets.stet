@@ -43,11 +43,20 @@ pub fn new_names(names: [Name], known: [Name]) -> List<Name> {
   names.filter(name => not known.any(other => other.tells(name)))
 }
 
+// It's one of these names, with or without its asides, and has at least two words.
+pub spec fn is_a_whole_name(phrase: [Text], names: [Name]) -> Bool {
+  phrase.size > 1 and any name in names {
+    phrase == folded(name.words) or phrase == folded(name.main_words)
+  }
+}
+
 pub fn whole_phrases(later: [Name]) -> List<List<Text>> {
   claim every name in later { name.words.size <= 1 or result.has(folded(name.words)) }
   claim every phrase in result {
     any name in later { name.has_phrase(phrase) }
   }
+
+  claim every phrase in result { is_a_whole_name(phrase, later) }
 
   later.filter(name => name.words.size > 1).map(name => folded(name.words))
 }
@@ -61,6 +70,8 @@ pub fn main_phrases(later: [Name], known: [Name]) -> List<List<Text>> {
   claim every phrase in result {
     any name in later { name.has_phrase(phrase) }
   }
+
+  claim every phrase in result { is_a_whole_name(phrase, later) }
 
   later.filter(name => is_new_without_asides(name, known)).map(name => folded(name.main_words))
 }

@@ -51,6 +51,8 @@ fn from_names(known: [Name], to_come: [Name], everyday_words: [Text]) -> Veil {
     any name in to_come { name.has_phrase(phrase) }
   }
 
+  claim every phrase in result.wholes { secrets.is_a_whole_name(phrase, to_come) }
+
   later = secrets.new_names(to_come, known)
   wholes = secrets.whole_phrases(later) + secrets.main_phrases(later, known)
   compounds = secrets.secret_compounds(later, known, wholes)

@@ -108,7 +108,9 @@ fn portraits_from(known: [Note], first: Int, veil: Veil) -> List<Portrait> {
   claim promises.has_each_person_once(result, known)
   claim every portrait in result { promises.is_true_to(portrait, known, first, veil) }
 
-  cast.people_in(known).map(person => portrait_of(person, known, first, veil))
+  var portraits = List<Portrait>()
+  for person in cast.people_in(known) { portraits.push(portrait_of(person, known, first, veil)) }
+  portraits
 }
 
 fn portrait_of(person: Person, known: [Note], first: Int, veil: Veil) -> Portrait {

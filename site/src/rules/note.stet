@@ -30,7 +30,7 @@ pub fn Note.kind(self) -> Kind {
   }
 }
 
-pub fn Note.has_text(self) -> Bool { not @text.is_blank() }
+pub fn Note.has_text(self) -> Bool { not @text.text.is_blank() }
 
 // A question that's still blank is never printed or counted.
 pub fn Note.is_question(self) -> Bool { @subject is :question and @has_text() }
@@ -58,7 +58,7 @@ pub fn Note.given_name(self) -> Text? {
 
 pub fn Note.is_blank(self) -> Bool {
   // A blank note is left off handouts and thrown away, so nothing may be written in it.
-  claim if result { @text.is_blank() and @given_name() is none }
+  claim if result { @text.text.is_blank() and @given_name() is none }
 
   not @has_text() and @given_name() is none
 }

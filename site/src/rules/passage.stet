@@ -26,8 +26,6 @@ pub fn Passage.new(text: Str) -> Passage {
   Passage { text }
 }
 
-pub fn Passage.is_blank(self) -> Bool { @text.is_blank() }
-
 pub fn Passage.allows(self, word: Word) -> Bool {
   claim result == any piece in @allowed {
     piece.start <= word.start and word.end <= piece.start + piece.words.size

@@ -66,7 +66,7 @@ spec fn agree_up_to(one: Guide, other: Guide, meeting: Int) -> Bool {
 pub spec fn asks_its_own_questions(questions: [Question], guide: Guide, meeting: Int) -> Bool {
   every note in guide.notes {
     is_due = note.subject is :question
-      and not note.text.is_blank()
+      and not note.text.text.is_blank()
       and meeting == guide.schedule.meeting_for(note.chapter)
     questions.count(asked => asked.id == note.id) == Int(is_due)
   }
@@ -127,7 +127,7 @@ spec fn goes_by_latest_name(shown: Veiled?, person: Person, notes: [Note], veil:
 }
 
 pub spec fn tells_all_of(shown: [Veiled], notes: [Note], veil: Veil) -> Bool {
-  due = notes.filter(note => not note.text.is_blank())
+  due = notes.filter(note => not note.text.text.is_blank())
   shown.size == due.size and every index, note in due { shown[index] == veil.over(note.text) }
 }
 
@@ -139,7 +139,9 @@ pub spec fn quotes_what_is_due(
   veil: Veil,
 ) -> Bool {
   due = known.filter(
-    note => note.subject is :quotation(_) and note.chapter >= first and not note.text.is_blank()
+    note => note.subject is :quotation(_)
+      and note.chapter >= first
+      and not note.text.text.is_blank()
   )
   quotations.size == due.size
     and every index, note in due { quotes(quotations[index], note, known, veil) }

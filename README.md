@@ -11,8 +11,11 @@ to an invented novel, *The Lamps of Saltmere*.
   shows each person's story.
 - **Editions** takes the page or the time at which each chapter begins, which counts once you leave
   its box or the page. **Meetings** and **Book** have the dates, the cover and the chapters.
-- **Print** one handout at a time, in ordinary or large type. The button above it lists any gaps and
-  blanked names, and leads to each.
+- **Plan by** an edition, and each meeting shows how much reading it has in that one. **Even out the
+  reading** moves the ribbons, apart from any that you **Hold** to keep a cliffhanger.
+- **Slips** shows the slip that goes in each edition's copies, with every meeting's pages.
+- **Print** what's in the preview, in ordinary or large type: one handout, one slip or all the slips.
+  The button above it lists any gaps, places out of order and blanked names, and leads to each.
 - The guide is saved in this browser as you go, and changes can be undone until the page is reloaded.
   The page holds one guide, so use **Download** and **Open** to keep several.
 - If a saved guide can't be read, a warning offers to download its text, exactly as it was stored.
@@ -68,6 +71,35 @@ the last bookmark stays at the end of the book.
 **A missing page or time is a gap, and is never guessed.** It prints as a dotted line. The stop is
 where the next chapter begins, since the page before might not be the right one. A time needs hours,
 minutes and seconds, since 12:30 could mean two things.
+
+**Slips, handouts and "Next time" agree on a meeting's places, and no amount is guessed.** An amount is
+the stop minus the start, in pages or to the nearest minute, with halves going up. It's a gap if either
+place is missing, or the stop is before the start.
+
+- "Next time" gives each edition's stop and amount for the next meeting. The editions' names are blanked
+  there as they are on the rest of that handout.
+- A gap or a place out of order on a slip or in "Next time" is a thing to check. If a stop is before its
+  start and each is in order with its own neighbours, the places out of order between them are listed.
+
+**Evening out never moves a held ribbon, leaves a meeting without a chapter, or loses or repeats a
+question.** It makes the sum of the squares of the amounts least, in exact pages or seconds. In a tie
+the earliest first bookmark wins, then the earliest second, and so on.
+
+- The meetings keep their number, dates and notices. It's one step for Undo, or none if nothing moves.
+- It needs an edition with no gap and no place out of order, anywhere in the book. Otherwise nothing
+  moves, and the page names the first such place.
+- Any ribbon but the last can be held. She can still drag it, and it stays held. When a meeting is split
+  the hold stays with the old stop, and it goes when its meeting is removed or becomes the last.
+- Holds can be undone, and are saved and downloaded. Older guides open with none.
+- The edition to plan by isn't saved. It's the first again after a reload, when another guide is opened,
+  or when the chosen one is removed.
+
+**Nothing that's pinned to any chapter is on a slip, even a name, unless she allowed that very word
+there.** A slip has no notes, notices or chapter titles. The edition's name is blanked by the rules above,
+as if every character's name were still to come, so an everyday word in lower case still prints.
+
+- An edition's name is one text, so what she allows in it prints on its slip and on the handouts alike.
+  A name that's written out whole is always blanked on the slip, even one that every handout prints.
 
 **While an unreadable guide is kept, the page says so and she can download it.** Each such text has its
 own warning, which stays through edits, reloads and opening another guide, until she discards that text

@@ -18,3 +18,5 @@ pub fn bookmarks(tab: BrowserTab) -> List<Text> {
     tab.attribute(css("#ribbon-{meeting}"), "aria-valuenow") else ""
   })
 }
+
+pub fn amounts(tab: BrowserTab) -> List<Text> { tab.texts(css(".band .amount")) }

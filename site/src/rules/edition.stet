@@ -13,12 +13,21 @@ pub Medium is Json
 // A page's number, or the seconds from the start of a recording.
 pub type Place = Int where it >= 0
 
+// How much there is to read, in pages or seconds.
+pub type Amount = Int where it >= 0
+
 // `places` has the start of each chapter, and then the end of the book. None is a gap.
 pub data Edition { name: Passage, medium: Medium, places: List<Place?> }
 pub Edition is Json
 
 // The chapter after the last stands for the end of the book.
 pub fn Edition.start_of(self, chapter: Int) -> Place? { @places[chapter - 1] }
+
+// Returns how much there is in a run of chapters, or none for a gap.
+pub fn Edition.amount_of(self, first: Int, last: Int) -> Amount? {
+  (start, stop) = (try @start_of(first), try @start_of(last + 1))
+  if stop < start { none } else { stop - start }
+}
 
 pub fn Edition.gap_count(self) -> Int { @places.count(place => place is none) }
 
@@ -36,6 +45,15 @@ pub fn Medium.write(self, place: Place) -> Text {
     :print => "{place}"
     :audio => "{place / 3600}:{(place / 60 % 60).zero_pad(2)}:{(place % 60).zero_pad(2)}"
   }
+}
+
+pub fn Medium.write_amount(self, amount: Amount) -> Text {
+  if self == :print {
+    return "{amount} {if amount == 1 { "page" } else { "pages" }}"
+  }
+
+  minutes = amount / 60 + Int(amount % 60 >= 30)
+  if minutes < 60 { "{minutes} min" } else { "{minutes / 60} h {minutes % 60} min" }
 }
 
 pub data NotAPlace { typed: Text }

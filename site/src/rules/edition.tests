@@ -23,3 +23,23 @@ test "two places that run backward are both out of order, even across a gap" {
   edition = Edition { name: Passage("Hardback"), medium: :print, places: [5, 5, 40, none, 31, 52] }
   expect [1, 2, 3, 4, 5, 6].filter(chapter => edition.is_out_of_order_at(chapter)) == [3, 5]
 }
+
+fn amount(medium: Medium, start: Place?, stop: Place?) -> Text? {
+  edition = Edition { name: Passage(""), medium, places: [start, none, stop] }
+  edition.amount_of(1, 2).map(known => medium.write_amount(known))
+}
+
+test "an amount is the stop minus the start, or a gap" {
+  expect [40, 41, 42, 1540].map(stop => amount(:print, 40, stop))
+    == ["0 pages", "1 page", "2 pages", "1500 pages"]
+  expect amount(:print, 40, 39) is none
+  expect amount(:print, none, 40) is none and amount(:print, 40, none) is none
+}
+
+test "a listening time is to the nearest minute, with halves going up" {
+  expect [29, 30, 2700, 3569, 3570, 11_593].map(stop => amount(:audio, 0, stop))
+    == ["0 min", "1 min", "45 min", "59 min", "1 h 0 min", "3 h 13 min"]
+
+  // It's the difference that's rounded, and not the two places.
+  expect amount(:audio, 29, 31) == "0 min"
+}

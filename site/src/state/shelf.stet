@@ -7,12 +7,14 @@ import ../rules/guide { Guide }
 import ../wording
 import ./desk
 import ./notebook
+import ./planning
 import ./store
 
 pub fn replace_guide(replacement: Guide) {
   notebook.close()
   store.change(guide => guide = copy replacement)
   desk.turn_to_chapter(1)
+  planning.plan_by(0)
 }
 
 pub fn download() {

@@ -10,7 +10,7 @@
 #book {
   position: relative;
   display: grid;
-  grid-template: 2.6rem 3.1rem / repeat(var(--chapters), minmax(0, 1fr));
+  grid-template: 3.4rem 3.1rem / repeat(var(--chapters), minmax(0, 1fr));
   min-width: calc(var(--chapters) * 2.25rem);
   user-select: none;
 }
@@ -47,6 +47,7 @@
 }
 
 .band small { color: inherit; font-size: 0.72rem }
+.band .amount { font-size: 0.78rem; font-weight: 600 }
 
 .leaf {
   display: flex;
@@ -78,7 +79,7 @@
 .ribbon {
   position: absolute;
   z-index: 1;
-  top: 2.15rem;
+  top: 2.95rem;
   left: calc(100% * var(--bookmark) / var(--chapters));
   padding-inline: 0.45rem;
   outline: 0;
@@ -108,7 +109,15 @@
 .ribbon[aria-readonly="true"] { cursor: default }
 .ribbon:focus-visible { filter: drop-shadow(0 0 1px #fff) drop-shadow(0 0 2px #fff) }
 
-footer { display: flex; justify-content: space-between; gap: 1rem; padding: 0 2rem 0.55rem 1.25rem }
+footer {
+  display: flex;
+  flex-wrap: wrap;
+  align-items: center;
+  gap: 0.3rem 1.5rem;
+  padding: 0 2rem 0.55rem 1.25rem;
+}
+
+.news { flex: 1 1 22rem }
 footer p { margin: 0; color: #d3dcd3; font-size: 0.8rem }
 .legend { flex: none; color-scheme: dark }
 .legend .pin { margin-inline: 1rem 0.35rem }

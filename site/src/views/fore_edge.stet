@@ -5,8 +5,10 @@ import extra/sortable/dragging
 
 import ../sample { sample_guide, sample_hint }
 import ../state/desk
+import ../state/planning
 import ../state/ribbon
 import ../wording
+import ./planner { Planner }
 
 // Any more pins than this would overflow a chapter's leaf.
 const most_pins_drawn = 6
@@ -72,6 +74,7 @@ pub view ForeEdge() {
         <i class="pin quotation"></i>"Quotation"
         <i class="pin question"></i>"Question"
       </p>
+      <Planner/>
     </footer>
   </section>
 }
@@ -89,6 +92,7 @@ view Band(meeting: Int) {
     class="band plain"
     aria-label="Meeting {meeting + 1}"
     aria-pressed={meeting == desk.meeting}
+    aria-description={planning.amount_for(meeting)}
     style.grid-column="{schedule.first_chapter(meeting)} / {schedule.bookmark(meeting) + 1}"
     on.click={desk.turn_to_meeting(meeting)}
   >
@@ -99,6 +103,7 @@ view Band(meeting: Int) {
       }
       {desk.guide.questions_at(meeting).size.with_noun("question", "questions")}
     </small>
+    if planning.amount_for(meeting) is some(amount) { <span class="amount">{amount}</span> }
   </button>
 }
 

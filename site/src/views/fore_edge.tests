@@ -1,6 +1,6 @@
 import test_tabs { BrowserTab, css, open_tab }
 
-import ../reading { bookmarks, names, questions, stops, whole_sheet }
+import ../reading { amounts, bookmarks, names, questions, stops, whole_sheet }
 
 with test_tabs
 
@@ -29,6 +29,12 @@ test "the handout follows a ribbon while it's dragged, and the drag is one step 
   tab.click("Undo")
   expect bookmarks(tab) == at_first and tab.is_disabled("Undo")
   expect not tab.has_text(css(".news"), "now stops")
+}
+
+test "the amounts follow a ribbon while it's dragged" {
+  tab = open_tab("/")
+  pull_third_to(tab, 15.0)
+  expect amounts(tab) == ["96 pages", "97 pages", "102 pages", "79 pages", "101 pages"]
 }
 
 test "Escape puts a dragged ribbon back" {

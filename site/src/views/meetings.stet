@@ -7,6 +7,7 @@ import ../rules/overruling { Printings }
 import ../rules/passage { Passage }
 import ../rules/schedule { Meeting }
 import ../state/desk
+import ../state/planning
 import ../state/store
 import ../wording
 import ./early_names { Blanks }
@@ -35,6 +36,7 @@ view MeetingCard(index: Int, meeting: Meeting) {
       <h3>"Meeting {number}"</h3>
       <span class="muted">
         {wording.chapter_range(desk.guide.schedule.first_chapter(index), meeting.bookmark)}
+        if planning.amount_for(index) is some(amount) { " · {amount}" }
       </span>
       <button
         class="ghost small end"

@@ -20,3 +20,6 @@ pub fn bookmarks(tab: BrowserTab) -> List<Text> {
 }
 
 pub fn amounts(tab: BrowserTab) -> List<Text> { tab.texts(css(".band .amount")) }
+
+// The numbers of the ribbons that look held.
+pub fn held(tab: BrowserTab) -> List<Text> { tab.texts(css(".ribbon.held:has(.clasp)")) }

@@ -208,6 +208,12 @@ pub fn Guide.move_bookmark(edit self, meeting: Int, chapter: Int) {
   @schedule.move_bookmark(meeting, chapter)
 }
 
+pub fn Guide.set_held(edit self, meeting: Int, is_held: Bool) {
+  claim identical(self, Guide { ..old self, schedule: @schedule })
+
+  @schedule.set_held(meeting, is_held)
+}
+
 pub fn Guide.split_meeting(edit self, meeting: Int) {
   claim identical(self, Guide { ..old self, schedule: @schedule })
   claim @meeting_count() == old @meeting_count() + 1

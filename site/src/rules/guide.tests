@@ -24,7 +24,7 @@ test "a note is revised and unpinned by its id, and a newcomer is never someone 
 expect small_guide().editions[0].places == [none, 17, none, none, none]
 expect json.try_decode<Guide>(json.encode(small_guide())) == small_guide()
 
-test "a guide that was saved before blanks could be overruled opens with nothing allowed" {
+test "a guide that was saved before blanks could be overruled opens with nothing allowed or held" {
   older = `{"cover":{"title":"Tides","author":"","group":""},`
     + `"chapter_titles":["","Ann Rows","",""],`
     + `"notes":[{"id":0,"chapter":3,"subject":{"character":[0,"Ann"]},"text":"Rows the ferry."},`
@@ -47,6 +47,7 @@ test "a saved guide that breaks a rule isn't read" {
     (`"chapter":1`, `"chapter":0`),
     (`"bookmark":4`, `"bookmark":3`),
     (`"bookmark":2`, `"bookmark":4`),
+    (`"bookmark":4`, `"bookmark":4,"is_held":true`),
     (`"id":1`, `"id":0`),
     (`null,17,`, `17,`),
     (`17`, `-17`),
@@ -83,6 +84,7 @@ type Edit =
   | add_edition(Text, Medium)
   | set_start(u32?)
   | move_bookmark(u8)
+  | set_held(Bool)
   | split_meeting
   | cancel_meeting
   | describe(time.Date?, Text)
@@ -99,6 +101,9 @@ fn apply(edit guide: Guide, change: Edit, at: Int) {
     :add_edition(name, medium) => guide.add_edition(name, medium)
     :set_start(place) => guide.set_start(0, chapter, place.map(known => Place(known)))
     :move_bookmark(to) => guide.move_bookmark(meeting, to)
+    :set_held(is_held) => if not guide.schedule.is_last(meeting) {
+      guide.set_held(meeting, is_held)
+    }
     :split_meeting => if guide.schedule.has_spare_chapter(meeting) { guide.split_meeting(meeting) }
     :cancel_meeting => if guide.meeting_count() > 1 { guide.cancel_meeting(meeting) }
     :describe(date, notice) => guide.describe_meeting(meeting, date, Passage(notice))

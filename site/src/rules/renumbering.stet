@@ -25,6 +25,7 @@ pub spec fn has_extra_chapter(longer: Guide, shorter: Guide, extra: Int) -> Bool
       twin = longer.schedule.meetings[index]
       twin.date == meeting.date
         and twin.notice == meeting.notice
+        and twin.is_held == meeting.is_held
         and every chapter in 1..=shorter.chapter_count() {
           (chapter <= meeting.bookmark) == (number_beside(extra, chapter) <= twin.bookmark)
         }

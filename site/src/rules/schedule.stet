@@ -5,9 +5,14 @@ import time
 
 import ./passage { Passage }
 
-// The bookmark is the number of the last chapter to read for this meeting.
-pub data Meeting { bookmark: Int, date: time.Date? = none, notice: Passage = Passage("") }
-pub Meeting is Json
+pub data Meeting {
+  bookmark: Int,  // The number of the last chapter to read for this meeting.
+  date: time.Date? = none,
+  notice: Passage = Passage(""),
+  is_held: Bool = false,  // Evening out the reading leaves a held bookmark where it is.
+}
+
+pub Meeting is Json { omits_defaults = true }
 
 pub type Schedule { pub readonly meetings: List<Meeting> }
   claim @meetings.size >= 1
@@ -17,6 +22,8 @@ pub type Schedule { pub readonly meetings: List<Meeting> }
   claim every later in 0..@meetings.size {
     every earlier in 0..later { @meetings[earlier].bookmark < @meetings[later].bookmark }
   }
+  // The last bookmark never moves, so there's nothing to hold.
+  claim not @meetings[@meetings.size - 1].is_held
 
 pub Schedule is Json
 
@@ -56,7 +63,7 @@ pub fn Schedule.meeting_for(self, chapter: Int) -> Int {
 // Returns the first and the last chapter that a meeting's bookmark can move to. The final bookmark
 // stays at the end of the book, or the questions after it would belong to no meeting.
 pub fn Schedule.reach(self, meeting: Int) -> (Int, Int) {
-  if meeting == @meetings.size - 1 { return (@last_chapter(), @last_chapter()) }
+  if @is_last(meeting) { return (@last_chapter(), @last_chapter()) }
   (@first_chapter(meeting), @bookmark(meeting + 1) - 1)
 }
 
@@ -83,7 +90,19 @@ pub fn Schedule.describe(edit self, meeting: Int, date: time.Date?, notice: Pass
     @meetings[index] == if index == meeting { Meeting { ..before, date, notice } } else { before }
   }
 
-  @meetings[meeting] = Meeting { bookmark: @bookmark(meeting), date, notice }
+  @meetings[meeting] = Meeting { ..@meetings[meeting], date, notice }
+}
+
+pub fn Schedule.is_last(self, meeting: Int) -> Bool { meeting == @meetings.size - 1 }
+
+pub fn Schedule.set_held(edit self, meeting: Int, is_held: Bool) {
+  require 0 <= meeting < @meetings.size - 1
+  claim @last_chapter() == old @last_chapter()
+  claim @meetings.size == old @meetings.size and every index, before in old @meetings {
+    @meetings[index] == if index == meeting { Meeting { ..before, is_held } } else { before }
+  }
+
+  @meetings[meeting].is_held = is_held
 }
 
 pub fn Schedule.has_spare_chapter(self, meeting: Int) -> Bool {
@@ -97,17 +116,20 @@ pub fn Schedule.split(edit self, meeting: Int) {
   claim is_split_at(@meetings, old @meetings, meeting)
 
   (first, last) = (@first_chapter(meeting), @bookmark(meeting))
+  is_held = replace(edit @meetings[meeting].is_held, false)
   @meetings[meeting].bookmark = first + (last - first) / 2
-  @meetings.insert(meeting + 1, Meeting { bookmark: last })
+  @meetings.insert(meeting + 1, Meeting { bookmark: last, is_held })
 }
 
 // Every meeting keeps its date and notice, and all but the one that's split keep their bookmarks.
+// A hold stays with the old stop.
 pub spec fn is_split_at(now: [Meeting], before: [Meeting], meeting: Int) -> Bool {
   now.size == before.size + 1 and every index, was in before {
     if index == meeting {
       now[index].date == was.date
         and now[index].notice == was.notice
-        and now[index + 1] == Meeting { bookmark: was.bookmark }
+        and not now[index].is_held
+        and now[index + 1] == Meeting { bookmark: was.bookmark, is_held: was.is_held }
     } else {
       now[index + Int(index > meeting)] == was
     }
@@ -123,15 +145,15 @@ pub fn Schedule.cancel(edit self, meeting: Int) {
   end = @last_chapter()
   _ = @meetings.remove(meeting)
   @meetings[@meetings.size - 1].bookmark = end
+  @meetings[@meetings.size - 1].is_held = false
 }
 
-// The other meetings keep their dates and notices, and all but the last keep their bookmarks.
+// The other meetings keep their dates and notices, and all but the last keep their bookmarks and
+// holds.
 pub spec fn lacks_only(now: [Meeting], before: [Meeting], meeting: Int) -> Bool {
   now.size == before.size - 1 and every index, kept in now {
     was = before[index + Int(index >= meeting)]
-    kept.date == was.date
-      and kept.notice == was.notice
-      and (kept.bookmark == was.bookmark or index == now.size - 1)
+    kept.date == was.date and kept.notice == was.notice and (kept == was or index == now.size - 1)
   }
 }
 
@@ -145,7 +167,7 @@ pub fn Schedule.resize(edit self, meeting: Int, change: Int) {
   }
 
   claim every index, before in old @meetings {
-    @meetings[index].date == before.date and @meetings[index].notice == before.notice
+    @meetings[index] == Meeting { ..before, bookmark: @bookmark(index) }
   }
 
   @meetings = List.filled_by(@meetings.size, index => {

@@ -18,3 +18,7 @@ pub fn amount_for(meeting: Int) -> Text? {
     else return "amount not known"
   chosen.medium.write_amount(amount)
 }
+
+pub fn set_held(meeting: Int, is_held: Bool) {
+  store.change(guide => guide.set_held(meeting, is_held))
+}

@@ -5,32 +5,32 @@ import ./store
 
 data Move { meeting: Int, from: Int, to: Int }
 
-var held: Move? = none
+var lifted: Move? = none
 var last_dropped: Move? = none
 
-pub live previewed = with_move(store.saved, @held)
-pub live held_meeting = @held?.meeting
-pub live news = describe(if @held is none { @last_dropped } else { @held }, @previewed)
+pub live previewed = with_move(store.saved, @lifted)
+pub live lifted_meeting = @lifted?.meeting
+pub live news = describe(if @lifted is none { @last_dropped } else { @lifted }, @previewed)
 
 pub fn lift(meeting: Int) {
   bookmark = store.saved.schedule.bookmark(meeting)
-  @held = Move { meeting, from: bookmark, to: bookmark }
+  @lifted = Move { meeting, from: bookmark, to: bookmark }
 }
 
 pub fn slide_to(chapter: Int) {
-  move = copy (@held else return)
+  move = copy (@lifted else return)
   if not move.applies_to(store.saved) { return cancel() }
   (lowest, highest) = store.saved.schedule.reach(move.meeting)
-  @held = Move { ..move, to: chapter.clamp(lowest, highest) }
+  @lifted = Move { ..move, to: chapter.clamp(lowest, highest) }
 }
 
 pub fn drop() {
-  move = @held.take() else return
+  move = @lifted.take() else return
   store.change(guide => guide = with_move(guide, move))
   @last_dropped = move
 }
 
-pub fn cancel() { @held = none }
+pub fn cancel() { @lifted = none }
 
 // Undo, or another tab, may have changed the meetings since the ribbon was lifted.
 fn Move.applies_to(self, guide: Guide) -> Bool {

@@ -105,9 +105,25 @@
 }
 
 .ribbon:is(.chosen, :hover) span { height: 5rem; background-color: #c4202f }
-.ribbon.held { cursor: grabbing }
+.ribbon.lifted { cursor: grabbing }
 .ribbon[aria-readonly="true"] { cursor: default }
+.ribbon.held span { border-inline: 2px solid var(--gilt) }
 .ribbon:focus-visible { filter: drop-shadow(0 0 1px #fff) drop-shadow(0 0 2px #fff) }
+
+.clasp {
+  position: absolute;
+  top: 0.9rem;
+  left: 50%;
+  display: grid;
+  place-items: center;
+  width: 1.35rem;
+  height: 1.35rem;
+  border-radius: 50%;
+  background: var(--gilt);
+  color: var(--ink);
+  font-size: 0.75rem;
+  translate: -50%;
+}
 
 footer {
   display: flex;

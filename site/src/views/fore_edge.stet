@@ -1,4 +1,5 @@
 // The book seen edge on: its chapters in a row, with a ribbon hanging where each meeting stops.
+import icons { Icon }
 import locale
 import page
 import extra/sortable/dragging
@@ -44,7 +45,7 @@ pub view ForeEdge() {
   // The ribbon goes to whichever gap between two chapters is nearest the pointer.
   fn follow() {
     book = page.rect("#book") else return
-    meeting = ribbon.held_meeting else return
+    meeting = ribbon.lifted_meeting else return
     count = desk.guide.chapter_count()
     chapters_passed = (@drag.pointer.x - book.x) / book.width * F64(count)
     slide(meeting, chapters_passed.round().to_int_clamped(0, count))
@@ -132,19 +133,21 @@ view Leaf(chapter: Int) {
 view Ribbon(meeting: Int, ...div) {
   (lowest, highest) = desk.guide.schedule.reach(meeting)
   bookmark = desk.guide.schedule.bookmark(meeting)
-  is_last = meeting == desk.guide.meeting_count() - 1
+  is_last = desk.guide.schedule.is_last(meeting)
+  is_held = desk.guide.schedule.meetings[meeting].is_held
   <div
     id="ribbon-{meeting}"
     class="ribbon"
     class.chosen={meeting == desk.meeting}
-    class.held={ribbon.held_meeting == meeting}
+    class.lifted={ribbon.lifted_meeting == meeting}
+    class.held={is_held}
     role="slider"
     tabindex="0"
     aria-label="Bookmark for meeting {meeting + 1}"
     aria-valuemin={lowest}
     aria-valuemax={highest}
     aria-valuenow={bookmark}
-    aria-valuetext="after chapter {bookmark}"
+    aria-valuetext="after chapter {bookmark}{if is_held { ", held" } else { "" }}"
     aria-readonly={is_last}
     data-tip={if is_last { "The last meeting always finishes the book." } else { none }}
     style.--bookmark={bookmark}
@@ -152,11 +155,12 @@ view Ribbon(meeting: Int, ...div) {
     ...
   >
     <span>"{meeting + 1}"</span>
+    if is_held { <i class="clasp"><Icon name={icons.lock}/></i> }
   </div>
 }
 
 fn nudge(meeting: Int, press: KeyEvent) {
-  if ribbon.held_meeting is not none or press.alt or press.meta { return }
+  if ribbon.lifted_meeting is not none or press.alt or press.meta { return }
   bookmark = desk.guide.schedule.bookmark(meeting)
   chapter = match press.key {
     "ArrowLeft" | "ArrowDown" => bookmark - 1

@@ -1,6 +1,6 @@
 import test_tabs { BrowserTab, css, open_tab }
 
-import ../reading { amounts, bookmarks, names, questions, stops, whole_sheet }
+import ../reading { amounts, bookmarks, held, names, questions, stops, whole_sheet }
 
 with test_tabs
 
@@ -35,6 +35,15 @@ test "the amounts follow a ribbon while it's dragged" {
   tab = open_tab("/")
   pull_third_to(tab, 15.0)
   expect amounts(tab) == ["96 pages", "97 pages", "102 pages", "79 pages", "101 pages"]
+}
+
+test "a held ribbon can still be dragged, and stays held" {
+  tab = open_tab("/")
+  tab.click(third)
+  tab.click("Hold ribbon 3")
+  pull_third_to(tab, 12.0)
+  tab.pointer_up()
+  expect held(tab) == ["3"] and tab.attribute(third, "aria-valuetext") == "after chapter 12, held"
 }
 
 test "Escape puts a dragged ribbon back" {

@@ -22,3 +22,6 @@ select {
   font-size: 0.8rem;
   text-overflow: ellipsis;
 }
+
+button { flex: none; border-color: #fff3; background: var(--baize); font-size: 0.8rem }
+button:enabled:hover { background: #ffffff2e }

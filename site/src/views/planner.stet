@@ -1,4 +1,6 @@
 // The controls for sharing out the reading.
+import icons { Icon }
+
 import ../state/desk
 import ../state/planning
 import ../wording
@@ -19,5 +21,22 @@ pub view Planner() {
         </select>
       </label>
     }
+    <HoldButton meeting={desk.meeting}/>
   </div>
+}
+
+view HoldButton(meeting: Int) {
+  is_held = desk.guide.schedule.meetings[meeting].is_held
+  verb = if is_held { "Release" } else { "Hold" }
+
+  <button
+    class="small hold"
+    aria-label="{verb} ribbon {meeting + 1}"
+    data-tip="Evening out leaves a held ribbon where it is."
+    disabled={desk.guide.schedule.is_last(meeting)}
+    on.click={planning.set_held(meeting, not is_held)}
+  >
+    <Icon name={if is_held { icons.lock_open } else { icons.lock }}/>
+    <span>"{verb} "<span class="wide-only">"ribbon "</span>"{meeting + 1}"</span>
+  </button>
 }

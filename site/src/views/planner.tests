@@ -1,6 +1,7 @@
-import test_tabs { css, open_tab }
+import test_tabs { BrowserTab, css, open_tab }
 
-import ../reading { amounts }
+import ../opening { open_file }
+import ../reading { amounts, bookmarks, held }
 
 with test_tabs
 
@@ -39,4 +40,53 @@ test "another guide is planned by its first edition" {
   tab.click("New guide")
   tab.click("Use the sample")
   expect amounts(tab)[0] == "96 pages"
+}
+
+fn hold(tab: BrowserTab, number: Int) {
+  tab.click("Meeting {number}")
+  tab.click("Hold ribbon {number}")
+}
+
+test "any ribbon but the last is held and released, each as one step to undo" {
+  tab = open_tab("/")
+  for number in [1, 4] { hold(tab, number) }
+  expect held(tab) == ["1", "4"]
+  tab.click("Release ribbon 4")
+  for expected in [1, 2, 1] {
+    expect held(tab).size == expected
+    tab.click("Undo")
+  }
+
+  tab.click("Meeting 5")
+  expect held(tab).is_empty() and tab.is_disabled("Hold ribbon 5")
+}
+
+test "a hold stays with its stop through a split, a new chapter, and Download and Open" {
+  tab = open_tab("/")
+  hold(tab, 3)
+  tab.click("Meetings")
+  tab.type("Notice for meeting 3", "Upstairs")
+  tab.click("Split meeting 3")
+  expect held(tab) == ["4"] and bookmarks(tab)[3] == "14"
+  tab.click("Book")
+  tab.click("Insert a chapter before chapter 1")
+  expect held(tab) == ["4"] and bookmarks(tab)[3] == "15"
+  tab.click("Download")
+  other = open_tab("/", browser: "home")
+  open_file(other, "guide.json", tab.downloads()[0].text())
+  other.click("Open it")
+  expect held(other) == ["4"] and bookmarks(other)[3] == "15"
+  other.click("Meetings")
+  other.click("Remove meeting 4")
+  expect held(other).is_empty()
+}
+
+test "a hold goes when its meeting becomes the last, and doesn't come back at a split" {
+  tab = open_tab("/")
+  for number in [2, 4] { hold(tab, number) }
+  tab.click("Meetings")
+  tab.click("Remove meeting 5")
+  expect held(tab) == ["2"]
+  tab.click("Split meeting 4")
+  expect held(tab) == ["2"]
 }

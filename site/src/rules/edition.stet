@@ -40,6 +40,15 @@ pub fn Edition.is_out_of_order_at(self, chapter: Int) -> Bool {
   not (before <= place <= after)
 }
 
+// Returns the first chapter whose start is missing or out of order.
+pub fn Edition.first_fault(self) -> Int? {
+  for chapter in 1..=@places.size {
+    if @start_of(chapter) is none or @is_out_of_order_at(chapter) { return chapter }
+  }
+
+  none
+}
+
 pub fn Medium.write(self, place: Place) -> Text {
   match self {
     :print => "{place}"

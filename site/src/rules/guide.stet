@@ -214,6 +214,17 @@ pub fn Guide.set_held(edit self, meeting: Int, is_held: Bool) {
   @schedule.set_held(meeting, is_held)
 }
 
+pub fn Guide.can_even_out_by(self, edition: Int) -> Bool {
+  @editions.get(edition) is some(chosen) and chosen.first_fault() is none
+}
+
+// Moves the bookmarks that aren't held, to share out an edition's pages or time as evenly as it
+// can.
+pub fn Guide.even_out(edit self, edition: Int) {
+  if not @can_even_out_by(edition) { return }
+  @schedule.even_out(@editions[edition].places.map(place => place else panic("there's no gap")))
+}
+
 pub fn Guide.split_meeting(edit self, meeting: Int) {
   claim identical(self, Guide { ..old self, schedule: @schedule })
   claim @meeting_count() == old @meeting_count() + 1

@@ -83,8 +83,10 @@ type Edit =
   | remove_chapter
   | add_edition(Text, Medium)
   | set_start(u32?)
+  | number_pages
   | move_bookmark(u8)
   | set_held(Bool)
+  | even_out
   | split_meeting
   | cancel_meeting
   | describe(time.Date?, Text)
@@ -100,10 +102,14 @@ fn apply(edit guide: Guide, change: Edit, at: Int) {
     :remove_chapter => if guide.why_chapter_stays(chapter) is none { guide.remove_chapter(chapter) }
     :add_edition(name, medium) => guide.add_edition(name, medium)
     :set_start(place) => guide.set_start(0, chapter, place.map(known => Place(known)))
+    :number_pages => for next in 1..=guide.chapter_count() + 1 {
+      guide.set_start(0, next, next * next)
+    }
     :move_bookmark(to) => guide.move_bookmark(meeting, to)
     :set_held(is_held) => if not guide.schedule.is_last(meeting) {
       guide.set_held(meeting, is_held)
     }
+    :even_out => guide.even_out(0)
     :split_meeting => if guide.schedule.has_spare_chapter(meeting) { guide.split_meeting(meeting) }
     :cancel_meeting => if guide.meeting_count() > 1 { guide.cancel_meeting(meeting) }
     :describe(date, notice) => guide.describe_meeting(meeting, date, Passage(notice))

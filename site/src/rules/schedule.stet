@@ -3,6 +3,8 @@
 import json { Json }
 import time
 
+import ./edition { Place }
+import ./evening { evenest_bookmarks }
 import ./passage { Passage }
 
 pub data Meeting {
@@ -103,6 +105,17 @@ pub fn Schedule.set_held(edit self, meeting: Int, is_held: Bool) {
   }
 
   @meetings[meeting].is_held = is_held
+}
+
+// `places` has the start of each chapter, and then the end of the book.
+pub fn Schedule.even_out(edit self, places: [Place]) {
+  require places.size == @last_chapter() + 1
+
+  holds: List<Int?> = @meetings.map(it => if it.is_held { it.bookmark } else { none })
+  bookmarks = evenest_bookmarks(places, holds)
+  @meetings = List.filled_by(@meetings.size, index => {
+    Meeting { ..@meetings[index], bookmark: bookmarks[index] }
+  })
 }
 
 pub fn Schedule.has_spare_chapter(self, meeting: Int) -> Bool {

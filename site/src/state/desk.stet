@@ -66,3 +66,15 @@ pub fn turn_to_chapter(chapter: Int) {
   @chosen_meeting = @guide.schedule.meeting_for(chapter)
   Window.scroll_to("chapter-{chapter}")
 }
+
+// Goes to the box in which a chapter's start is entered.
+pub fn show_place(edition: Int, chapter: Int) {
+  show(:editions)
+  Window.reveal_row("places", "{chapter}")
+  Window.focus("place-{edition}-{chapter}")
+}
+
+pub fn place_name(edition: Int, chapter: Int) -> Text {
+  place = if chapter > @guide.chapter_count() { "the end" } else { "chapter {chapter}’s start" }
+  "{wording.edition_name(@guide.editions[edition].name.text)}: {place}"
+}

@@ -1,6 +1,9 @@
 // Planning the reading by one of the editions.
+import widgets/toasts
+
 import ./desk
 import ./edition_choice { edition_choice }
+import ./ribbon
 import ./store
 
 live choice = edition_choice(store.saved.editions)
@@ -21,4 +24,33 @@ pub fn amount_for(meeting: Int) -> Text? {
 
 pub fn set_held(meeting: Int, is_held: Bool) {
   store.change(guide => guide.set_held(meeting, is_held))
+}
+
+pub fn even_out() {
+  chosen = @edition else return toasts.show(
+    "There’s no edition to plan by, so nothing moved. Add one under Editions.",
+    kind: :warning,
+  )
+  index = @edition_index
+  if chosen.first_fault() is some(chapter) {
+    fault = if chosen.start_of(chapter) is none { "missing" } else { "out of order" }
+    return point_out("{desk.place_name(index, chapter)} is {fault}", index, chapter)
+  }
+
+  before = copy store.saved.schedule
+  store.change(guide => guide.even_out(index))
+  if store.saved.schedule == before {
+    return toasts.show("The reading is already as even as it can be, so nothing moved.")
+  }
+
+  ribbon.forget_last_move()
+  toasts.show("The reading is evened out. Undo puts the ribbons back.", kind: :success)
+}
+
+action point_out(fault: Text, index: Int, chapter: Int) {
+  overlap if running
+
+  if await toasts.show_with_button("{fault}, so nothing moved.", "Show me", kind: :warning) {
+    desk.show_place(index, chapter)
+  }
 }

@@ -32,6 +32,8 @@ pub fn drop() {
 
 pub fn cancel() { @lifted = none }
 
+pub fn forget_last_move() { @last_dropped = none }
+
 // Undo, or another tab, may have changed the meetings since the ribbon was lifted.
 fn Move.applies_to(self, guide: Guide) -> Bool {
   guide.schedule.meetings.get(@meeting)?.bookmark == @from

@@ -6,7 +6,6 @@ import widgets/menus
 import ../rules/proofreading { Concern, concerns_for }
 import ../state/desk
 import ../state/notebook
-import ../wording
 
 pub view Concerns() {
   live concerns = concerns_for(desk.guide, desk.meeting)
@@ -34,8 +33,8 @@ pub view Concerns() {
 fn describe(concern: Concern) -> Text {
   match concern {
     :no_editions => "There are no editions yet, so there are no pages to stop at."
-    :gap(edition, chapter) => "{place_name(edition, chapter)} is missing, and prints as a gap."
-    :out_of_order(edition, chapter) => "{place_name(edition, chapter)} is out of order."
+    :gap(edition, chapter) => "{desk.place_name(edition, chapter)} is missing, and prints as a gap."
+    :out_of_order(edition, chapter) => "{desk.place_name(edition, chapter)} is out of order."
     :name_in_notice(name) => blanked(name, "the notice")
     :name_in_title(name) => blanked(name, "the title of chapter {desk.handout.last_chapter}")
     :name_in_edition(name, edition) => blanked(name, "the name of edition {edition + 1}")
@@ -43,11 +42,6 @@ fn describe(concern: Concern) -> Text {
     :name_in_description(name, note) => "“{name}” is part of a later name, but prints because a name on chapter {note.chapter} has it."
     :no_questions => "This meeting has no questions."
   }
-}
-
-fn place_name(edition: Int, chapter: Int) -> Text {
-  place = if chapter > desk.guide.chapter_count() { "the end" } else { "chapter {chapter}’s start" }
-  "{wording.edition_name(desk.guide.editions[edition].name.text)}: {place}"
 }
 
 fn blanked(name: Str, source: Str) -> Text {
@@ -58,11 +52,7 @@ fn attend_to(concern: Concern) {
   menus.close_popover()
   match concern {
     :no_editions => desk.show(:editions)
-    :gap(edition, chapter) | :out_of_order(edition, chapter) => {
-      desk.show(:editions)
-      Window.reveal_row("places", "{chapter}")
-      Window.focus("place-{edition}-{chapter}")
-    }
+    :gap(edition, chapter) | :out_of_order(edition, chapter) => desk.show_place(edition, chapter)
     :name_in_edition(_, edition) => {
       desk.show(:editions)
       Window.focus("edition-{edition}")

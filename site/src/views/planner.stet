@@ -21,6 +21,9 @@ pub view Planner() {
         </select>
       </label>
     }
+    <button class="small" aria-label="Even out the reading" on.click={planning.even_out()}>
+      <Icon name={icons.scale}/><span>"Even out"<span class="wide-only">" the reading"</span></span>
+    </button>
     <HoldButton meeting={desk.meeting}/>
   </div>
 }

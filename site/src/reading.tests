@@ -23,3 +23,5 @@ pub fn amounts(tab: BrowserTab) -> List<Text> { tab.texts(css(".band .amount")) 
 
 // The numbers of the ribbons that look held.
 pub fn held(tab: BrowserTab) -> List<Text> { tab.texts(css(".ribbon.held:has(.clasp)")) }
+
+pub fn next_stops(tab: BrowserTab) -> List<Text> { on_sheet(tab, ".next-stops dd") }

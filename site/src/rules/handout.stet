@@ -3,7 +3,7 @@
 import time
 
 import ./cast
-import ./edition { Edition, Medium, Place }
+import ./edition { Amount, Edition, Medium, Place }
 import ./guide { Cover, Guide }
 import ./note { Note, Person, is_in_reading_order }
 import ./promises
@@ -41,7 +41,8 @@ pub data Portrait {
 
 pub data Quotation { chapter: Int, text: Veiled, speaker: Veiled? }
 pub data Question { key id: Int, chapter: Int, text: Veiled }
-pub data NextMeeting { date: time.Date?, last_chapter: Int }
+pub data NextMeeting { date: time.Date?, last_chapter: Int, stops: List<NextStop> }
+pub data NextStop { edition: Veiled, medium: Medium, stop: Place?, amount: Amount? }
 
 pub fn veil_for(guide: Guide, meeting: Int) -> Veil {
   Veil(guide.notes, guide.schedule.bookmark(meeting), guide.everyday_words)
@@ -87,7 +88,11 @@ pub fn compose(guide: Guide, meeting: Int, veil: Veil) -> Handout {
     quotations: quotations_from(known, first, veil),
     questions: questions_for(guide, meeting, veil),
     next: if schedule.meetings.get(meeting + 1) is some(next) {
-      NextMeeting { date: next.date, last_chapter: next.bookmark }
+      NextMeeting {
+        date: next.date,
+        last_chapter: next.bookmark,
+        stops: guide.editions.map(edition => next_stop_in(edition, last + 1, next.bookmark, veil)),
+      }
     } else {
       none
     },
@@ -100,6 +105,16 @@ fn stretch_in(edition: Edition, first: Int, last: Int, veil: Veil) -> Stretch {
     medium: edition.medium,
     start: edition.start_of(first),
     stop: edition.start_of(last + 1),
+  }
+}
+
+// The veil is this meeting's, since its readers don't yet know the next one's names.
+fn next_stop_in(edition: Edition, first: Int, last: Int, veil: Veil) -> NextStop {
+  NextStop {
+    edition: veil.over(edition.name),
+    medium: edition.medium,
+    stop: edition.start_of(last + 1),
+    amount: edition.amount_of(first, last),
   }
 }
 

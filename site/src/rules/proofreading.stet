@@ -1,4 +1,5 @@
 // What the librarian would want to know before she prints a handout.
+import ./edition { Edition }
 import ./guide { Guide }
 import ./handout { veil_for }
 import ./name { Name }
@@ -25,14 +26,36 @@ pub fn concerns_for(guide: Guide, meeting: Int) -> List<Concern> {
 fn place_concerns(guide: Guide, meeting: Int) -> List<Concern> {
   if guide.editions.is_empty() { return [:no_editions] }
   var concerns = List<Concern>()
+  schedule = guide.schedule
   for index, edition in guide.editions {
-    for chapter in [guide.schedule.first_chapter(meeting), guide.schedule.bookmark(meeting) + 1] {
-      if edition.start_of(chapter) is none { concerns.push(:gap(index, chapter)) }
-      if edition.is_out_of_order_at(chapter) { concerns.push(:out_of_order(index, chapter)) }
-    }
+    concerns += faults_at(edition, index, schedule.first_chapter(meeting))
+    concerns += faults_at(edition, index, schedule.bookmark(meeting) + 1)
+    if not schedule.is_last(meeting) { concerns += faults_in_row(guide, index, meeting + 1) }
   }
 
   concerns
+}
+
+fn faults_at(edition: Edition, index: Int, chapter: Int) -> List<Concern> {
+  if edition.start_of(chapter) is none { return [:gap(index, chapter)] }
+  if edition.is_out_of_order_at(chapter) { [:out_of_order(index, chapter)] } else { [] }
+}
+
+// Returns what's wrong with a meeting's stop and its amount. Its start is left to the caller.
+fn faults_in_row(guide: Guide, index: Int, meeting: Int) -> List<Concern> {
+  edition = guide.editions[index]
+  (first, last) = (guide.schedule.first_chapter(meeting), guide.schedule.bookmark(meeting))
+  var faults = faults_at(edition, index, last + 1)
+  has_sound_ends = faults.is_empty() and faults_at(edition, index, first).is_empty()
+
+  // A stop can be before its start although each is in order with its own neighbours.
+  if has_sound_ends and edition.amount_of(first, last) is none {
+    for chapter in first + 1..=last {
+      if edition.is_out_of_order_at(chapter) { faults.push(:out_of_order(index, chapter)) }
+    }
+  }
+
+  faults
 }
 
 fn name_concerns(guide: Guide, meeting: Int) -> List<Concern> {

@@ -1,5 +1,6 @@
 import unicode
 
+import ./edition { Place }
 import ./guide { Cover }
 import ./handout { handout_for }
 import ./passage { Passage }
@@ -135,4 +136,27 @@ test "a later name, however it's built and written, is one blank with a warning 
 
   expect handout_for(guide, 1).portraits[0].earlier[0].text == text
   expect name_concerns(guide, 1).is_empty()
+}
+
+// Six chapters, with bookmarks after 1, 5 and 6.
+fn paged(places: [Place?]) -> Guide {
+  var guide = Guide(Cover {}, 6, 3)
+  guide.move_bookmark(0, 1)
+  guide.move_bookmark(1, 5)
+  guide.add_edition("Hardback", :print)
+  for index, place in places { guide.set_start(0, index + 1, place) }
+  guide
+}
+
+test "next time's stop is checked, and no place that isn't printed" {
+  expect place_concerns(paged([1, 40, none, 45, 44, 60, none]), 0).is_empty()
+  expect place_concerns(paged([1, 40, 41, 42, 43, none, 70]), 0) == [:gap(0, 6)]
+  expect place_concerns(paged([1, 40, 41, 42, 43, 99, 70]), 0) == [:out_of_order(0, 6)]
+  expect place_concerns(paged([1, 40, none, none, none, 39, 70]), 0)
+    == [:out_of_order(0, 2), :out_of_order(0, 6)]
+}
+
+test "a stop before its start is pointed out, though each is in order with its neighbours" {
+  expect place_concerns(paged([1, 50, 60, none, 20, 30, 70]), 0)
+    == [:out_of_order(0, 3), :out_of_order(0, 5)]
 }

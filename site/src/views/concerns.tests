@@ -4,6 +4,19 @@ import ../reading { names, stops, whole_sheet }
 
 with test_tabs
 
+// The first handout gives this place for next time.
+const large_print_gap = "Large print: chapter 11’s start is missing, and prints as a gap."
+
+test "a gap in next time is a thing to check, and leads to its field" {
+  tab = open_tab("/")
+  tab.click("1 thing to check")
+  tab.click(large_print_gap)
+  expect tab.is_focused("Large print, chapter 11")
+  tab.type("Large print, chapter 11", "346")
+  tab.press("enter")
+  expect tab.is_visible("Ready to print")
+}
+
 test "each thing to check leads to its field, until the handout is ready" {
   tab = open_tab("/")
   tab.click("Meeting 2")
@@ -31,9 +44,10 @@ test "a stop that's too large, and names in the notice and the title, are pointe
   tab.click("Editions")
   tab.type("Hardback, chapter 6", "990")
   tab.press("enter")
-  tab.click("3 things to check")
+  tab.click("4 things to check")
   expect tab.texts(css(".concern")) == [
     "Hardback: chapter 6’s start is out of order.",
+    large_print_gap,
     "“Silas” isn’t known yet, so it’s blanked in the notice.",
     "“Judith” isn’t known yet, so it’s blanked in the title of chapter 5.",
   ]
@@ -60,12 +74,14 @@ test "a later name that's written into an early one is blanked or pointed out" {
     == ["“Edmund” isn’t known by meeting 1, so it prints as a blank."]
 
   tab.type("Name from this chapter on", "Edmund Smith")
-  expect names(tab)[1] == "Edmund Smith" and tab.is_visible("Ready to print")
+  expect names(tab)[1] == "Edmund Smith" and tab.is_visible("1 thing to check")
   expect tab.texts(css("#chapter-1 .early-name span"))
     == ["“Edmund” is part of a later name too. It prints, since readers know it from this one."]
 
   tab.type("Name from this chapter on", "The lodger Edmund")
-  tab.click("1 thing to check")
-  expect tab.texts(css(".concern"))
-    == ["“Edmund” is part of a later name, but prints because a name on chapter 1 has it."]
+  tab.click("2 things to check")
+  expect tab.texts(css(".concern")) == [
+    large_print_gap,
+    "“Edmund” is part of a later name, but prints because a name on chapter 1 has it.",
+  ]
 }

@@ -101,9 +101,13 @@ test "a later name in an edition's name is blanked, and pointed out" {
   tab.click("Editions")
   tab.type("Name of edition 2", "Edmund cover")
   expect on_sheet(tab, ".stretches dt")[1] == "——— cover"
-  tab.click("1 thing to check")
+  tab.click("2 things to check")
   tab.click("“Edmund” isn’t known yet, so it’s blanked in the name of edition 2.")
   expect tab.is_focused("Name of edition 2")
+
+  // Readers learn the name next time, and not before.
+  tab.click("Meeting 3")
+  expect on_sheet(tab, ".next-stops dt")[1] == "——— cover, stop at"
   tab.click("Meeting 4")
   expect on_sheet(tab, ".stretches dt")[1] == "Edmund cover"
 }

@@ -10,7 +10,7 @@ test "a meeting is split in two, and the new one is given a date and a notice" {
   tab.click("Meetings")
   tab.click("Split meeting 1")
   expect bookmarks(tab) == ["3", "5", "10", "14", "19", "24"] and questions(tab) == before[..2]
-  expect on_sheet(tab, "footer") == ["Next time: chapters 4 to 5."]
+  expect on_sheet(tab, "footer p") == ["Next time: chapters 4 to 5."]
   tab.type("Date of meeting 2", "2027-01-18")
   tab.type("Notice for meeting 2", "Silas is bringing cake.")
   expect on_sheet(tab, ".occasion") == ["Meeting 2 of 6 · Monday, January 18, 2027"]

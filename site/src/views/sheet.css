@@ -95,18 +95,32 @@ footer {
   font-style: italic;
   text-align: center;
   break-before: avoid;
+  break-inside: avoid;
 }
+
+.next-stops {
+  display: flex;
+  flex-wrap: wrap;
+  justify-content: space-evenly;
+  gap: 0.4em 1em;
+  margin-top: 0.2em;
+  font-size: 0.9em;
+  line-height: 1.2;
+}
+
+.next-stops dd { color: var(--ink); font-style: normal }
 
 .large { --faded-ink: var(--ink) }
 .large .portraits { columns: 1 }
 
-.large :is(.group, .notice, h3, .stretches dt, .start, .stop .unit, .portrait dd, figcaption, small, footer) {
+.large :is(.group, .notice, h3, .stretches dt, .start, .stop .unit, .portrait dd, figcaption, small, footer, .next-stops) {
   font-size: 1em;
 }
 
 @media print {
   .sheet { display: block; background: none; font-size: 10.5pt; line-height: 1.28 }
   .sheet.large { font-size: 16pt }
+  footer { padding-top: 0.4em }
 }
 
 @media screen {

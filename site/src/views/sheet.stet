@@ -1,7 +1,7 @@
 // A handout as it's printed. Nothing here can reach the guide, so nothing here can spoil it.
 import locale
 
-import ../rules/edition { Medium, Place }
+import ../rules/edition { Amount, Medium, Place }
 import ../rules/handout { Handout, Portrait }
 import ../wording
 
@@ -24,7 +24,7 @@ pub view Sheet(id: HtmlName, handout: Handout, is_large_print: Bool) {
     }
     if not handout.quotations.is_empty() { <Quotations id="{id}-quotation" handout={handout}/> }
     if not handout.questions.is_empty() { <Questions id="{id}-question" handout={handout}/> }
-    <footer>{next_time(handout)}</footer>
+    <NextTime handout={handout}/>
   </article>
 }
 
@@ -64,14 +64,18 @@ fn instruction(handout: Handout) -> Text {
   "Finish {finish}, and stop where chapter {handout.last_chapter + 1} begins."
 }
 
-// A gap is a dotted line, on which a reader can pencil in the number.
 view PlaceOrGap(medium: Medium, place: Place?) {
   if medium == :print { <span class="unit">"page "</span> }
-  if place is some(known) {
-    {medium.write(known)}
-  } else {
-    <span class="gap"><span class="sr-only">"not known"</span></span>
-  }
+  if place is some(known) { {medium.write(known)} } else { <Gap/> }
+}
+
+view AmountOrGap(medium: Medium, amount: Amount?) {
+  if amount is some(known) { {medium.write_amount(known)} } else { <Gap/> }
+}
+
+// A gap is a dotted line, on which a reader can pencil in the number.
+view Gap() {
+  <span class="gap"><span class="sr-only">"not known"</span></span>
 }
 
 view Entry(portrait: Portrait) {
@@ -117,6 +121,25 @@ view Questions(handout: Handout, ...section) {
       }
     </ol>
   </section>
+}
+
+view NextTime(handout: Handout) {
+  <footer>
+    <p>{next_time(handout)}</p>
+    if handout.next is some(next) and not next.stops.is_empty() {
+      <dl class="next-stops">
+        for index, it in next.stops key index {
+          <div>
+            <dt>"{wording.edition_name(it.edition.text)}, stop at"</dt>
+            <dd>
+              <PlaceOrGap medium={it.medium} place={it.stop}/>
+              " (" <AmountOrGap medium={it.medium} amount={it.amount}/> ")"
+            </dd>
+          </div>
+        }
+      </dl>
+    }
+  </footer>
 }
 
 fn next_time(handout: Handout) -> Text {

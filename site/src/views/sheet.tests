@@ -1,6 +1,6 @@
 import test_tabs { open_tab }
 
-import ../reading { names, on_sheet, questions, stops, whole_sheet }
+import ../reading { names, next_stops, on_sheet, questions, stops, whole_sheet }
 import ../sample { sample_guide }
 
 with test_tabs
@@ -25,7 +25,27 @@ test "the first handout says where to stop, and has only the first five chapters
   ]
   expect on_sheet(tab, "figcaption") == ["Nell Garrity, chapter 1", "The lodger, chapter 2"]
   expect on_sheet(tab, ".questions small") == ["ch. 1", "ch. 3", "ch. 5"]
-  expect on_sheet(tab, "footer") == ["Next time: chapters 6 to 10, on Thursday, January 21, 2027."]
+  expect on_sheet(tab, "footer p")
+    == ["Next time: chapters 6 to 10, on Thursday, January 21, 2027."]
+}
+
+test "next time has each edition's stop and amount, and no chapter's title" {
+  tab = open_tab("/")
+  expect on_sheet(tab, ".next-stops dt")
+    == ["Hardback", "Paperback", "Large print", "Audiobook"].map(name => "{name}, stop at")
+  expect next_stops(tab) == [
+    "page 196 (97 pages)",
+    "page 234 (117 pages)",
+    "page not known ( not known )",
+    "6:28:29 (3 h 15 min)",
+  ]
+  expect not whole_sheet(tab).contains("A Gentleman from Halifax")
+  tab.click("Meeting 2")
+  expect next_stops(tab)[2] == "page 482 ( not known )"
+  tab.click("Meeting 4")
+  expect next_stops(tab)[0] == "page 478 (101 pages)"
+  tab.click("Meeting 5")
+  expect on_sheet(tab, "footer") == ["This is our last meeting on this book."]
 }
 
 test "a missing page is a gap, and a name that slipped is a blank" {

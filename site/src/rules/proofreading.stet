@@ -1,9 +1,10 @@
-// What the librarian would want to know before she prints a handout.
+// What the librarian would want to know before she prints a handout or a slip.
 import ./edition { Edition }
 import ./guide { Guide }
 import ./handout { veil_for }
 import ./name { Name }
 import ./note { Note }
+import ./slip { slip_veil }
 import ./veil { Veil }
 
 pub type Concern =
@@ -20,6 +21,19 @@ pub type Concern =
 pub fn concerns_for(guide: Guide, meeting: Int) -> List<Concern> {
   var concerns = place_concerns(guide, meeting) + name_concerns(guide, meeting)
   if guide.questions_at(meeting).is_empty() { concerns.push(:no_questions) }
+  concerns
+}
+
+pub fn slip_concerns_for(guide: Guide, index: Int) -> List<Concern> {
+  edition = guide.editions[index]
+  var concerns = faults_at(edition, index, 1)
+
+  // Each meeting starts where the one before it stopped.
+  for meeting in 0..guide.meeting_count() { concerns += faults_in_row(guide, index, meeting) }
+  for name in slip_veil(guide).hidden_in(edition.name) {
+    concerns.push(:name_in_edition(name, index))
+  }
+
   concerns
 }
 

@@ -4,6 +4,7 @@ import ./edition { Place }
 import ./guide { Cover }
 import ./handout { handout_for }
 import ./passage { Passage }
+import ./slip { slip_for }
 
 table Title | text: Str {
   untitled  | ""
@@ -159,4 +160,21 @@ test "next time's stop is checked, and no place that isn't printed" {
 test "a stop before its start is pointed out, though each is in order with its neighbours" {
   expect place_concerns(paged([1, 50, 60, none, 20, 30, 70]), 0)
     == [:out_of_order(0, 3), :out_of_order(0, 5)]
+}
+
+test "a slip's gaps and places out of order are each listed once, if it prints them" {
+  expect slip_concerns_for(paged([1, 40, none, 45, 44, 60, 70]), 0).is_empty()
+  expect slip_concerns_for(paged([none, none, 41, 42, 43, 60, none]), 0)
+    == [:gap(0, 1), :gap(0, 2), :gap(0, 7)]
+  expect slip_concerns_for(paged([40, 39, 41, 42, 43, 60, 70]), 0)
+    == [:out_of_order(0, 1), :out_of_order(0, 2)]
+  expect slip_concerns_for(paged([1, 50, 60, none, 20, 30, 70]), 0)
+    == [:out_of_order(0, 3), :out_of_order(0, 5)]
+}
+
+test "a slip with a gap for an amount always has something to check" (places: [u8?; 7]) {
+  guide = paged(places.map(place => place.map(known => Place(known))))
+  if slip_for(guide, 0).rows.any(row => row.amount is none) {
+    expect not slip_concerns_for(guide, 0).is_empty()
+  }
 }

@@ -3,7 +3,7 @@
   .paper { display: none }
 }
 
-/* The editor is full of spoilers, so all that's printed is the copy of the handout in .paper. */
+/* The editor is full of spoilers, so all that's printed is the copy of the preview in .paper. */
 @media print {
   .app > :global(:not(.paper)) { display: none !important }
 }

@@ -3,11 +3,10 @@ import widgets/shortcuts { Command }
 import widgets/toasts
 import widgets/tooltips
 
-import ./state/desk
 import ./state/rescue
 import ./state/store
 import ./views/fore_edge { ForeEdge }
-import ./views/sheet { Sheet }
+import ./views/papers { Papers }
 import ./views/top_bar { TopBar }
 import ./views/unread_guides { UnreadGuides }
 import ./views/workspace { Workspace }
@@ -29,9 +28,7 @@ view Page() {
     <UnreadGuides/>
     <ForeEdge/>
     <Workspace/>
-    <div class="paper">
-      <Sheet id="paper" handout={desk.handout} is_large_print={desk.is_large_print}/>
-    </div>
+    <div class="paper"><Papers id="paper"/></div>
     <dialog.ConfirmDialog/>
     <toasts.ToastList/>
     <tooltips.Tooltips/>

@@ -2,9 +2,12 @@
 import ../rules/cast
 import ../rules/handout { handout_for }
 import ../rules/note { Person, pinned_between }
+import ../rules/slip { slip_for }
 import ../rules/veil { Veil }
 import ../wording
+import ./edition_choice { edition_choice }
 import ./ribbon
+import ./store
 
 pub table Section | label: Str {
   notes           | "Notes"
@@ -17,14 +20,27 @@ pub table Section | label: Str {
 // A narrow window shows only one of these at a time.
 pub type Side = editor | handout
 
+// What's in the preview, which is also what's printed.
+pub type Papers = handout | one_slip | all_slips
+
 pub var section = Section.notes
 pub var side = Side.handout
 pub var is_large_print = false
 var chosen_meeting = 0
+var chosen_papers = Papers.handout
 
 pub live guide = ribbon.previewed
 pub live meeting = min(@chosen_meeting, @guide.meeting_count() - 1)
 pub live handout = handout_for(@guide, @meeting)
+
+live slip_choice = edition_choice(store.saved.editions)
+pub live papers = if @guide.editions.is_empty() { Papers.handout } else { @chosen_papers }
+pub live slip_editions: List<Int> = match @papers {
+  :handout => []
+  :one_slip => [@slip_choice.index]
+  :all_slips => List.filled_by(@guide.editions.size, index => index)
+}
+pub live slips = @slip_editions.map(index => slip_for(@guide, index))
 
 // The veils follow only these, so they aren't all made again at each key of a title or a notice.
 live notes = @guide.notes
@@ -43,7 +59,8 @@ pub fn full_name(person: Person) -> Text {
 pub fn show(wanted: Section) {
   @side = :editor
   @section = wanted
-  turn_to_meeting(@meeting)
+  choose_meeting(@meeting)
+  scroll_to_notes(@meeting)
 }
 
 pub fn show_handout() { @side = :handout }
@@ -52,9 +69,27 @@ pub fn set_large_print(is_on: Bool) { @is_large_print = is_on }
 
 pub fn choose_meeting(index: Int) { @chosen_meeting = index }
 
+pub fn choose_papers(wanted: Papers) { @chosen_papers = wanted }
+
+// None stands for all of the editions.
+pub fn choose_slip(edition: Int?) {
+  index = edition else return choose_papers(:all_slips)
+  @slip_choice.choose(index)
+  choose_papers(:one_slip)
+}
+
+pub fn choose_handout(index: Int) {
+  choose_meeting(index)
+  choose_papers(:handout)
+}
+
 // Shows a meeting's handout, and scrolls to its notes if those are what's being edited.
 pub fn turn_to_meeting(index: Int) {
-  @chosen_meeting = index
+  choose_handout(index)
+  scroll_to_notes(index)
+}
+
+fn scroll_to_notes(index: Int) {
   if @section == :notes {
     Window.scroll_to("chapter-{@guide.schedule.first_chapter(index)}")
   }
@@ -63,7 +98,7 @@ pub fn turn_to_meeting(index: Int) {
 pub fn turn_to_chapter(chapter: Int) {
   @side = :editor
   @section = :notes
-  @chosen_meeting = @guide.schedule.meeting_for(chapter)
+  choose_handout(@guide.schedule.meeting_for(chapter))
   Window.scroll_to("chapter-{chapter}")
 }
 

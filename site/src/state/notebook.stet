@@ -24,7 +24,7 @@ pub fn open(note: Note) {
 // The preview turns to the handout on which the note first appears.
 fn show(note: Note) {
   @open_id = note.id
-  desk.choose_meeting(store.saved.schedule.meeting_for(note.chapter))
+  desk.choose_handout(store.saved.schedule.meeting_for(note.chapter))
 }
 
 pub fn revise(note: Note) { store.change(guide => guide.revise(note), field: "note") }

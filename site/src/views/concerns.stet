@@ -3,12 +3,16 @@ import icons { Icon }
 import widgets/floating
 import widgets/menus
 
-import ../rules/proofreading { Concern, concerns_for }
+import ../rules/proofreading { Concern, concerns_for, slip_concerns_for }
 import ../state/desk
 import ../state/notebook
 
 pub view Concerns() {
-  live concerns = concerns_for(desk.guide, desk.meeting)
+  live concerns = if desk.papers == :handout {
+    concerns_for(desk.guide, desk.meeting)
+  } else {
+    desk.slip_editions.flat_map(edition => slip_concerns_for(desk.guide, edition))
+  }
 
   if @concerns.is_empty() {
     <span class="ready end"><Icon name={icons.check}/>"Ready to print"</span>

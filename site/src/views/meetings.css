@@ -12,6 +12,7 @@
 header { flex-basis: 100% }
 h3 { margin: 0; font: 700 1.1rem var(--font-book) }
 input { width: auto; min-width: 0 }
+.amount { align-self: center; min-width: 4.75rem }
 .notice { flex: 1 1 14rem }
 .blanks { flex-basis: 100% }
 .blanks:empty { display: none }

@@ -36,7 +36,6 @@ view MeetingCard(index: Int, meeting: Meeting) {
       <h3>"Meeting {number}"</h3>
       <span class="muted">
         {wording.chapter_range(desk.guide.schedule.first_chapter(index), meeting.bookmark)}
-        if planning.amount_for(index) is some(amount) { " · {amount}" }
       </span>
       <button
         class="ghost small end"
@@ -61,6 +60,7 @@ view MeetingCard(index: Int, meeting: Meeting) {
       value={meeting.date}
       on.change={describe(index, value, meeting.notice)}
     />
+    if planning.amount_for(index) is some(amount) { <span class="amount muted">{amount}</span> }
     <input
       id="notice-{index}"
       class="notice"

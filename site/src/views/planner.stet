@@ -9,7 +9,7 @@ pub view Planner() {
   <div class="planner row dark">
     if not desk.guide.editions.is_empty() {
       <label>
-        <span class="wide-only">"Plan by"</span>
+        "Plan by"
         <select
           aria-label="Plan by"
           value={planning.edition_index}

@@ -19,7 +19,7 @@ test "each meeting shows its amount in the edition that she plans by, the first 
   tab.type("Plan by", "Audiobook")
   expect amounts(tab) == ["3 h 13 min", "3 h 15 min", "2 h 35 min", "3 h 29 min", "3 h 23 min"]
   tab.click("Meetings")
-  expect tab.texts(css(".meeting header .muted"))[2] == "chapters 11 to 14 · 2 h 35 min"
+  expect tab.texts(css(".meeting .amount")) == amounts(tab)
   expect tab.is_disabled("Undo")
 }
 

@@ -1,10 +1,11 @@
-// The chosen meeting's handout, lying on the desk.
+// The chosen meeting's handout, or the slips, lying on the desk.
 import icons { Icon }
 
 import ../state/desk
 import ../state/notebook
+import ../wording
 import ./concerns { Concerns }
-import ./sheet { Sheet }
+import ./papers { Papers }
 
 pub view Preview() {
   // The handout scrolls to the part that's being written, once there's something there to see.
@@ -14,29 +15,11 @@ pub view Preview() {
     if notebook.kind_in_hand is some(kind) { Window.scroll_into_view("preview-{kind.name}") }
   }
 
-  <section class="preview" aria-label="Handout preview">
+  <section class="preview" aria-label="Preview">
     <div class="blotter">
       <header class="row dark">
-        <button
-          class="ghost icon small"
-          aria-label="Previous meeting"
-          disabled={desk.meeting == 0}
-          on.click={desk.turn_to_meeting(desk.meeting - 1)}
-        >
-          <Icon name={icons.chevron_left}/>
-        </button>
-        <span>
-          <span class="wide-only">"Handout "</span>
-          "{desk.handout.number} of {desk.handout.meeting_count}"
-        </span>
-        <button
-          class="ghost icon small"
-          aria-label="Next meeting"
-          disabled={desk.handout.next is none}
-          on.click={desk.turn_to_meeting(desk.meeting + 1)}
-        >
-          <Icon name={icons.chevron_right}/>
-        </button>
+        <PapersSwitch/>
+        if desk.papers == :handout { <HandoutPicker/> } else { <SlipPicker/> }
         <label>
           <input
             type="checkbox"
@@ -48,7 +31,59 @@ pub view Preview() {
         </label>
         <Concerns/>
       </header>
-      <Sheet id="preview" handout={desk.handout} is_large_print={desk.is_large_print}/>
+      <Papers id="preview"/>
     </div>
   </section>
+}
+
+view PapersSwitch() {
+  <div class="segmented">
+    <button class="small" aria-pressed={desk.papers == :handout} on.click={desk.choose_papers(:handout)}>
+      "Handouts"
+    </button>
+    <button
+      class="small"
+      aria-pressed={desk.papers != :handout}
+      disabled={desk.guide.editions.is_empty()}
+      on.click={desk.choose_papers(:one_slip)}
+    >
+      "Slips"
+    </button>
+  </div>
+}
+
+view HandoutPicker() {
+  <div class="picker">
+    <button
+      class="ghost icon small"
+      aria-label="Previous meeting"
+      disabled={desk.meeting == 0}
+      on.click={desk.turn_to_meeting(desk.meeting - 1)}
+    >
+      <Icon name={icons.chevron_left}/>
+    </button>
+    <span>
+      <span class="wide-only">"Handout "</span>
+      "{desk.handout.number} of {desk.handout.meeting_count}"
+    </span>
+    <button
+      class="ghost icon small"
+      aria-label="Next meeting"
+      disabled={desk.handout.next is none}
+      on.click={desk.turn_to_meeting(desk.meeting + 1)}
+    >
+      <Icon name={icons.chevron_right}/>
+    </button>
+  </div>
+}
+
+view SlipPicker() {
+  chosen = if desk.papers == :one_slip { desk.slip_editions.first() } else { none }
+
+  <select aria-label="Slip for" value={chosen} on.change={desk.choose_slip(value)}>
+    for index, edition in desk.guide.editions key index {
+      <option value="{index}">{wording.edition_name(edition.name.text)}</option>
+    }
+    <option value="">"All editions"</option>
+  </select>
 }

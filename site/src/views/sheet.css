@@ -120,11 +120,13 @@ footer {
 @media print {
   .sheet { display: block; background: none; font-size: 10.5pt; line-height: 1.28 }
   .sheet.large { font-size: 16pt }
+  .sheet + .sheet { break-before: page }
   footer { padding-top: 0.4em }
 }
 
 @media screen {
   .sheet.large { font-size: 1.35rem }
+  .sheet + .sheet { margin-top: 1.5rem }
   .unmasked b { animation: unmask 2s ease-out }
 
   .sheet {

@@ -2,16 +2,13 @@
 import locale
 
 import ../rules/edition { Amount, Medium, Place }
+import ../rules/guide { Cover }
 import ../rules/handout { Handout, Portrait }
 import ../wording
 
 // The section for each kind of note has an id such as "{id}-question".
 pub view Sheet(id: HtmlName, handout: Handout, is_large_print: Bool) {
-  <article
-    class="sheet light"
-    class.large={is_large_print}
-    aria-label="Handout for meeting {handout.number}"
-  >
+  <Paper is_large_print={is_large_print} aria-label="Handout for meeting {handout.number}">
     <Masthead handout={handout}/>
     <WhereToStop handout={handout}/>
     if not handout.portraits.is_empty() {
@@ -25,14 +22,22 @@ pub view Sheet(id: HtmlName, handout: Handout, is_large_print: Bool) {
     if not handout.quotations.is_empty() { <Quotations id="{id}-quotation" handout={handout}/> }
     if not handout.questions.is_empty() { <Questions id="{id}-question" handout={handout}/> }
     <NextTime handout={handout}/>
-  </article>
+  </Paper>
+}
+
+pub view Paper(is_large_print: Bool, children: view(), ...article) {
+  <article class="sheet light" class.large={is_large_print} ...>children()</article>
+}
+
+pub view CoverLines(cover: Cover) {
+  if not cover.group.is_blank() { <p class="group">{cover.group}</p> }
+  <h2>{wording.book_title(cover.title)}</h2>
+  if not cover.author.is_blank() { <p class="author">"by {cover.author}"</p> }
 }
 
 view Masthead(handout: Handout) {
   <header>
-    if not handout.cover.group.is_blank() { <p class="group">{handout.cover.group}</p> }
-    <h2>{wording.book_title(handout.cover.title)}</h2>
-    if not handout.cover.author.is_blank() { <p class="author">"by {handout.cover.author}"</p> }
+    <CoverLines cover={handout.cover}/>
     <p class="occasion">
       "Meeting {handout.number} of {handout.meeting_count}"
       if handout.date is some(date) { " · {locale.date(date, style: :full)}" }
@@ -64,12 +69,12 @@ fn instruction(handout: Handout) -> Text {
   "Finish {finish}, and stop where chapter {handout.last_chapter + 1} begins."
 }
 
-view PlaceOrGap(medium: Medium, place: Place?) {
+pub view PlaceOrGap(medium: Medium, place: Place?) {
   if medium == :print { <span class="unit">"page "</span> }
   if place is some(known) { {medium.write(known)} } else { <Gap/> }
 }
 
-view AmountOrGap(medium: Medium, amount: Amount?) {
+pub view AmountOrGap(medium: Medium, amount: Amount?) {
   if amount is some(known) { {medium.write_amount(known)} } else { <Gap/> }
 }
 

@@ -18,9 +18,11 @@ h1 {
 }
 
 .print { margin-inline-start: 0.5rem; background: var(--cream); color: var(--ink) }
+.print span { max-width: min(16rem, 22vw); overflow: hidden; text-overflow: ellipsis }
 .print:hover { background: var(--gilt) }
 
 @media (width < 40rem) {
   .top-bar { --gap: 0; padding-inline: 0.75rem }
   .top-bar > :global(button) { width: 2.25rem; min-width: 0; padding-inline: 0 }
+  .top-bar > .print { flex-direction: column; gap: 0; width: auto; padding: 0 0.3rem; font-size: 0.65rem }
 }

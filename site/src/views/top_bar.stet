@@ -4,6 +4,7 @@ import uploads
 import ../state/desk
 import ../state/shelf
 import ../state/store
+import ../wording
 import ./new_guide { NewGuide }
 
 pub view TopBar() {
@@ -30,17 +31,24 @@ pub view TopBar() {
       <Icon name={icons.redo_2}/>
     </button>
     <GuideButtons on.start={@is_starting = true}/>
-    // Handouts print one at a time. In a batch, next week's could end up on the back of this one.
-    <button
-      class="print"
-      aria-label="Print handout {desk.handout.number}"
-      on.click={Window.print()}
-    >
-      <Icon name={icons.printer}/>
-      <span class="wide-only">"Print handout {desk.handout.number}"</span>
-    </button>
+    <PrintButton/>
   </header>
   if @is_starting { <NewGuide on.close={@is_starting = false}/> }
+}
+
+// Handouts print one at a time. In a batch, next week's could end up on the back of this one.
+view PrintButton() {
+  (in_full, in_short) = match desk.slips {
+    [] => ("handout {desk.handout.number}", "Handout {desk.handout.number}")
+    [slip] => ("slip for {wording.edition_name(slip.edition.text)}", "1 slip")
+    else => ("all {desk.slips.size} slips", "{desk.slips.size} slips")
+  }
+
+  <button class="print" aria-label="Print {in_full}" on.click={Window.print()}>
+    <Icon name={icons.printer}/>
+    <span class="wide-only">"Print {in_full}"</span>
+    <span class="narrow-only">{in_short}</span>
+  </button>
 }
 
 view GuideButtons(on.start) {

@@ -8,8 +8,8 @@ import ./words { Word }
 // An allowed piece is overridden while it's in a later name that's written out whole.
 pub type Standing = blanked | whole_name | allowed | overridden
 
-// `meeting` is the first at which the piece stands so.
-pub data Spot { piece: Piece, standing: Standing, meeting: Int }
+// `meeting` is the first at which the piece stands so, or none if it does only on a slip.
+pub data Spot { piece: Piece, standing: Standing, meeting: Int? }
 
 // The meetings whose handouts print a text, from `first` up to but not including `end`.
 pub data Printings { first: Int, end: Int }
@@ -30,14 +30,26 @@ pub fn Printings.of_title(guide: Guide, chapter: Int) -> Printings {
 }
 
 // `veils` has one for each meeting. Where "Will Dorothea" is one blank, a later handout may blank
-// only "Will", and she can then allow that without giving Dorothea away.
-pub fn spots_in(passage: Passage, printings: Printings, veils: [Veil]) -> List<Spot> {
-  var spots = List<Spot>(), listed = Set<(Piece, Bool)>()
+// only "Will", and she can then allow that without giving Dorothea away. A text that's on a slip
+// as well is given the slip's veil too.
+pub fn spots_in(
+  passage: Passage,
+  printings: Printings,
+  veils: [Veil],
+  slip_veil: Veil? = none,
+) -> List<Spot> {
+  var printed = List<(Int?, List<(Piece, Bool)>)>()
   for meeting in printings.first..printings.end {
     blanks = veils[meeting].blanks_in(passage)
 
     // Readers only learn more, so there are none at the later meetings either.
     if blanks.is_empty() { break }
+    printed.push((meeting, blanks))
+  }
+
+  if slip_veil is some(veil) { printed.push((none, veil.blanks_in(passage))) }
+  var spots = List<Spot>(), listed = Set<(Piece, Bool)>()
+  for (meeting, blanks) in printed {
     for (piece, is_whole) in blanks {
       if listed.has((piece, is_whole)) { continue }
       listed.add((piece, is_whole))
@@ -47,8 +59,10 @@ pub fn spots_in(passage: Passage, printings: Printings, veils: [Veil]) -> List<S
 
   for piece in passage.allowed {
     name = spots.first_where(spot => spot.standing == :whole_name and spot.piece.overlaps(piece))
-    standing: Standing = if name is none { :allowed } else { :overridden }
-    spots.push(Spot { piece, standing, meeting: name?.meeting else printings.first })
+    spots.push(match name {
+      some(whole) => Spot { piece, standing: :overridden, meeting: whole.meeting }
+      none => Spot { piece, standing: :allowed, meeting: printings.first }
+    })
   }
 
   spots.sorted_by(spot => spot.piece.start)

@@ -2,7 +2,7 @@
 import ../rules/cast
 import ../rules/handout { handout_for }
 import ../rules/note { Person, pinned_between }
-import ../rules/slip { slip_for }
+import ../rules/slip { chapters_read, slip_for }
 import ../rules/veil { Veil }
 import ../wording
 import ./edition_choice { edition_choice }
@@ -47,6 +47,7 @@ live notes = @guide.notes
 live bookmarks = @guide.schedule.meetings.map(it => it.bookmark)
 live everyday_words = @guide.everyday_words
 pub live veils = @bookmarks.map(bookmark => Veil(@notes, bookmark, @everyday_words))
+pub live slip_veil = Veil(@notes, chapters_read, @everyday_words)
 
 pub live all_notes = pinned_between(@guide.notes, 1, @guide.chapter_count())
 pub live people = cast.people_in(@all_notes)

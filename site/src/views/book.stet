@@ -32,7 +32,7 @@ pub view Book() {
 view CoverFields(cover: Cover) {
   <hgroup>
     <h2>"The book"</h2>
-    <p>"These head every handout, just as they’re written."</p>
+    <p>"These head every handout and slip, just as they’re written."</p>
   </hgroup>
   <div class="cover">
     <label>

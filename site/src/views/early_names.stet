@@ -41,8 +41,19 @@ fn revise(note: Note) { store.change(guide => guide.revise(note)) }
 
 // Lists a text's blanks and what's allowed in it. A row keeps its place and its button when it's
 // allowed, so the focus stays, and a double click can't allow the next blank too.
-pub view Blanks(passage: Passage, printings: Printings, caption: Str = "", on.change: Passage) {
-  live spots = spots_in(passage, printings, desk.veils)
+pub view Blanks(
+  passage: Passage,
+  printings: Printings,
+  caption: Str = "",
+  is_on_slip: Bool = false,
+  on.change: Passage,
+) {
+  live spots = spots_in(
+    passage,
+    printings,
+    desk.veils,
+    slip_veil: if is_on_slip { desk.slip_veil } else { none },
+  )
   live starts = starts_by_words(@spots)
   live words = words_of(passage.text)
 
@@ -73,7 +84,15 @@ pub view Blanks(passage: Passage, printings: Printings, caption: Str = "", on.ch
 }
 
 fn describe(spot: Spot) -> Text {
-  (words, meeting) = ("“{spot.piece.words}”", "meeting {spot.meeting + 1}")
+  words = "“{spot.piece.words}”"
+  index = spot.meeting
+    else return if spot.standing == :overridden {
+      "You allowed {words} here, but it’s blanked on the slip with the rest of a name."
+    } else {
+      "{words} isn’t known before the book is begun, so it prints as a blank on the slip."
+    }
+
+  meeting = "meeting {index + 1}"
   match spot.standing {
     :blanked | :whole_name => "{words} isn’t known by {meeting}, so it prints as a blank."
     :allowed => "{words} prints here, since you allowed it."

@@ -14,7 +14,7 @@ pub view Editions() {
   <div class="stack">
     <hgroup>
       <h2>"Editions on loan"</h2>
-      <p>"Enter where each chapter begins, and every handout will say where to stop."</p>
+      <p>"Enter where each chapter begins, and every handout and slip will say where to stop."</p>
     </hgroup>
     <div class="editions">
       for index, edition in desk.guide.editions key index {
@@ -23,6 +23,7 @@ pub view Editions() {
           <Blanks
             passage={edition.name}
             printings={Printings { first: 0, end: desk.guide.meeting_count() }}
+            is_on_slip
             on.change={store.change(guide => guide.rename_edition(index, value))}
           />
         </div>

@@ -3,6 +3,7 @@ import test_tabs { BrowserTab, css, open_tab }
 
 import ../reading { on_sheet, whole_sheet }
 import ../rules/guide { Guide }
+import ../rules/passage { Passage, Piece }
 import ../sample { sample_guide }
 
 with test_tabs
@@ -138,4 +139,55 @@ test "a slip and the planner fit a phone, in either size of type" {
 
     tab.click("Large type")
   }
+}
+
+fn name_on_slip(tab: BrowserTab) -> Text { on_sheet(tab, ".edition-name").join("") }
+
+test "a name that every handout prints is blanked on the slip, until she allows it" {
+  set_time_limit(120s)
+  tab = open_tab("/")
+  tab.click("Editions")
+  tab.type("Name of edition 2", "Film cover with Nell")
+  for number in 1..=5 {
+    tab.click("Meeting {number}")
+    expect on_sheet(tab, ".stretches dt")[1] == "Film cover with Nell"
+  }
+
+  tab.click("Slips")
+  tab.type("Slip for", "Film cover with Nell")
+  expect name_on_slip(tab) == "Film cover with ———"
+  tab.click("1 thing to check")
+  tab.click("“Nell” isn’t known yet, so it’s blanked in the name of edition 2.")
+  expect tab.is_focused("Name of edition 2")
+  expect tab.texts(css(".early-name span"))
+    == ["“Nell” isn’t known before the book is begun, so it prints as a blank on the slip."]
+  tab.click("Print it here")
+  expect name_on_slip(tab) == "Film cover with Nell" and tab.is_visible("Ready to print")
+  tab.type("Name of edition 2", "Film cover with Nell Garrity")
+  expect name_on_slip(tab) == "Film cover with ———" and not tab.is_visible("Print it here")
+  expect tab.is_visible("A whole name can’t be allowed.")
+}
+
+test "a blank on both the slip and a handout is listed once, and allowed on both" {
+  tab = open_slip("Hardback")
+  tab.click("Editions")
+  tab.type("Name of edition 1", "Judith cover")
+  expect tab.texts(css(".early-name span"))
+    == ["“Judith” isn’t known by meeting 1, so it prints as a blank."]
+  tab.click("Print it here")
+  expect name_on_slip(tab) == "Judith cover"
+  tab.click("Handouts")
+  expect on_sheet(tab, ".stretches dt")[0] == "Judith cover"
+}
+
+test "an allowed word is blanked on the slip once it's part of a whole name" {
+  var guide = sample_guide()
+  guide.rename_edition(0, Passage("Nell Gwyn cover").allowing(Piece { start: 0, words: "Nell" }))
+  guide.pin(1, :character(guide.newcomer(), Passage("Nell Gwyn")))
+  tab = open_slip("Hardback")
+  tab.store(:unsent, "guide", json.encode(guide))
+  tab.click("Editions")
+  expect name_on_slip(tab) == "——— cover"
+  expect tab.texts(css(".early-name span"))[1]
+    == "You allowed “Nell” here, but it’s blanked on the slip with the rest of a name."
 }

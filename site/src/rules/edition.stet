@@ -42,11 +42,22 @@ pub fn Edition.is_out_of_order_at(self, chapter: Int) -> Bool {
 
 // Returns the first chapter whose start is missing or out of order.
 pub fn Edition.first_fault(self) -> Int? {
+  claim (result is none) == every index, place in @places {
+    place is some(here) and (index == 0 or (@places[index - 1] is some(before) and before <= here))
+  }
+
   for chapter in 1..=@places.size {
     if @start_of(chapter) is none or @is_out_of_order_at(chapter) { return chapter }
   }
 
   none
+}
+
+pub fn Edition.all_places(self) -> List<Place> {
+  require every place in @places { place is not none }
+  claim result.size == @places.size and every index, place in result { @places[index] == place }
+
+  @places.map(place => place else panic("there's no gap"))
 }
 
 pub fn Medium.write(self, place: Place) -> Text {

@@ -3,10 +3,11 @@ import json { Json }
 import time
 
 import ./edition { Edition, Medium, Place }
+import ./evenness { is_evenest }
 import ./note { Note, Person, Subject, is_in_reading_order, pinned_between }
 import ./passage { Passage }
 import ./renumbering { has_extra_chapter, notes_keep_their_meetings, stops_stay_or_become_gaps }
-import ./schedule { Meeting, Schedule, is_split_at, lacks_only }
+import ./schedule { Meeting, Schedule, is_split_at, lacks_only, moves_only_free_bookmarks }
 
 // What every reader knows before they open the book.
 pub data Cover { title: Text = "", author: Text = "", group: Text = "" }
@@ -221,8 +222,15 @@ pub fn Guide.can_even_out_by(self, edition: Int) -> Bool {
 // Moves the bookmarks that aren't held, to share out an edition's pages or time as evenly as it
 // can.
 pub fn Guide.even_out(edit self, edition: Int) {
-  if not @can_even_out_by(edition) { return }
-  @schedule.even_out(@editions[edition].places.map(place => place else panic("there's no gap")))
+  claim identical(self, Guide { ..old self, schedule: @schedule })
+  claim moves_only_free_bookmarks(@schedule.meetings, old @schedule.meetings)
+  claim if old @can_even_out_by(edition) {
+    is_evenest(@schedule.bookmarks(), (old @schedule).holds(), @editions[edition].all_places())
+  } else {
+    identical(self, old self)
+  }
+
+  if @can_even_out_by(edition) { @schedule.even_out(@editions[edition].all_places()) }
 }
 
 pub fn Guide.split_meeting(edit self, meeting: Int) {

@@ -61,6 +61,9 @@ pub fn handout_for(guide: Guide, meeting: Int) -> Handout {
   )
   claim promises.describes_its_meeting(result, guide, meeting, veil_for(guide, meeting))
   claim promises.guesses_no_place(result.stretches, guide, meeting, veil_for(guide, meeting))
+  claim if result.next is some(next) {
+    promises.tells_next_stops(next.stops, guide, meeting, veil_for(guide, meeting))
+  }
 
   // With no next meeting, the sheet tells its readers to go on to the end of the book.
   claim (result.next is none) == (result.last_chapter == guide.chapter_count())

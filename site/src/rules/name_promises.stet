@@ -157,7 +157,7 @@ spec fn is_to_come(name: Name, guide: Guide, meeting: Int) -> Bool {
 }
 
 // It's the name's only word, or a capitalised one that's neither an initial nor a title.
-spec fn identifies(part: Word, name: Name) -> Bool {
+pub spec fn identifies(part: Word, name: Name) -> Bool {
   is_title = common_parts.has(part.folded) and name.main_words.last() != part
   name.words.has(part)
     and (name.words.size == 1 or (not part.is_lower_case and part.folded.size > 1 and not is_title))

@@ -1,8 +1,11 @@
 // The brief's three rules, stated of whole handouts. `handout_for` claims each of those that
 // are about a single handout.
 import ./cast { is_latest_naming, latest_name, latest_naming, names_beyond }
+import ./edition { Amount, Place }
 import ./guide { Guide }
-import ./handout { Handout, Portrait, Question, Quotation, Stretch, compose, handout_for, veil_for }
+import ./handout {
+  Handout, NextStop, Portrait, Question, Quotation, Stretch, compose, handout_for, veil_for,
+}
 import ./note { Note, Person, pinned_between }
 import ./veil { Veil, Veiled }
 
@@ -43,7 +46,7 @@ pub proof fn later_names_only_make_the_veil(one: Guide, other: Guide, meeting: I
 }
 
 // Of the later meetings, a handout tells only how many there are, and the next one's date and
-// bookmark.
+// bookmark, from which its stops and amounts follow.
 spec fn agree_up_to(one: Guide, other: Guide, meeting: Int) -> Bool {
   require 0 <= meeting < one.meeting_count()
 
@@ -188,5 +191,30 @@ pub spec fn guesses_no_place(stretches: [Stretch], guide: Guide, meeting: Int, v
       and stretches[index].medium == edition.medium
       and stretches[index].start == edition.places[read_before]
       and stretches[index].stop == edition.places[meetings[meeting].bookmark]
+  }
+}
+
+// "Next time" has every edition, under the name that this handout gives it, with the stop that was
+// entered and the amount from this meeting's stop to that one.
+pub spec fn tells_next_stops(stops: [NextStop], guide: Guide, meeting: Int, veil: Veil) -> Bool {
+  meetings = guide.schedule.meetings
+  stops.size == guide.editions.size and every index, edition in guide.editions {
+    stops[index].edition == veil.over(edition.name)
+      and stops[index].medium == edition.medium
+      and stops[index].stop == edition.places[meetings[meeting + 1].bookmark]
+      and is_amount(
+        stops[index].amount,
+        edition.places[meetings[meeting].bookmark],
+        stops[index].stop,
+      )
+  }
+}
+
+// An amount is the stop minus the start. It's a gap just if one is missing, or they run backward.
+pub spec fn is_amount(amount: Amount?, start: Place?, stop: Place?) -> Bool {
+  if start is some(from) and stop is some(to) and from <= to {
+    amount is some(known) and known == to - from
+  } else {
+    amount is none
   }
 }

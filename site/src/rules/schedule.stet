@@ -5,6 +5,7 @@ import time
 
 import ./edition { Place }
 import ./evening { evenest_bookmarks }
+import ./evenness { is_evenest }
 import ./passage { Passage }
 
 pub data Meeting {
@@ -110,12 +111,31 @@ pub fn Schedule.set_held(edit self, meeting: Int, is_held: Bool) {
 // `places` has the start of each chapter, and then the end of the book.
 pub fn Schedule.even_out(edit self, places: [Place]) {
   require places.size == @last_chapter() + 1
+  claim @last_chapter() == old @last_chapter()
+    and moves_only_free_bookmarks(@meetings, old @meetings)
+  claim is_evenest(@bookmarks(), (old self).holds(), places)
 
-  holds: List<Int?> = @meetings.map(it => if it.is_held { it.bookmark } else { none })
-  bookmarks = evenest_bookmarks(places, holds)
+  bookmarks = evenest_bookmarks(places, @holds())
   @meetings = List.filled_by(@meetings.size, index => {
     Meeting { ..@meetings[index], bookmark: bookmarks[index] }
   })
+}
+
+// The meetings keep their number, dates, notices and holds, and no held bookmark moves.
+pub spec fn moves_only_free_bookmarks(now: [Meeting], before: [Meeting]) -> Bool {
+  now.size == before.size and every index, was in before {
+    now[index] == if was.is_held { was } else { Meeting { ..was, bookmark: now[index].bookmark } }
+  }
+}
+
+pub spec fn Schedule.bookmarks(self) -> [Int] { @meetings.map(it => it.bookmark) }
+
+pub fn Schedule.holds(self) -> List<Int?> {
+  claim result.size == @meetings.size and every index, meeting in @meetings {
+    if meeting.is_held { result[index] == meeting.bookmark } else { result[index] is none }
+  }
+
+  @meetings.map(it => if it.is_held { it.bookmark } else { none })
 }
 
 pub fn Schedule.has_spare_chapter(self, meeting: Int) -> Bool {

@@ -5,6 +5,7 @@ import time
 import ./edition { Amount, Edition, Medium, Place }
 import ./guide { Cover, Guide }
 import ./schedule { Schedule }
+import ./slip_promises
 import ./veil { Veil, Veiled }
 
 pub data Slip { cover: Cover, edition: Veiled, medium: Medium, rows: List<Row> }
@@ -26,6 +27,9 @@ pub fn slip_veil(guide: Guide) -> Veil { Veil(guide.notes, chapters_read, guide.
 
 pub fn slip_for(guide: Guide, index: Int) -> Slip {
   require 0 <= index < guide.editions.size
+  claim result.cover == guide.cover and result.medium == guide.editions[index].medium
+  claim result.edition == slip_veil(guide).over(guide.editions[index].name)
+  claim slip_promises.lists_every_meeting(result.rows, guide, guide.editions[index])
 
   edition = guide.editions[index]
   Slip {

@@ -35,11 +35,13 @@ pub live handout = handout_for(@guide, @meeting)
 
 live slip_choice = edition_choice(store.saved.editions)
 pub live papers = if @guide.editions.is_empty() { Papers.handout } else { @chosen_papers }
+
 pub live slip_editions: List<Int> = match @papers {
   :handout => []
   :one_slip => [@slip_choice.index]
   :all_slips => List.filled_by(@guide.editions.size, index => index)
 }
+
 pub live slips = @slip_editions.map(index => slip_for(@guide, index))
 
 // The veils follow only these, so they aren't all made again at each key of a title or a notice.

@@ -38,7 +38,11 @@ pub view Preview() {
 
 view PapersSwitch() {
   <div class="segmented">
-    <button class="small" aria-pressed={desk.papers == :handout} on.click={desk.choose_papers(:handout)}>
+    <button
+      class="small"
+      aria-pressed={desk.papers == :handout}
+      on.click={desk.choose_papers(:handout)}
+    >
       "Handouts"
     </button>
     <button

@@ -69,7 +69,7 @@ pub fn Medium.write(self, place: Place) -> Text {
 
 pub fn Medium.write_amount(self, amount: Amount) -> Text {
   if self == :print {
-    return "{amount} {if amount == 1 { "page" } else { "pages" }}"
+    return if amount == 1 { "1 page" } else { "{amount} pages" }
   }
 
   minutes = amount / 60 + Int(amount % 60 >= 30)

@@ -17,8 +17,6 @@ pub fn evenest_bookmarks(places: [Place], holds: [Int?]) -> List<Int> {
   choices = choices_for(places, holds)
   var bookmarks = List<Int>()
   for meeting in 0..holds.size {
-    invariant bookmarks.size == meeting and follows(bookmarks, choices)
-
     choice = choices[meeting][bookmarks.last() else 0] else panic("no bookmarks suit the holds")
     bookmarks.push(choice.bookmark)
   }
@@ -44,6 +42,7 @@ fn choices_for(places: [Place], holds: [Int?]) -> List<List<Choice?>> {
 
   var choices = List.filled(holds.size + 1, finish)
   for meeting in reverse 0..holds.size {
+    // The later meetings are settled, whatever is read before them.
     invariant are_best_from(meeting + 1, choices, places, holds)
 
     choices[meeting] = List.filled_by(places.size, done => {
@@ -61,8 +60,6 @@ fn best_choice(places: [Place], done: Int, hold: Int?, later: [Choice?]) -> Choi
 
   var best: Choice? = none
   for bookmark in done + 1..places.size {
-    invariant is_best_before(bookmark, best, places, done, hold, later)
-
     if hold is some(held) and bookmark != held { continue }
     rest = later[bookmark] else continue
     amount = i128(places[bookmark] - places[done])
@@ -146,6 +143,7 @@ proof fn bounds(
   if meeting < holds.size { bounds(plan, meeting + 1, choices, places, holds) }
 }
 
+// Of two plans that have reached the same chapter, the one that follows the choices does no worse.
 proof fn beats(
   plan: [Int],
   other: [Int],

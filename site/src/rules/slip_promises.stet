@@ -123,9 +123,6 @@ proof fn every_name_is_to_come(guide: Guide, name: Name) {
   require is_pinned(name, guide)
   claim names_up_to(guide.notes, 0).is_empty()
   claim if names_from(names_beyond(guide.notes, 0)) returns to_come { to_come.has(name) }
-
-  known = names_up_to(guide.notes, 0)
-  prove if known.size > 0 { known.has(known[0]) }
 }
 
 spec fn is_pinned(name: Name, guide: Guide) -> Bool {

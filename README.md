@@ -1,8 +1,8 @@
 # Book Group Guide Maker
 
 A librarian writes one guide to a long novel, and this page makes a handout for each of her group's
-meetings, with no spoilers and with the place to stop in every edition on loan. It opens with a guide
-to an invented novel, *The Lamps of Saltmere*.
+meetings, with no spoilers and with the place to stop in every edition on loan. It also makes a slip
+to put in each copy beforehand. It opens with a guide to an invented novel, *The Lamps of Saltmere*.
 
 - **Drag a ribbon** along the chapters, or move it with the arrow keys, to change where its meeting
   stops. The handout follows. Escape abandons a drag.
@@ -55,8 +55,8 @@ notice or an edition's name, it prints as ——— unless she overrules that, a
 listed under its text in the editor, with the words around it and **Print it here**. A chapter's title
 has blanks only while a meeting stops there, since it isn't printed otherwise.
 
-- That allows just those words, at that place in that text, on every handout that prints it. It makes
-  nothing known, so the same words are blanked anywhere else, even in the same sentence.
+- That allows just those words, at that place in that text, on every handout or slip that prints it.
+  It makes nothing known, so the same words are blanked anywhere else, even in the same sentence.
 - A later name of two words or more that's written out whole can't be allowed. It's blanked whole, even
   if some of its words were allowed before it was pinned. A word that only shares its blank, as "Will"
   does in "Will May Archer stay?", can be allowed by itself.
@@ -121,14 +121,15 @@ and confirms it. Downloading discards nothing, and Undo doesn't bring back what 
 
 ## What's proved, and what's only tested
 
-The proofs are about calls that return. That making a handout doesn't panic is only tested.
+The proofs are about calls that return. That making a handout or a slip, or evening out, doesn't panic is
+only tested.
 
 **Proved of the handout that the page makes,** for any meeting of any guide
 ([promises.stet](site/src/rules/promises.stet)):
 
 - Apart from deciding which names are blanked, later notes, chapter titles and notices make no
-  difference to it. Of the later meetings it tells only their number, and the next one's date and
-  bookmark.
+  difference to it. Of the later meetings it tells only their number, and the next one's date,
+  bookmark, stops and amounts.
 - Each question that isn't empty is on exactly one meeting's handout, once, with its own words and
   chapter. No other question is on any.
 - Everyone with a character note at or before the bookmark is on it once, and nobody else is. A note
@@ -140,7 +141,30 @@ The proofs are about calls that return. That making a handout doesn't panic is o
 - It has just the quotations on the meeting's own chapters, in order, each with its speaker's latest
   name at the bookmark. It has the meeting's own notice, and its last chapter's title.
 - Every edition is on it, with exactly the start and the stop that were entered, or a gap where none was.
+- "Next time" has every edition too, with exactly the stop that was entered, and the stop minus the
+  start for its amount. That's a gap just when a place is missing or they run backward.
 - All of those texts and names have been through the blanking.
+
+**Proved of the slip that the page makes,** for any edition of any guide
+([slip_promises.stet](site/src/rules/slip_promises.stet)):
+
+- It has a row for each meeting, with its number, date and chapters, exactly the start and the stop that
+  were entered, and the amount between them or a gap.
+- A row has the same start and stop as that meeting's handout, and the same stop and amount as the "Next
+  time" before it.
+- Apart from deciding which names are blanked, notes, chapter titles and notices make no difference to it.
+- In the edition's name, a name of two words or more that's written out whole is blanked, wherever it's
+  pinned and whatever she has allowed. So is each capitalised word of a name, apart from initials and
+  words such as "Mrs", unless she allowed it there or it's an everyday word in lower case. No word is
+  blanked unless it's a word of a name, or the plural of one.
+
+**Proved of evening out** (`Guide.even_out` and [evenness.stet](site/src/rules/evenness.stet)):
+
+- It changes nothing but bookmarks that aren't held, and every meeting keeps a chapter. So each question
+  is still on exactly one handout.
+- If the edition has all of its places in order, no other bookmarks that keep the holds have a smaller sum
+  of squares, and none that tie are earlier. Otherwise nothing changes. Which place the page then names
+  is only tested.
 
 **Proved of blanking,** for any text ([name_promises.stet](site/src/rules/name_promises.stet), and
 `Veil.over`):
@@ -167,10 +191,11 @@ and [renumbering.stet](site/src/rules/renumbering.stet)):
 
 - None leaves a meeting without a chapter, or a note outside the book.
 - Moving a bookmark, or splitting or removing a meeting, changes no note and no page. The other meetings
-  keep their dates, notices and bookmarks, except that the last one always ends the book.
+  keep their dates, notices, bookmarks and holds, except that the last one always ends the book and is
+  never held. A held bookmark stays held when it's moved, and a split leaves the hold with the old stop.
 - When a chapter is inserted or removed, every other chapter keeps its title, notes, pages and
   meeting, so no meeting learns of a note sooner or later than it did. A new chapter's pages are gaps,
-  and inserting it leaves each stop as it was or makes it a gap.
+  and inserting it leaves each stop as it was or makes it a gap. Every meeting keeps its hold.
 - Entering a page changes no other page, and adding, revising or deleting a note changes no other note.
   Adding, renaming or removing an edition leaves the others as they were.
 - Wherever those edits keep a text, they keep what's allowed in it. The words that she allowed are always
@@ -181,9 +206,10 @@ and [renumbering.stet](site/src/rules/renumbering.stet)):
 That the right text goes, and that the others stay on offer, is only tested.
 
 **The rest is only tested:** the order of a handout's questions, reading and writing pages
-and times, the list of things to check, which words "Print it here" offers, opening older guides, and all
-that the page draws and does. That includes which meeting, chapter or edition a control acts on, and
-dragging, saving, Undo and printing.
+and times, rounding to minutes, the lists of things to check, which words "Print it here" offers, opening
+older guides, and all that the page draws and does. That includes the amounts above the ribbons, which
+meeting, chapter or edition a control acts on, and dragging, saving, Undo and printing. That each slip
+starts its own page was checked by hand, since the tests' browser doesn't split a printout into pages.
 
 ## The code
 
@@ -198,3 +224,5 @@ MultiSelect, file button and icons. It leaves these parts that might have fitted
 - Sortable lists aren't needed, since notes go in the book's order.
 - The data table's grid edits a row type's own fields, and editions come and go as the page runs. So
   the table of pages has a field in each cell.
+- A slip's rows are a plain table, and not the data table. That is a box to scroll and sort, which draws
+  only the rows in view, and a slip has to put every row on paper, in the handout's type.

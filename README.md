@@ -8,7 +8,7 @@ to put in each copy beforehand. It opens with a guide to an invented novel, *The
   stops. The handout follows. Escape abandons a drag.
 - **Notes** pins character notes, quotations and questions to the chapter where a reader would first
   know them. A character note can give someone a new name from that chapter on, and **Characters**
-  shows each person's story.
+  shows each person's story. A question's **Ask at** puts it off to a later meeting.
 - **Editions** takes the page or the time at which each chapter begins, which counts once you leave
   its box or the page. **Meetings** and **Book** have the dates, the cover and the chapters.
 - **Plan by** an edition, and each meeting shows how much reading it has in that one. **Even out the
@@ -67,6 +67,26 @@ has blanks only while a meeting stops there, since it isn't printed otherwise.
 
 **Moving a bookmark never loses or repeats a question.** Every meeting keeps at least one chapter, and
 the last bookmark stays at the end of the book.
+
+**Putting a question off changes no other question or note, no ribbon and no slip.** **Ask at** offers
+the question's own meeting, which is the one that reads its chapter, and each later one. A guide with
+nothing put off prints as it did before there was that choice.
+
+- The question leaves its own meeting's handout for the chosen one's, where it keeps its chapter's number
+  and goes in the book's order. It's marked "carried over" if its chapter was read for an earlier meeting.
+- Its names are blanked as on the rest of that handout, and are that handout's things to check. What she
+  has allowed in it stays allowed.
+- In the editor it stays under its chapter, and says where it's asked. Opening it, or choosing a meeting,
+  turns the preview to that handout. The counts above the ribbons follow it, and so does the number of
+  questions that a ribbon is said to have moved.
+- She chooses a meeting and not a chapter. The choice outlasts moving a ribbon, evening out, pinning the
+  question elsewhere, and splitting or removing another meeting. Choosing its own meeting cancels it.
+- If the chosen meeting is split, the choice stays with the half that keeps the date and notice. If it's
+  removed, the choice passes to the meeting that takes its chapters.
+- **A question is never asked before its chapter is read.** While its chapter is beyond the chosen
+  meeting's bookmark, it's asked at its own meeting, and the editor says why. The choice is kept, and
+  counts again once that meeting reaches the chapter.
+- A choice is one step for Undo, and is saved and downloaded. Older guides open with nothing put off.
 
 **A missing page or time is a gap, and is never guessed.** It prints as a dotted line. The stop is
 where the next chapter begins, since the page before might not be the right one. A time needs hours,

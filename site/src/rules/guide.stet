@@ -6,7 +6,9 @@ import ./edition { Edition, Medium, Place }
 import ./evenness { is_evenest }
 import ./note { Note, Person, Subject, is_in_reading_order, pinned_between }
 import ./passage { Passage }
-import ./renumbering { has_extra_chapter, notes_keep_their_meetings, stops_stay_or_become_gaps }
+import ./renumbering {
+  differ_only_in_choices, has_extra_chapter, notes_keep_their_meetings, stops_stay_or_become_gaps,
+}
 import ./schedule { Meeting, Schedule, is_split_at, lacks_only, moves_only_free_bookmarks }
 
 // What every reader knows before they open the book.
@@ -31,6 +33,7 @@ pub type Guide {
     every earlier in 0..later { @notes[earlier].id < @notes[later].id }
   }
   claim every edition in @editions { edition.places.size == @chapter_titles.size + 1 }
+  claim every note in @notes { note.has_sound_choice(@schedule.meetings.size) }
 
 pub Guide is Json
 
@@ -63,15 +66,29 @@ pub fn Guide.known_at(self, meeting: Int) -> List<Note> {
   pinned_between(@notes, 1, @schedule.bookmark(meeting)).filter(note => not note.is_blank())
 }
 
+// Returns the meeting whose handout first has a note. A question waits for its chapter to be read,
+// even if a ribbon has since left that beyond the meeting that she chose.
+pub fn Guide.meeting_of(self, note: Note) -> Int {
+  own = @schedule.meeting_for(note.chapter)
+  max(own, note.put_off_to else own)
+}
+
 pub fn Guide.questions_at(self, meeting: Int) -> List<Note> {
   require 0 <= meeting < @meeting_count()
   claim every note in @notes {
     result.count(asked => asked.id == note.id)
-      == Int(note.is_question() and @schedule.covers(meeting, note.chapter))
+      == Int(note.is_question() and @meeting_of(note) == meeting)
   }
 
   first = @schedule.first_chapter(meeting)
-  @known_at(meeting).filter(note => note.is_question() and note.chapter >= first)
+  @known_at(meeting).filter(note => {
+    note.is_question()
+      and if note.chapter < first {
+        note.put_off_to == meeting
+      } else {
+        not note.is_put_off_past(meeting)
+      }
+  })
 }
 
 pub fn Guide.set_chapter_title(edit self, chapter: Int, title: Passage) {
@@ -131,13 +148,24 @@ pub fn Guide.pin(edit self, chapter: Int, subject: Subject, text: Str = "") {
 
 // Replaces the note that has the same id, if it's still there.
 pub fn Guide.revise(edit self, revised: Note) {
-  require 1 <= revised.chapter <= @chapter_count()
+  require 1 <= revised.chapter <= @chapter_count() and revised.has_sound_choice(@meeting_count())
   claim @notes.size == old @notes.size and every index, note in old @notes {
     @notes[index] == if note.id == revised.id { revised } else { note }
   }
 
   index = @notes.find_where(note => note.id == revised.id) else return
   @notes[index] = revised
+}
+
+// Puts a question off to a later meeting, or cancels that if the meeting is its own.
+pub fn Guide.ask_at(edit self, id: Int, meeting: Int) {
+  require 0 <= meeting < @meeting_count() and @notes.all(note => {
+    note.id != id or (note.subject is :question and note.chapter <= @schedule.bookmark(meeting))
+  })
+
+  index = @notes.find_where(note => note.id == id) else return
+  is_own = @schedule.covers(meeting, @notes[index].chapter)
+  @notes[index].put_off_to = if is_own { none } else { meeting }
 }
 
 pub fn Guide.unpin(edit self, id: Int) {
@@ -234,19 +262,26 @@ pub fn Guide.even_out(edit self, edition: Int) {
 }
 
 pub fn Guide.split_meeting(edit self, meeting: Int) {
-  claim identical(self, Guide { ..old self, schedule: @schedule })
+  claim identical(self, Guide { ..old self, schedule: @schedule, notes: @notes })
+  claim differ_only_in_choices(@notes, old @notes)
   claim @meeting_count() == old @meeting_count() + 1
   claim is_split_at(@schedule.meetings, old @schedule.meetings, meeting)
 
   @schedule.split(meeting)
+  @notes = @notes.map(note => note.rescheduled(meeting + 1, 1))
 }
 
 pub fn Guide.cancel_meeting(edit self, meeting: Int) {
-  claim identical(self, Guide { ..old self, schedule: @schedule })
+  claim identical(self, Guide { ..old self, schedule: @schedule, notes: @notes })
+  claim differ_only_in_choices(@notes, old @notes)
   claim @meeting_count() == old @meeting_count() - 1
   claim lacks_only(@schedule.meetings, old @schedule.meetings, meeting)
 
+  // The next meeting takes over this one's index, and so its choices. If there's no next, they go
+  // back to the one before.
+  first_to_move = if @schedule.is_last(meeting) { meeting } else { meeting + 1 }
   @schedule.cancel(meeting)
+  @notes = @notes.map(note => note.rescheduled(first_to_move, -1))
 }
 
 pub fn Guide.describe_meeting(edit self, meeting: Int, date: time.Date?, notice: Passage) {

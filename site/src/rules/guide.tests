@@ -57,6 +57,64 @@ test "a saved guide that breaks a rule isn't read" {
   expect json.try_decode<Guide>(saved.replace(good, bad)) is none
 }
 
+test "a saved choice isn't read unless it puts a question off to a meeting that there is" {
+  (good, bad) = each(
+    (`"put_off_to":1`, `"put_off_to":2`),
+    (`"put_off_to":1`, `"put_off_to":-1`),
+    (`"question"`, `{"quotation":null}`),
+  )
+  var guide = small_guide()
+  guide.pin(1, :question, "Why?")
+  guide.ask_at(2, 1)
+  saved = json.encode(guide)
+  expect saved.contains(good) and json.try_decode<Guide>(saved) == guide
+  expect json.try_decode<Guide>(saved.replace(good, bad)) is none
+}
+
+// Four meetings read two chapters each, and there's a question on chapter 3, put off to the third.
+fn with_a_choice() -> Guide {
+  var guide = Guide(Cover {}, 8, 4)
+  guide.pin(3, :question, "Why?")
+  guide.ask_at(0, 2)
+  guide
+}
+
+fn counts(guide: Guide) -> List<Int> {
+  List.filled_by(guide.meeting_count(), meeting => Int(guide.questions_at(meeting).size))
+}
+
+test "a choice stays with its meeting when any is split" {
+  (split, asked) = each((0, 3), (1, 3), (2, 2), (3, 2))
+  var guide = with_a_choice()
+  guide.split_meeting(split)
+  expect counts(guide) == List.filled_by(5, meeting => Int(meeting == asked))
+}
+
+test "a choice stays with its meeting, or passes to the one that takes its chapters" {
+  (chosen, removed, asked) = each((2, 0, 1), (2, 1, 1), (2, 2, 2), (2, 3, 2), (3, 2, 2), (3, 3, 2))
+  var guide = with_a_choice()
+  guide.ask_at(0, chosen)
+  guide.cancel_meeting(removed)
+  expect counts(guide) == List.filled_by(3, meeting => Int(meeting == asked))
+}
+
+test "a question waits for its chapter while that's beyond the chosen meeting, and then goes back" {
+  var guide = with_a_choice()
+  guide.revise(Note { ..guide.notes[0], chapter: 4 })
+  for meeting in 0..3 { guide.move_bookmark(meeting, meeting + 1) }
+  expect counts(guide) == [0, 0, 0, 1]
+  guide.move_bookmark(2, 6)
+  guide.move_bookmark(1, 4)
+  expect counts(guide) == [0, 0, 1, 0]
+}
+
+test "choosing a question's own meeting cancels the choice, so it follows its chapter again" {
+  var guide = with_a_choice()
+  guide.ask_at(0, 1)
+  guide.move_bookmark(0, 3)
+  expect counts(guide) == [1, 0, 0, 0]
+}
+
 test "a chapter that's inserted anywhere can be removed again, leaving the guide as it was" {
   (chapter, pinned, bookmarks, page_at) = each(
     (1, [4, 2], [3, 5], 3),
@@ -78,6 +136,7 @@ test "a chapter that's inserted anywhere can be removed again, leaving the guide
 type Edit =
   | pin(Subject, Text)
   | unpin
+  | ask_at(u8)
   | retitle(Text)
   | insert_chapter
   | remove_chapter
@@ -97,6 +156,7 @@ fn apply(edit guide: Guide, change: Edit, at: Int) {
   match change {
     :pin(subject, text) => guide.pin(chapter, subject, text)
     :unpin => guide.unpin(at % 8)
+    :ask_at(pick) => put_off(edit guide, at, pick)
     :retitle(title) => guide.set_chapter_title(chapter, Passage(title))
     :insert_chapter => guide.insert_chapter(at % (guide.chapter_count() + 1) + 1)
     :remove_chapter => if guide.why_chapter_stays(chapter) is none { guide.remove_chapter(chapter) }
@@ -114,6 +174,14 @@ fn apply(edit guide: Guide, change: Edit, at: Int) {
     :cancel_meeting => if guide.meeting_count() > 1 { guide.cancel_meeting(meeting) }
     :describe(date, notice) => guide.describe_meeting(meeting, date, Passage(notice))
   }
+}
+
+fn put_off(edit guide: Guide, at: Int, pick: Int) {
+  questions = guide.notes.filter(note => note.subject is :question)
+  if questions.is_empty() { return }
+  question = questions[at % questions.size]
+  own = guide.schedule.meeting_for(question.chapter)
+  guide.ask_at(question.id, own + pick % (guide.meeting_count() - own))
 }
 
 test "after any edits, a guide reads back as it was saved, and has all of its handouts" (

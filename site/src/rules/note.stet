@@ -13,7 +13,14 @@ pub type Subject =
   | quotation(speaker: Person?)
   | question
 
-pub data Note { key id: Int, chapter: Int, subject: Subject, text: Passage = Passage("") }
+pub data Note {
+  key id: Int,
+  chapter: Int,
+  subject: Subject,
+  text: Passage = Passage(""),
+  put_off_to: Int? = none,  // The index of the meeting that she chose for a question.
+}
+
 pub Note is Json
 
 pub table Kind | label: Str {
@@ -66,6 +73,20 @@ pub fn Note.is_blank(self) -> Bool {
 // Returns the note as it is once the chapters from `first` on have had `change` added to them.
 pub fn Note.renumbered(self, first: Int, change: Int) -> Note {
   Note { ..self, chapter: if @chapter < first { @chapter } else { @chapter + change } }
+}
+
+pub fn Note.is_put_off_past(self, meeting: Int) -> Bool {
+  @put_off_to is some(chosen) and chosen > meeting
+}
+
+// Only a question is put off, and only to a meeting that there is.
+pub fn Note.has_sound_choice(self, meeting_count: Int) -> Bool {
+  if @put_off_to is some(chosen) { @subject is :question and 0 <= chosen < meeting_count } else { true }
+}
+
+// Returns the note as it is once the meetings from index `first` on have had `change` added to them.
+pub fn Note.rescheduled(self, first: Int, change: Int) -> Note {
+  Note { ..self, put_off_to: @put_off_to.map(chosen => if chosen < first { chosen } else { chosen + change }) }
 }
 
 // A note comes before those on later chapters, and before those that were added to its own later.

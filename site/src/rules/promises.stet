@@ -70,8 +70,17 @@ pub spec fn asks_its_own_questions(questions: [Question], guide: Guide, meeting:
   every note in guide.notes {
     is_due = note.subject is :question
       and not note.text.text.is_blank()
-      and meeting == guide.schedule.meeting_for(note.chapter)
+      and is_asked_at(note, guide, meeting)
     questions.count(asked => asked.id == note.id) == Int(is_due)
+  }
+}
+
+// That's the meeting that she chose, so long as it has read the chapter, and otherwise its own.
+spec fn is_asked_at(note: Note, guide: Guide, meeting: Int) -> Bool {
+  if note.put_off_to is some(chosen) and note.chapter <= guide.schedule.bookmark(chosen) {
+    meeting == chosen
+  } else {
+    meeting == guide.schedule.meeting_for(note.chapter)
   }
 }
 

@@ -1,4 +1,4 @@
-// What Guide claims of inserting or removing a chapter.
+// What Guide claims of inserting or removing a chapter or a meeting.
 import ./guide { Guide }
 import ./note { Note }
 
@@ -58,6 +58,15 @@ pub spec fn notes_keep_their_meetings(now: Guide, before: Guide) -> Bool {
           == (note.chapter <= before.schedule.bookmark(meeting))
       }
     }
+}
+
+// The notes are as they were, apart from which meetings the questions are put off to. No choice is
+// made or canceled.
+pub spec fn differ_only_in_choices(now: [Note], before: [Note]) -> Bool {
+  now.size == before.size and every index, was in before {
+    choice = now[index].put_off_to
+    now[index] == Note { ..was, put_off_to: choice } and (choice is none) == (was.put_off_to is none)
+  }
 }
 
 // No reader is sent to a different page or time.

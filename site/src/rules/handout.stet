@@ -40,7 +40,7 @@ pub data Portrait {
 }
 
 pub data Quotation { chapter: Int, text: Veiled, speaker: Veiled? }
-pub data Question { key id: Int, chapter: Int, text: Veiled }
+pub data Question { key id: Int, chapter: Int, text: Veiled, is_carried_over: Bool }
 pub data NextMeeting { date: time.Date?, last_chapter: Int, stops: List<NextStop> }
 pub data NextStop { edition: Veiled, medium: Medium, stop: Place?, amount: Amount? }
 
@@ -187,6 +187,12 @@ fn questions_for(guide: Guide, meeting: Int, veil: Veil) -> List<Question> {
   claim promises.asks_its_own_questions(result, guide, meeting)
   claim promises.invents_no_question(result, guide, veil)
 
+  first = guide.schedule.first_chapter(meeting)
   asked = guide.questions_at(meeting)
-  asked.map(note => Question { id: note.id, chapter: note.chapter, text: veil.over(note.text) })
+  asked.map(note => Question {
+    id: note.id,
+    chapter: note.chapter,
+    text: veil.over(note.text),
+    is_carried_over: note.chapter < first,
+  })
 }

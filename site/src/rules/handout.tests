@@ -57,6 +57,15 @@ test "a later name is blanked in questions, the chapter's title and the notice" 
   expect plain([handout.last_title, handout.notice]) == ["——— Walks", "Don't mention ———."]
 }
 
+test "a question that's put off comes first, is marked, and has the names that are known by then" {
+  var guide = tides()
+  guide.ask_at(7, 1)
+  expect handout_for(guide, 0).questions.map(it => it.text.text) == ["Where are we?"]
+  asked = handout_for(guide, 1).questions
+  expect asked.map(it => it.text.text) == ["Why does Thorne hide?", "Did you guess?"]
+  expect asked.map(it => (it.chapter, it.is_carried_over)) == [(2, true), (3, false)]
+}
+
 test "a gap stays a gap between known pages, and the last meeting stops at the end" {
   var guide = tides()
   guide.add_edition("Hardback", :print)

@@ -17,7 +17,7 @@ pub data Printings { first: Int, end: Int }
 pub fn Printings.only(meeting: Int) -> Printings { Printings { first: meeting, end: meeting + 1 } }
 
 pub fn Printings.of_note(guide: Guide, note: Note) -> Printings {
-  first = guide.schedule.meeting_for(note.chapter)
+  first = guide.meeting_of(note)
   Printings {
     first,
     end: if note.kind() == :character { guide.meeting_count() } else { first + 1 },

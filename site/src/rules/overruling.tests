@@ -120,3 +120,18 @@ test "once she has allowed all that's offered, every handout blanks whole names 
     expect (printed(guide, meeting: meeting) == text.text) == whole_names.is_empty()
   }
 }
+
+test "a question's blanks are those of the handout that it's put off to, and what's allowed stays" {
+  var guide = Guide(Cover {}, 3, 3)
+  guide.pin(1, :question, "Will Ann marry, or will Silas?")
+  for (chapter, name) in [(2, "Ann"), (3, "Silas"), (3, "Will Ladislaw")] {
+    guide.pin(chapter, :character(guide.newcomer(), Passage(name)))
+  }
+
+  guide.everyday_words = ["will"]
+  expect listed(guide) == ["blanked Will Ann", "blanked Silas"]
+  allow(edit guide, 1)
+  guide.ask_at(0, 1)
+  expect listed(guide) == ["blanked Will", "allowed Silas"]
+  expect handout_for(guide, 1).questions[0].text.text == "——— Ann marry, or will Silas?"
+}

@@ -86,8 +86,8 @@ fn name_concerns(guide: Guide, meeting: Int) -> List<Concern> {
   }
 
   for note in guide.known_at(meeting) {
-    // Of the earlier meetings' notes, only those on characters are printed again.
-    if note.kind() != :character and not guide.schedule.covers(meeting, note.chapter) { continue }
+    // Only the notes on characters are printed on more than one handout.
+    if note.kind() != :character and guide.meeting_of(note) != meeting { continue }
     for name in early_names(note, veil) { concerns.push(:name_in_note(name, note)) }
     for name in doubtful_names(note, veil) { concerns.push(:name_in_description(name, note)) }
   }

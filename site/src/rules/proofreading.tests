@@ -178,3 +178,14 @@ test "a slip with a gap for an amount always has something to check" (places: [u
     expect not slip_concerns_for(guide, 0).is_empty()
   }
 }
+
+test "a question's blanks are things to check on just the handout that it's put off to" {
+  var guide = Guide(Cover {}, 4, 4)
+  guide.pin(1, :question, "Who is Silas?")
+  guide.pin(4, :character(guide.newcomer(), Passage("Silas")))
+  guide.ask_at(0, 1)
+  blank = Concern.name_in_note("Silas", guide.notes[0])
+  expect [0, 1, 2].map(meeting => concerns_for(guide, meeting)[1])
+    == [:no_questions, blank, :no_questions]
+  expect [0, 1, 2].all(meeting => concerns_for(guide, meeting).size == 2)
+}

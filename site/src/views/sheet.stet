@@ -122,7 +122,14 @@ view Questions(handout: Handout, ...section) {
     <h3>"To talk about"</h3>
     <ol class="questions">
       for question in handout.questions {
-        <li><span>{question.text.text}</span>" "<small>"ch. {question.chapter}"</small></li>
+        <li>
+          <span>{question.text.text}</span>
+          " "
+          <small>
+            "ch. {question.chapter}"
+            if question.is_carried_over { ", carried over" }
+          </small>
+        </li>
       }
     </ol>
   </section>

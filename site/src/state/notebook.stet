@@ -24,7 +24,7 @@ pub fn open(note: Note) {
 // The preview turns to the handout on which the note first appears.
 fn show(note: Note) {
   @open_id = note.id
-  desk.choose_handout(store.saved.schedule.meeting_for(note.chapter))
+  desk.choose_handout(store.saved.meeting_of(note))
 }
 
 pub fn revise(note: Note) { store.change(guide => guide.revise(note), field: "note") }
@@ -33,6 +33,12 @@ pub fn repin(note: Note, chapter: Int) {
   moved = Note { ..note, chapter }
   revise(moved)
   show(moved)
+}
+
+// Unlike a run of typing in the question, each choice is a step of its own for Undo.
+pub fn ask_at(question: Note, meeting: Int) {
+  store.change(guide => guide.ask_at(question.id, meeting))
+  desk.choose_handout(meeting)
 }
 
 // A note that's closed with nothing in it is thrown away.

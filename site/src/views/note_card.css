@@ -23,6 +23,7 @@
 .summary b { flex: 0 0 9.2rem; color: var(--kind); font-size: 0.8rem; font-weight: 600 }
 .summary span { flex: 1 1 16rem; font: 1rem / 1.35 var(--font-book) }
 .quotation .summary span { font-style: italic }
+.asked-at { flex: 1 0 100%; color: var(--kind); font-size: 0.8rem; text-align: end }
 
 form {
   display: flex;

@@ -1,5 +1,6 @@
 // One note in the editor, which opens in place to be changed.
 import icons { Icon }
+import locale
 
 import ../rules/cast
 import ../rules/note { Kind, Note, Person }
@@ -19,6 +20,7 @@ pub view NoteCard(note: Note) {
       <button id="note-{note.id}" class="summary plain" on.click={notebook.open(note)}>
         <b>{heading(note)}</b>
         <span>{note.text.text}</span>
+        if where_asked(note) is some(where_it_is) { <small class="asked-at">{where_it_is}</small> }
       </button>
     }
     <EarlyNames note={note}/>
@@ -28,6 +30,20 @@ pub view NoteCard(note: Note) {
 fn heading(note: Note) -> Text {
   person = note.person() else return note.kind().label
   note.given_name() else name_without(note, person) else wording.unnamed_person
+}
+
+// Returns none unless she has chosen a meeting for the note.
+fn where_asked(note: Note) -> Text? {
+  chosen = try note.put_off_to
+  meeting = desk.guide.meeting_of(note)
+  asked = "Asked at meeting {number_and_date(meeting)}"
+  if meeting == chosen { return asked }
+  "{asked}, since its chapter isn’t read by meeting {chosen + 1}"
+}
+
+fn number_and_date(meeting: Int) -> Text {
+  date = desk.guide.schedule.meetings[meeting].date else return "{meeting + 1}"
+  "{meeting + 1} · {locale.date(date, style: :month_and_day)}"
 }
 
 // Returns what the person would be called at this note's chapter, if it gave them no name.
@@ -65,6 +81,7 @@ view NoteForm(note: Note) {
     </label>
     if note.subject is :quotation(speaker) { <SpeakerField note={note} speaker={speaker}/> }
     <ChapterField note={note}/>
+    if note.subject is :question { <MeetingField note={note}/> }
     <div class="row end">
       <button type="button" class="ghost" on.click={notebook.delete(note)}>
         <Icon name={icons.trash_2}/>"Delete"
@@ -118,6 +135,17 @@ view ChapterField(note: Note) {
     <select id="pinned-to" value={note.chapter} on.change={repin(value)}>
       for index, title in desk.guide.chapter_titles key index {
         <option value="{index + 1}">{wording.chapter_name(index + 1, title.text)}</option>
+      }
+    </select>
+  </label>
+}
+
+view MeetingField(note: Note) {
+  <label>
+    "Ask at"
+    <select value={desk.guide.meeting_of(note)} on.change={notebook.ask_at(note, value)}>
+      for meeting in desk.guide.schedule.meeting_for(note.chapter)..desk.guide.meeting_count() {
+        <option value="{meeting}">"Meeting {number_and_date(meeting)}"</option>
       }
     </select>
   </label>

@@ -48,7 +48,11 @@ fn with_move(take guide: Guide, move: Move?) -> Guide {
 fn describe(latest: Move?, guide: Guide) -> Text? {
   Move { meeting, from, to } = try latest
   if from == to or guide.schedule.meetings.get(meeting)?.bookmark != to { return none }
-  passed = guide.notes.count(it => it.is_question() and min(from, to) < it.chapter <= max(from, to))
+  passed = guide.notes.count(it => {
+    is_crossed = min(from, to) < it.chapter <= max(from, to)
+    it.is_question() and is_crossed and not it.is_put_off_past(meeting)
+  })
+
   way = if to > from { "from" } else { "to" }
   questions = match passed {
     0 => "No questions moved."

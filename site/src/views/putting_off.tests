@@ -102,6 +102,42 @@ test "only a question has the choice, of its own meeting and each later one" {
   expect tab.is_visible("Pinned to") and not tab.is_visible("Ask at")
 }
 
+fn drag_first_ribbon_to(tab: BrowserTab, chapter: F64) {
+  tab.hover("Bookmark for meeting 1")
+  tab.pointer_down()
+  tab.point_at(css("#book"), tab.bounding_box(css("#book")).width * chapter / 24.0, 70.0)
+  tab.pointer_up()
+}
+
+test "a ribbon passes over a question that's put off, without moving it or canceling the choice" {
+  set_time_limit(120s)
+  tab = open_tab("/")
+  open_question(tab, 3)
+  tab.type("Ask at", meetings[1])
+  drag_first_ribbon_to(tab, 2.0)
+  expect tab.texts(css(".news"))
+    == ["Meeting 1 now stops after chapter 2. 1 question moved to meeting 2."]
+  expect asked(tab, 2) == "3; 5; 7; 8; 9; 10"
+  expect offered(tab) == meetings[1..] and tab.value("Ask at") == "1"
+  drag_first_ribbon_to(tab, 5.0)
+  expect tab.texts(css(".news"))
+    == ["Meeting 1 now stops after chapter 5. 1 question moved from meeting 2."]
+  expect asked(tab, 1) == "1; 5" and asked(tab, 2) == "3, carried over; 7; 8; 9; 10"
+  expect offered(tab) == meetings and tab.value("Ask at") == "1"
+}
+
+test "a ribbon that leaves a chapter beyond the chosen meeting takes its question along, and back" {
+  tab = open_tab("/")
+  put_off(tab, 5, 2)
+  tab.press_in("Bookmark for meeting 1", "home")
+  tab.press_in("Bookmark for meeting 2", "home")
+  expect tab.has_text(css(".news"), "6 questions moved to meeting 3.")
+  expect asked(tab, 2) == "" and asked(tab, 3) == "3; 5; 7; 8; 9; 10; 11; 12; 14"
+  tab.press_in("Bookmark for meeting 2", "end")
+  tab.press_in("Bookmark for meeting 1", "end")
+  expect asked(tab, 1) == "1; 3; 7; 8; 9; 10; 11; 12" and asked(tab, 2) == "5, carried over"
+}
+
 test "evening out keeps a choice" {
   tab = open_tab("/")
   put_off(tab, 3, 3)

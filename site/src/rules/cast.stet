@@ -62,3 +62,16 @@ pub fn names_beyond(notes: [Note], bookmark: Int) -> List<Text> {
 
   notes.filter(note => note.chapter > bookmark).filter_map(note => note.given_name())
 }
+
+// Which names are still to come depends only on the notes' chapters and subjects.
+pub proof fn same_names(one: [Note], other: [Note], bookmark: Int) {
+  require one.size == other.size and every index, note in one {
+    note.chapter == other[index].chapter and note.subject == other[index].subject
+  }
+
+  claim names_beyond(one, bookmark) == names_beyond(other, bookmark)
+
+  if one.size > 0 {
+    same_names(one[..one.size - 1], other[..one.size - 1], bookmark)
+  }
+}

@@ -2,14 +2,17 @@
 import json { Json }
 import time
 
+import ./cast { same_names }
 import ./edition { Edition, Medium, Place }
 import ./evenness { is_evenest }
 import ./note { Note, Person, Subject, is_in_reading_order, pinned_between }
 import ./passage { Passage }
 import ./renumbering {
-  differ_only_in_choices, has_extra_chapter, notes_keep_their_meetings, stops_stay_or_become_gaps,
+  choices_outlast_removal, choices_outlast_split, differ_only_in_choices, has_extra_chapter,
+  notes_keep_their_meetings, stops_stay_or_become_gaps,
 }
 import ./schedule { Meeting, Schedule, is_split_at, lacks_only, moves_only_free_bookmarks }
+import ./slip_promises { has_the_same_slips }
 
 // What every reader knows before they open the book.
 pub data Cover { title: Text = "", author: Text = "", group: Text = "" }
@@ -79,6 +82,8 @@ pub fn Guide.questions_at(self, meeting: Int) -> List<Note> {
     result.count(asked => asked.id == note.id)
       == Int(note.is_question() and @meeting_of(note) == meeting)
   }
+
+  claim is_in_reading_order(result)
 
   first = @schedule.first_chapter(meeting)
   @known_at(meeting).filter(note => {
@@ -163,9 +168,27 @@ pub fn Guide.ask_at(edit self, id: Int, meeting: Int) {
     note.id != id or (note.subject is :question and note.chapter <= @schedule.bookmark(meeting))
   })
 
+  claim identical(self, Guide { ..old self, notes: @notes })
+  claim @notes.size == old @notes.size and every index, was in old @notes {
+    now = @notes[index]
+    if was.id == id {
+      now == Note { ..was, put_off_to: now.put_off_to }
+        and if meeting == @schedule.meeting_for(was.chapter) {
+          now.put_off_to is none
+        } else {
+          now.put_off_to == meeting
+        }
+    } else {
+      now == was
+    }
+  }
+
+  claim has_the_same_slips(self, old self)
+
   index = @notes.find_where(note => note.id == id) else return
   is_own = @schedule.covers(meeting, @notes[index].chapter)
   @notes[index].put_off_to = if is_own { none } else { meeting }
+  proof same_names(@notes, old @notes, 0)
 }
 
 pub fn Guide.unpin(edit self, id: Int) {
@@ -266,6 +289,7 @@ pub fn Guide.split_meeting(edit self, meeting: Int) {
   claim differ_only_in_choices(@notes, old @notes)
   claim @meeting_count() == old @meeting_count() + 1
   claim is_split_at(@schedule.meetings, old @schedule.meetings, meeting)
+  claim choices_outlast_split(self, old self, meeting)
 
   @schedule.split(meeting)
   @notes = @notes.map(note => note.rescheduled(meeting + 1, 1))
@@ -276,6 +300,7 @@ pub fn Guide.cancel_meeting(edit self, meeting: Int) {
   claim differ_only_in_choices(@notes, old @notes)
   claim @meeting_count() == old @meeting_count() - 1
   claim lacks_only(@schedule.meetings, old @schedule.meetings, meeting)
+  claim choices_outlast_removal(self, old self, meeting)
 
   // The next meeting takes over this one's index, and so its choices. If there's no next, they go
   // back to the one before.

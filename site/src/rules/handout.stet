@@ -52,6 +52,17 @@ pub fn handout_for(guide: Guide, meeting: Int) -> Handout {
   require 0 <= meeting < guide.meeting_count()
   claim promises.asks_its_own_questions(result.questions, guide, meeting)
   claim promises.invents_no_question(result.questions, guide, veil_for(guide, meeting))
+  claim promises.marks_what_is_carried_over(result.questions, guide, meeting)
+  claim promises.keeps_the_books_order(result.questions)
+
+  // Whatever she has chosen, nobody is asked about a chapter that they haven't read.
+  claim every asked in result.questions { asked.chapter <= result.last_chapter }
+  claim if guide.notes.all(note => note.put_off_to is none) {
+    every asked in result.questions {
+      asked.chapter >= result.first_chapter and not asked.is_carried_over
+    }
+  }
+
   claim promises.portrays_everyone_met(result.portraits, guide, meeting, veil_for(guide, meeting))
   claim promises.quotes_what_is_due(
     result.quotations,
@@ -186,6 +197,8 @@ fn questions_for(guide: Guide, meeting: Int, veil: Veil) -> List<Question> {
   require 0 <= meeting < guide.meeting_count()
   claim promises.asks_its_own_questions(result, guide, meeting)
   claim promises.invents_no_question(result, guide, veil)
+  claim promises.marks_what_is_carried_over(result, guide, meeting)
+  claim promises.keeps_the_books_order(result)
 
   first = guide.schedule.first_chapter(meeting)
   asked = guide.questions_at(meeting)

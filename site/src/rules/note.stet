@@ -81,12 +81,20 @@ pub fn Note.is_put_off_past(self, meeting: Int) -> Bool {
 
 // Only a question is put off, and only to a meeting that there is.
 pub fn Note.has_sound_choice(self, meeting_count: Int) -> Bool {
-  if @put_off_to is some(chosen) { @subject is :question and 0 <= chosen < meeting_count } else { true }
+  if @put_off_to is some(chosen) {
+    @subject is :question and 0 <= chosen < meeting_count
+  } else {
+    true
+  }
 }
 
-// Returns the note as it is once the meetings from index `first` on have had `change` added to them.
+// Returns the note as it is once the meetings from index `first` on have had `change` added to
+// them.
 pub fn Note.rescheduled(self, first: Int, change: Int) -> Note {
-  Note { ..self, put_off_to: @put_off_to.map(chosen => if chosen < first { chosen } else { chosen + change }) }
+  Note {
+    ..self,
+    put_off_to: @put_off_to.map(chosen => if chosen < first { chosen } else { chosen + change }),
+  }
 }
 
 // A note comes before those on later chapters, and before those that were added to its own later.

@@ -84,6 +84,30 @@ spec fn is_asked_at(note: Note, guide: Guide, meeting: Int) -> Bool {
   }
 }
 
+// No choice leaves a question with no meeting to ask it, or with two.
+pub proof fn every_question_has_one_meeting(guide: Guide, note: Note) {
+  require guide.notes.has(note)
+  claim 0 <= guide.meeting_of(note) < guide.meeting_count()
+  claim every meeting in 0..guide.meeting_count() {
+    is_asked_at(note, guide, meeting) == (meeting == guide.meeting_of(note))
+  }
+}
+
+pub spec fn marks_what_is_carried_over(questions: [Question], guide: Guide, meeting: Int) -> Bool {
+  every asked in questions {
+    asked.is_carried_over == (guide.schedule.meeting_for(asked.chapter) < meeting)
+  }
+}
+
+// Questions on the same chapter go in the order in which they were written.
+pub spec fn keeps_the_books_order(questions: [Question]) -> Bool {
+  every later, second in questions {
+    every first in questions[..later] {
+      first.chapter < second.chapter or (first.chapter == second.chapter and first.id < second.id)
+    }
+  }
+}
+
 // Each question that's asked is one of the guide's, in its own words apart from blanked names.
 pub spec fn invents_no_question(questions: [Question], guide: Guide, veil: Veil) -> Bool {
   every asked in questions {

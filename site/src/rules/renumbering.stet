@@ -1,6 +1,7 @@
 // What Guide claims of inserting or removing a chapter or a meeting.
 import ./guide { Guide }
 import ./note { Note }
+import ./schedule { Meeting }
 
 // `longer` is `shorter` with one more chapter, numbered `extra`, that has no notes. Every other
 // chapter has the same title, notes, places and meeting in both.
@@ -65,8 +66,39 @@ pub spec fn notes_keep_their_meetings(now: Guide, before: Guide) -> Bool {
 pub spec fn differ_only_in_choices(now: [Note], before: [Note]) -> Bool {
   now.size == before.size and every index, was in before {
     choice = now[index].put_off_to
-    now[index] == Note { ..was, put_off_to: choice } and (choice is none) == (was.put_off_to is none)
+    now[index] == Note { ..was, put_off_to: choice }
+      and (choice is none) == (was.put_off_to is none)
   }
+}
+
+// Each choice stays with its meeting, or with the half of it that keeps the date and notice.
+pub spec fn choices_outlast_split(now: Guide, before: Guide, split: Int) -> Bool {
+  every index, note in before.notes {
+    if note.put_off_to is some(was) {
+      now.notes[index].put_off_to is some(chosen)
+        and chosen == was + Int(was > split)
+        and is_same_occasion(now.schedule.meetings[chosen], before.schedule.meetings[was])
+    }
+  }
+}
+
+// Each choice stays with its meeting, or passes to the one that takes that meeting's chapters.
+pub spec fn choices_outlast_removal(now: Guide, before: Guide, removed: Int) -> Bool {
+  every index, note in before.notes {
+    if note.put_off_to is some(was) {
+      now.notes[index].put_off_to is some(chosen)
+        and if was == removed {
+          now.schedule.covers(chosen, before.schedule.bookmark(removed))
+        } else {
+          chosen == was - Int(was > removed)
+            and is_same_occasion(now.schedule.meetings[chosen], before.schedule.meetings[was])
+        }
+    }
+  }
+}
+
+spec fn is_same_occasion(one: Meeting, other: Meeting) -> Bool {
+  one.date == other.date and one.notice == other.notice
 }
 
 // No reader is sent to a different page or time.

@@ -59,6 +59,14 @@ pub proof fn nothing_pinned_shows(one: Guide, other: Guide, edition: Int) {
   }
 }
 
+pub spec fn has_the_same_slips(now: Guide, before: Guide) -> Bool {
+  now.editions.size == before.editions.size and every edition in 0..before.editions.size {
+    if slip_for(before, edition) returns was {
+      if slip_for(now, edition) returns slip { slip == was }
+    }
+  }
+}
+
 // Whatever she has allowed, no word prints of a name that's written out whole, on whichever chapter
 // it's pinned.
 pub proof fn no_whole_name_is_on_a_slip(

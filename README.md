@@ -151,7 +151,10 @@ only tested.
   difference to it. Of the later meetings it tells only their number, and the next one's date,
   bookmark, stops and amounts.
 - Each question that isn't empty is on exactly one meeting's handout, once, with its own words and
-  chapter. No other question is on any.
+  chapter. That's the meeting that she chose, if it has read the chapter, and otherwise the question's own.
+  No other question is on any, and none is on a chapter beyond the bookmark.
+- Its questions are in the book's order, and one is marked "carried over" just when its chapter was read for
+  an earlier meeting. With nothing put off, it has just those on its own chapters, and none is marked.
 - Everyone with a character note at or before the bookmark is on it once, and nobody else is. A note
   with no name and no text doesn't count. Each person has all of those notes, in order, and goes by the
   latest name in them. Of two names on one chapter, the one whose note was added last counts.
@@ -210,9 +213,15 @@ The words such as "Mrs" are a fixed list, in [name.stet](site/src/rules/name.ste
 and [renumbering.stet](site/src/rules/renumbering.stet)):
 
 - None leaves a meeting without a chapter, or a note outside the book.
-- Moving a bookmark, or splitting or removing a meeting, changes no note and no page. The other meetings
-  keep their dates, notices, bookmarks and holds, except that the last one always ends the book and is
-  never held. A held bookmark stays held when it's moved, and a split leaves the hold with the old stop.
+- Moving a bookmark, or splitting or removing a meeting, changes no page, and nothing in a note but the
+  number of the meeting that it's put off to. The other meetings keep their dates, notices, bookmarks and
+  holds, except that the last one always ends the book and is never held. A held bookmark stays held when
+  it's moved, and a split leaves the hold with the old stop.
+- Putting a question off records that meeting, or none if it's the question's own, and changes nothing
+  else in the guide. Every slip is as it was. Only a question is put off, to a meeting that there is.
+- Moving a bookmark, evening out, and inserting or removing a chapter leave each choice as it was. After a
+  split it's with the meeting that has the same date and notice. So it is after a removal, unless the chosen
+  meeting went, and then it's with the one that took the chapters.
 - When a chapter is inserted or removed, every other chapter keeps its title, notes, pages and
   meeting, so no meeting learns of a note sooner or later than it did. A new chapter's pages are gaps,
   and inserting it leaves each stop as it was or makes it a gap. Every meeting keeps its hold.
@@ -225,9 +234,9 @@ and [renumbering.stet](site/src/rules/renumbering.stet)):
 **Proved of the page:** it runs the code that discards an unreadable guide only after she has confirmed.
 That the right text goes, and that the others stay on offer, is only tested.
 
-**The rest is only tested:** the order of a handout's questions, reading and writing pages
-and times, rounding to minutes, the lists of things to check, which words "Print it here" offers, opening
-older guides, and all that the page draws and does. That includes the amounts above the ribbons, which
+**The rest is only tested:** reading and writing pages and times, rounding to minutes, the lists of things
+to check, which words "Print it here" offers, opening older guides, and all that the page draws and does.
+That includes the amounts and counts above the ribbons, the meetings that "Ask at" offers, which question,
 meeting, chapter or edition a control acts on, and dragging, saving, Undo and printing. That each slip
 starts its own page was checked by hand, since the tests' browser doesn't split a printout into pages.
 

@@ -141,104 +141,113 @@ and confirms it. Downloading discards nothing, and Undo doesn't bring back what 
 
 ## What's proved, and what's only tested
 
-The proofs are about calls that return. That making a handout or a slip, or evening out, doesn't panic is
-only tested.
+The proofs are about what goes on a handout or a slip, and what an edit does to the guide. Drawing those on
+the screen or on paper is only tested, and so is that the page never stops with an error while making them.
 
-**Proved of the handout that the page makes,** for any meeting of any guide
-([promises.stet](site/src/rules/promises.stet)):
+**Proved of every handout** ([promises.stet](site/src/rules/promises.stet)):
 
-- Apart from deciding which names are blanked, later notes, chapter titles and notices make no
-  difference to it. Of the later meetings it tells only their number, and the next one's date,
-  bookmark, stops and amounts.
-- Each question that isn't empty is on exactly one meeting's handout, once, with its own words and
-  chapter. That's the meeting that she chose, if it has read the chapter, and otherwise the question's own.
-  No other question is on any, and none is on a chapter beyond the bookmark.
-- Its questions are in the book's order, and one is marked "carried over" just when its chapter was read for
-  an earlier meeting. With nothing put off, it has just those on its own chapters, and none is marked.
-- Everyone with a character note at or before the bookmark is on it once, and nobody else is. A note
-  with no name and no text doesn't count. Each person has all of those notes, in order, and goes by the
-  latest name in them. Of two names on one chapter, the one whose note was added last counts.
-- A person is marked "new", or has an "until now" name, just when that's so since the last meeting.
-- It has the right number, and the next meeting's date and bookmark. Only a handout that reaches the
-  last chapter has no next meeting.
-- It has just the quotations on the meeting's own chapters, in order, each with its speaker's latest
-  name at the bookmark. It has the meeting's own notice, and its last chapter's title.
+- Later notes, chapter titles and notices make no difference to it, apart from deciding which names are
+  blanked. Of the later meetings it tells only how many there are, and the next one's date, bookmark, stops
+  and amounts.
+- Each question that isn't empty is on exactly one handout, once, with its own words and chapter. It's at
+  the meeting that she chose, if that meeting has read the chapter, and otherwise at its own. No handout has
+  any other question, or asks about a chapter beyond its bookmark.
+- Its questions are in the book's order. One is marked "carried over" just when its chapter was read for an
+  earlier meeting. With nothing put off, it has just the questions on its own chapters, and none is marked.
+- Everyone with a character note at or before the bookmark is on it once, and nobody else is. Each has all
+  of those notes, in order, and goes by the latest name in them. Of two names on one chapter, the one whose
+  note was added last counts. That a note with no name and no text is left out is only tested.
+- After the first meeting, a person is marked "new" just when readers hadn't met them by the last one. They
+  have an "until now" name just when the last meeting knew them by another.
+- It has just the quotations on the meeting's own chapters, in order, each with its speaker's latest name at
+  the bookmark.
+- It has the meeting's own number, date and notice, its last chapter's title, and the next meeting's date and
+  bookmark. Only a handout that reaches the last chapter has no next meeting.
 - Every edition is on it, with exactly the start and the stop that were entered, or a gap where none was.
-- "Next time" has every edition too, with exactly the stop that was entered, and the stop minus the
-  start for its amount. That's a gap just when a place is missing or they run backward.
-- All of those texts and names have been through the blanking.
+- "Next time" has every edition too, with exactly the stop that was entered. Its amount is the stop minus the
+  start, and is a gap just when a place is missing or the stop is before the start.
+- Every text and name on it has been through the blanking, except the book's title, its author and the
+  group's name.
 
-**Proved of the slip that the page makes,** for any edition of any guide
-([slip_promises.stet](site/src/rules/slip_promises.stet)):
+**Proved of every slip** ([slip_promises.stet](site/src/rules/slip_promises.stet)):
 
 - It has a row for each meeting, with its number, date and chapters, exactly the start and the stop that
   were entered, and the amount between them or a gap.
 - A row has the same start and stop as that meeting's handout, and the same stop and amount as the "Next
   time" before it.
-- Apart from deciding which names are blanked, notes, chapter titles and notices make no difference to it.
-- In the edition's name, a name of two words or more that's written out whole is blanked, wherever it's
-  pinned and whatever she has allowed. So is each capitalised word of a name, apart from initials and
-  words such as "Mrs", unless she allowed it there or it's an everyday word in lower case. No word is
-  blanked unless it's a word of a name, or the plural of one.
+- Notes, chapter titles and notices make no difference to it, apart from deciding which names are blanked.
+- In the edition's name, a character's name of two words or more is blanked if it's written out whole,
+  wherever it's pinned and whatever she has allowed.
+- So is each capitalised word of a character's name, unless she allowed it there or it's an everyday word in
+  lower case. Initials and words such as "Mrs" aren't covered.
+- No word is blanked unless it's a word of a character's name, or the plural of one.
 
 **Proved of evening out** (`Guide.even_out` and [evenness.stet](site/src/rules/evenness.stet)):
 
 - It changes nothing but bookmarks that aren't held, and every meeting keeps a chapter. So each question
   is still on exactly one handout.
-- If the edition has all of its places in order, no other bookmarks that keep the holds have a smaller sum
-  of squares, and none that tie are earlier. Otherwise nothing changes. Which place the page then names
-  is only tested.
+- When it goes ahead, no other bookmarks that keep the holds have a smaller sum of squares, and none that tie
+  are earlier. That it goes ahead whenever the edition has no gap and no place out of order is only tested.
 
-**Proved of blanking,** for any text ([name_promises.stet](site/src/rules/name_promises.stet), and
-`Veil.over`):
+**Proved of blanking,** for any text on a handout ([name_promises.stet](site/src/rules/name_promises.stet),
+and `Veil.over`). A later name here is one that's pinned beyond the bookmark, and that readers don't already
+know. It can count as known only if a known name has all of it, starting at its first or second word.
 
-- A later name that's written out is blanked whole, unless a known name has all of it, from its first
-  or second word on. Which of those names count as known is only tested.
-- So is each capitalised word of it, or that word's plural, with the exceptions above. So is each of
-  its compounds, unless readers know every word of that.
-- So is a name of up to twelve words when it's shortened to two such words, or to its title and one,
-  unless one known name has both.
-- Such a word prints after all just when she has allowed it at that place in that text, and it isn't in
-  a later name of two words or more that's written out whole.
-- No word is blanked unless it's a word of a later name, or the plural of one. The others print as
-  they were written.
+- A later name of two words or more is blanked if it's written out whole, whatever she has allowed.
+- A later name of one word is blanked, and so is each capitalised word of a longer one. The exceptions are a
+  word that a known name has too, an everyday word in lower case, an initial, and a word such as "Mrs".
+- So is such a word's plural in "s" or "es", unless a known name has that plural. A word of one or two
+  letters isn't covered: with Mei Wu to come, "the Wus" prints.
+- A compound in a later name, such as "O’Hara", is blanked, unless readers know every word of it.
+- A later name of up to twelve words is blanked when it's shortened to two of its capitalised words, such as
+  "Nell Thorne" or "Mrs Thorne", unless one known name has both. Initials aren't covered.
+- A word that she has allowed prints at that place in that text, unless the first of these rules blanks it.
+- No word is blanked unless it's a word of a name that's pinned beyond the bookmark, or the plural of one.
+  The others print as they were written.
 
-Those proofs start from words. **Splitting a text into words, ignoring their case and accents, and
-finding a name's compounds and asides are only tested,** by examples and on generated names with
-titles, apostrophes, hyphens and particles. So are telling a description from a proper name, blanking a
-name that was typed without its capitals, that the exceptions do print, and the editor's warnings.
-The words such as "Mrs" are a fixed list, in [name.stet](site/src/rules/name.stet).
+On handouts and slips alike, those proofs start from words. **Splitting a text into words, ignoring their
+case and accents, and finding a name's compounds and asides are only tested,** by examples and on generated
+names with titles, apostrophes, hyphens and particles. So are deciding which names count as known, telling a
+description from a proper name, blanking a name that was typed without its capitals, and that the exceptions
+do print. The words such as "Mrs" are a fixed list, in [name.stet](site/src/rules/name.stet).
 
 **Proved of edits** ([guide.stet](site/src/rules/guide.stet), [passage.stet](site/src/rules/passage.stet)
 and [renumbering.stet](site/src/rules/renumbering.stet)):
 
 - None leaves a meeting without a chapter, or a note outside the book.
-- Moving a bookmark, or splitting or removing a meeting, changes no page, and nothing in a note but the
-  number of the meeting that it's put off to. The other meetings keep their dates, notices, bookmarks and
-  holds, except that the last one always ends the book and is never held. A held bookmark stays held when
-  it's moved, and a split leaves the hold with the old stop.
-- Putting a question off records that meeting, or none if it's the question's own, and changes nothing
-  else in the guide. Every slip is as it was. Only a question is put off, to a meeting that there is.
-- Moving a bookmark, evening out, and inserting or removing a chapter leave each choice as it was. After a
-  split it's with the meeting that has the same date and notice. So it is after a removal, unless the chosen
-  meeting went, and then it's with the one that took the chapters.
-- When a chapter is inserted or removed, every other chapter keeps its title, notes, pages and
-  meeting, so no meeting learns of a note sooner or later than it did. A new chapter's pages are gaps,
-  and inserting it leaves each stop as it was or makes it a gap. Every meeting keeps its hold.
+- Moving a bookmark changes nothing else. A held one stays held.
+- Splitting or removing a meeting changes no page, and nothing in a note but the number of the meeting that
+  it's put off to. The other meetings keep their dates, notices, bookmarks and holds, except that the last one
+  always ends the book and is never held. A split leaves the hold with the old stop.
+- Putting a question off records the chosen meeting, or cancels the choice if that's the question's own. It
+  changes nothing else in the guide, and no slip. Only a question can be put off, and only to a meeting that
+  exists.
+- A choice stays with its meeting through moving a bookmark, evening out, inserting or removing a chapter, and
+  splitting or removing another meeting. If the chosen meeting is split, it stays with the half that keeps the
+  date and notice. If that meeting is removed, it passes to the one that takes its chapters.
+- When a chapter is inserted or removed, every other chapter keeps its title, notes, pages and meeting, so no
+  meeting learns of a note sooner or later than it did. Every meeting keeps its hold. A new chapter's pages
+  are gaps, and inserting it leaves each stop as it was or makes it a gap.
 - Entering a page changes no other page, and adding, revising or deleting a note changes no other note.
-  Adding, renaming or removing an edition leaves the others as they were.
-- Wherever those edits keep a text, they keep what's allowed in it. The words that she allowed are always
-  the words at that place, and rewording a text leaves nothing allowed. Allowing one blank, or taking one
-  back, changes no other. That each field rewords its own text is only tested.
+  Adding, renaming or removing an edition leaves the others as they were. Except for renaming, it isn't proved
+  that these edits leave the rest of the guide alone.
+- Where a rule above says that a text is kept, so is what she allowed in it. The words that she allowed are
+  always the words at that place, and rewording a text leaves nothing allowed in it. Allowing one blank, or
+  taking one back, changes no other.
 
 **Proved of the page:** it runs the code that discards an unreadable guide only after she has confirmed.
 That the right text goes, and that the others stay on offer, is only tested.
 
-**The rest is only tested:** reading and writing pages and times, rounding to minutes, the lists of things
-to check, which words "Print it here" offers, opening older guides, and all that the page draws and does.
-That includes the amounts and counts above the ribbons, the meetings that "Ask at" offers, which question,
-meeting, chapter or edition a control acts on, and dragging, saving, Undo and printing. That each slip
-starts its own page was checked by hand, since the tests' browser doesn't split a printout into pages.
+**The rest is only tested:**
+
+- Reading and writing pages and times, rounding to minutes, and opening older guides.
+- The things to check and the editor's other warnings. So "Ready to print" isn't proved.
+- What the controls offer, such as the words for "Print it here" and the meetings for "Ask at", and which
+  text, question, meeting, chapter or edition each one acts on.
+- The amounts and counts above the ribbons, and dragging, saving, Undo and printing.
+
+That each slip starts its own page was checked by hand, since the tests' browser doesn't split a printout
+into pages. [REVIEWS.md](REVIEWS.md) has the bugs that a review found in what isn't proved.
 
 ## The code
 

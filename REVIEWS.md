@@ -69,3 +69,76 @@ These look deliberate, or README.md names them, but each could hurt. I saw each 
 The limits that the owner has already accepted are as README.md says. "Edmund’s Nurse" makes "Edmund" known,
 with a warning only on that note. "Edmond", "Edmund1", "the Harrowbies" and a name that's broken across two
 lines all print.
+
+## 2027-01-08, a second review, of 318c2b2
+
+The code hasn't changed since the review above, so its four bugs are still open. I read the code, and drove the
+built page in Chromium where that review didn't: Ctrl+Z in and out of boxes, double clicks, and handouts and
+slips printed to PDF in both sizes of type, in dark mode and over several pages. The four bugs below came of that.
+
+These behaved: the table of pages in a long book, by Enter, Tab, scrolling and "Show me"; dragging a ribbon in a
+book that scrolls; printing while a page is being typed; 2,000 pasted titles; bad counts for a new guide; a file
+with a byte order mark; and far time zones. I also tried some thirty more casts of names, with Greek, Cyrillic
+and Turkish among them. No proved claim failed, and the page never stopped with an error.
+
+### Bugs, worst first
+
+**5. Ctrl+Z after a paste keeps the paste, and takes back an earlier entry in another box.**
+
+- Input: in the sample's Editions, enter 340 and 381 in the large print's two gaps, and correct the hardback's
+  chapter 6 to 101. Paste 3, 21, 40, 58, 81 and 99 as a column into the paperback's chapter 1, as if by mistake.
+  Press Ctrl+Z, and click an edition's name.
+- Right: the paperback has its own pages again, and the hardback keeps 101, since the paste was the last change.
+  At the least, nothing else is lost.
+- Seen: the paste stays, and the hardback's chapter 6 goes back to 99. Handout 1 stops both editions at page 99,
+  where 101 and 117 are right, under "Ready to print". There's no message, and both are saved. Pressing Ctrl+Z
+  again takes back another earlier entry. The Undo button can still mend it, if she notices before a reload.
+- It's the same in Book. Retitle chapter 1, and then paste a list of titles at chapter 3, or insert a chapter
+  before chapter 20. Ctrl+Z leaves the list or the new chapter, and takes back chapter 1's title.
+
+**6. A double click on "Take it back" can allow the next blank, and give the heir's name away.**
+
+- Input: in the sample, ask "Is Halifax where Edmund went?" on chapter 3, and press "Print it here" for "Halifax".
+  Put the question off to meeting 2, where Halifax is known, and press Done. Double-click "Take it back".
+- Right: handout 2 still asks "Is Halifax where ——— went?". README.md says that a later name is blanked "unless she
+  overrules that", and she only pressed a button that takes an allowance away.
+- Seen: it asks "Is Halifax where Edmund went?", and that's no longer a thing to check. The editor says "“Edmund”
+  prints here, since you allowed it." It's the same with "Who left the rose for Edmund?" and a Rose to come, if
+  "rose" is allowed and then listed as an everyday word.
+
+**7. In large type, the editions' names are broken in the middle of a word on paper.**
+
+- Input: in the sample, turn on "Large type" and print a handout, on A4 or Letter. The font here was Liberation Serif.
+- Right: "PAPERBACK" and "AUDIOBOOK" are whole, and the names stand apart. Large type is for readers who see
+  poorly, and these names are how each finds the place to stop.
+- Seen: one line reads "HARDBACK PAPERBAC LARGE AUDIOBOO", and the next "K PRINT K". The preview gave no hint of
+  that, since in a window 1,400 pixels wide it keeps the words whole.
+
+**8. Undo stops after 200 steps.** This one is small, and it may be README.md that should change.
+
+- Input: remove the hardback, move ribbon 1 left and right with the arrow keys 100 times each, and undo everything.
+  Each page that she enters is a step too, so one edition of a long book is enough.
+- Right: the hardback comes back. README.md says that "changes can be undone until the page is reloaded", and gives
+  no limit.
+- Seen: Undo is disabled, and the hardback and its pages are gone.
+
+### For the owner to decide
+
+An owner could have wanted these, but each could hurt. I saw each one.
+
+- **Should a double click on a bin remove two things?** On the hardback's, it removes the paperback too, and on
+  meeting 1's, meeting 2 too. Those each show a message, but a chapter's shows none. Insert a chapter before
+  chapter 20 and double-click its bin: "Spring Tide" and its pages go as well, and the later chapters are renumbered.
+- **Should a doubtful date be a thing to check?** Typing 04/31/2027 for meeting 5 marks the box and shows a warning,
+  but April 3 is saved in place of the old date, and is on the handout under "Ready to print". Dates that run
+  backward get no warning: handout 4, for February 4, can say that next time is January 2.
+- **Should titles that are pasted in Notes fill several chapters, as they do in Book?** There they run together in
+  one box. Three lines pasted at chapter 5 gave handout 1 "Finish “A Light on the Marsh Samphire The Heir in the Attic”".
+- **Should an aside stay secret when a later name repeats it exactly?** With "The lodger, Edmund" pinned both before
+  and beyond the bookmark, "Edmund" prints in that name and in a question, under "Ready to print". README.md says both
+  that an aside makes nothing known, and that a name can count as known if a known one has all of it.
+- **Should a slip's later pages name its edition?** With 30 meetings in large type, a slip takes three pages. Only the
+  first names the edition, so the others could go in the wrong copy when all the slips are printed together.
+
+More near misses print, of the kind that README.md's limits allow: "the Mrs Thornes" when a Mr Thorne is known and a
+Mrs Thorne is to come, and "Edmund Thorne" with only a zero-width space between its words.

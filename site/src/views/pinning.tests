@@ -1,6 +1,9 @@
+import json
 import test_tabs { BrowserTab, css, open_tab, wait }
 
 import ../reading { names }
+import ../rules/guide { Cover, Guide }
+import ../rules/passage { Passage }
 
 with test_tabs
 
@@ -38,4 +41,42 @@ test "typing 12 pins a question to chapter 12, and the counts follow" {
   expect tab.has_text(css("#chapter-12"), "second place at table")
   expect tab.texts(css(".band small")).map(text => "{text.words().list()[3]}")
     == ["2", "4", "4", "4", "3"]
+}
+
+test "any number that's typed pins a note to just that chapter, or leaves it if there's none" {
+  set_time_limit(5m)
+  (section, title) = each(("Notes", "Fog"), ("Notes", ""), ("Characters", "1 May"))
+  var guide = Guide(Cover {}, 23, 2)
+  for chapter in 1..=23 { guide.set_chapter_title(chapter, Passage(title)) }
+  for chapter in [9, 15] {
+    guide.pin(chapter, :character(0, Passage("")), "On {chapter}")
+  }
+
+  tab = open_tab("/")
+  tab.store(:unsent, "guide", json.encode(guide))
+  tab.click(section)
+  tab.click(css(".summary", showing: "On 15"))
+  var expected = 15
+
+  // This goes through every number up to 30, in an order that jumps about.
+  for number in List.filled_by(31, step => step * 12 % 31) + [111] {
+    type_pin(tab, "{number}")
+    if 1 <= number <= 23 { expected = number }
+    expect (number, tab.value("Pinned to")) == (number, "{expected}")
+    wait(1s)
+  }
+}
+
+test "the arrow keys and the list go on working, before and after a number is typed" {
+  tab = open_the_heirs_note()
+  tab.press_in("Pinned to", "down")
+  tab.press("down")
+  expect tab.value("Pinned to") == "17"
+  type_pin(tab, "2")
+  tab.press("up")
+  expect tab.value("Pinned to") == "1"
+  type_pin(tab, "3")
+  expect tab.value("Pinned to") == "3"
+  tab.type("Pinned to", "20. Spring Tide")
+  expect tab.count(css("#chapter-20 .note.open")) == 1
 }

@@ -51,6 +51,10 @@ notice or an edition's name, it prints as ——— unless she overrules that, a
   aside is in brackets, or follows any mark but a full stop, a quotation mark, "&" or a hyphen that
   joins two words.
 
+**A number that's typed in "Pinned to" pins the note to just that chapter.** If the book has no such chapter,
+the note stays where it was, and the page says so. A pause of over a second begins a new number. While the list
+is dropped down, the keys are the browser's: it marks a line that starts with them, and she chooses from there.
+
 **She can overrule a blank,** since the page can't tell "Will Nell stay?" from a spoiler. Each blank is
 listed under its text in the editor, with the words around it and **Print it here**. A chapter's title
 has blanks only while a meeting stops there, since it isn't printed otherwise.

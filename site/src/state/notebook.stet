@@ -5,7 +5,14 @@ import ../rules/note { Note, Subject }
 import ./desk
 import ./store
 
+// A longer pause than this between two digits begins a new number, as in the browser's own lists.
+const longest_pause_ms = 1000.0
+
+// A chapter's number that's being typed, with where the note was before it and its last key's time.
+data TypedPin { digits: Text, from: Int, time: F64 }
+
 pub var open_id: Int? = none
+var typed_pin: TypedPin? = none
 
 pub live kind_in_hand =
   store.saved.notes.first_where(note => note.id == @open_id and not note.is_blank())?.kind()
@@ -24,6 +31,7 @@ pub fn open(note: Note) {
 // The preview turns to the handout on which the note first appears.
 fn show(note: Note) {
   @open_id = note.id
+  @typed_pin = none
   desk.choose_handout(store.saved.meeting_of(note))
 }
 
@@ -33,6 +41,24 @@ pub fn repin(note: Note, chapter: Int) {
   moved = Note { ..note, chapter }
   revise(moved)
   show(moved)
+}
+
+// If the number turns out not to be a chapter's, the note mustn't be left at its first digit.
+pub fn type_pin(note: Note, digit: Str, time: F64) {
+  typed = match @typed_pin.take() {
+    some(begun) if time - begun.time <= longest_pause_ms =>
+      TypedPin { digits: begun.digits + digit, from: begun.from, time }
+    else => TypedPin { digits: digit, from: note.chapter, time }
+  }
+
+  if typed.digits.to_int() is some(chapter) and 1 <= chapter <= store.saved.chapter_count() {
+    repin(note, chapter)
+  } else {
+    repin(note, typed.from)
+    toasts.show("There’s no chapter {typed.digits}, so the note stays where it was.", kind: :warning)
+  }
+
+  @typed_pin = typed
 }
 
 // Unlike a run of typing in the question, each choice is a step of its own for Undo.

@@ -124,15 +124,29 @@ view SpeakerField(note: Note, speaker: Person?) {
 }
 
 view ChapterField(note: Note) {
-  // The form is drawn afresh under its new chapter, and the arrow keys should go on working there.
+  // The form is drawn afresh under its new chapter, and the keys should go on working there.
   fn repin(chapter: Int) {
     notebook.repin(note, chapter)
     Window.focus("pinned-to")
   }
 
+  // The browser would look for a label that starts with the digit, and take 2 for "20. Spring
+  // Tide".
+  fn type_digit(press: KeyEvent) {
+    if press.key.parse_digits(10) is none or press.ctrl or press.alt or press.meta { return }
+    press.prevent_default()
+    notebook.type_pin(note, press.key, press.time_stamp)
+    Window.focus("pinned-to")
+  }
+
   <label>
     "Pinned to"
-    <select id="pinned-to" value={note.chapter} on.change={repin(value)}>
+    <select
+      id="pinned-to"
+      value={note.chapter}
+      on.change={repin(value)}
+      on.keydown={type_digit(event)}
+    >
       for index, title in desk.guide.chapter_titles key index {
         <option value="{index + 1}">{wording.chapter_name(index + 1, title.text)}</option>
       }

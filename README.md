@@ -16,8 +16,8 @@ to put in each copy beforehand. It opens with a guide to an invented novel, *The
 - **Slips** shows the slip that goes in each edition's copies, with every meeting's pages.
 - **Print** what's in the preview, in ordinary or large type: one handout, one slip or all the slips.
   The button above it lists any gaps, places out of order and blanked names, and leads to each.
-- The guide is saved in this browser as you go, and changes can be undone until the page is reloaded.
-  The page holds one guide, so use **Download** and **Open** to keep several.
+- The guide is saved in this browser as you go, and the last 200 steps can be undone until the page is
+  reloaded. The page holds one guide, so use **Download** and **Open** to keep several.
 - If a saved guide can't be read, a warning offers to download its text, exactly as it was stored.
 
 It's written in Stet, whose pages are experimental, and has been tried only in Chromium.
@@ -124,6 +124,15 @@ as if every character's name were still to come, so an everyday word in lower ca
 
 - An edition's name is one text, so what she allows in it prints on its slip and on the handouts alike.
   A name that's written out whole is always blanked on the slip, even one that every handout prints.
+
+**Ctrl+Z never takes back an earlier change while a later one stands.** Wherever the focus is, it takes back her
+latest change, and Ctrl+Shift+Z or Ctrl+Y puts that back. A paste is one change, and so is a run of typing in one
+box, even if it hasn't been entered yet.
+
+- The Undo and Redo buttons take a run of changes to one note, or to one meeting's date and notice, in one press.
+  Ctrl+Z goes through those box by box.
+- While a dialog is open, or an everyday word is being written, Ctrl+Z works only on what's typed there.
+- Half a date can be taken back, but not put back.
 
 **While an unreadable guide is kept, the page says so and she can download it.** Each such text has its
 own warning, which stays through edits, reloads and opening another guide, until she discards that text

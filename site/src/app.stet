@@ -1,5 +1,4 @@
 import widgets/dialog
-import widgets/shortcuts { Command }
 import widgets/toasts
 import widgets/tooltips
 
@@ -8,22 +7,21 @@ import ./state/store
 import ./views/fore_edge { ForeEdge }
 import ./views/papers { Papers }
 import ./views/top_bar { TopBar }
+import ./views/undo_keys
 import ./views/unread_guides { UnreadGuides }
 import ./views/workspace { Workspace }
 
 claim before rescue.erase(_) { dialog.confirm returned true }
 
-type Shortcut = undo | redo
-
-const commands = [
-  Command { id: Shortcut.undo, label: "Undo", keys: "mod+z" },
-  Command { id: Shortcut.redo, label: "Redo", keys: "mod+shift+z" },
-]
-
 view Page() {
-  var listener = shortcuts.Listener()
-
-  <div class="app" on.keydown={if @listener.press(event, commands) is some(id) { run(id) }}>
+  <div
+    class="app"
+    on.keydown={undo_keys.press(event)}
+    on.beforeinput={undo_keys.replace_browsers_undo(event)}
+    // A paste is a change of its own, apart from any typing before or after it.
+    on.paste={store.end_typing()}
+    on.input={if event.input_type == "insertFromPaste" { store.end_typing() }}
+  >
     <TopBar/>
     <UnreadGuides/>
     <ForeEdge/>
@@ -33,11 +31,4 @@ view Page() {
     <toasts.ToastList/>
     <tooltips.Tooltips/>
   </div>
-}
-
-fn run(shortcut: Shortcut) {
-  match shortcut {
-    :undo => store.step_back()
-    :redo => store.step_forward()
-  }
 }

@@ -1,3 +1,4 @@
+import random
 import test_tabs { BrowserTab, css, open_tab }
 
 import ./reading { bookmarks, names, stops }
@@ -53,8 +54,6 @@ table Change  | section: Str | box: Str {
   everyday    | "Characters" | "Everyday words"
 }
 
-type Changes = List<Change> where it.size <= 6
-
 // The number makes each change differ from those before it.
 fn Change.make(self, tab: BrowserTab, number: Int) {
   match self {
@@ -100,11 +99,10 @@ fn expect_exact_undoing(changes: [Change]) {
   }
 }
 
-test "Ctrl+Z takes back any changes latest first, one at a time, and Ctrl+Shift+Z puts them back" (
-  changes: Changes,
-) {
+test "Ctrl+Z takes back any changes latest first, one at a time, and Ctrl+Shift+Z puts them back" {
   set_time_limit(5m)
-  if changes.size > 0 { expect_exact_undoing(changes) }
+  var rng = random.new(each(1..=6))
+  expect_exact_undoing(List.filled_by(8, _ => Change.all[rng.below(Change.all.size)]))
 }
 
 test "that goes for a long session with every kind of change" {
@@ -153,6 +151,19 @@ test "typing that isn't in the guide yet is all that Ctrl+Z takes, and it can be
     tab.press(key)
     expect (tab.value(box), bookmarks(tab)[0]) == (in_box, bookmark)
   }
+}
+
+test "half a date is all that Ctrl+Z takes" {
+  tab = open_tab("/")
+  tab.click("Meetings")
+  tab.type("Notice for meeting 2", "Upstairs")
+  tab.press_in("Date of meeting 1", "backspace")
+  expect tab.value("Date of meeting 1") == ""
+  tab.press("ctrl+z")
+  expect tab.value("Date of meeting 1") == "2027-01-14" and tab.is_focused("Date of meeting 1")
+  expect tab.value("Notice for meeting 2") == "Upstairs"
+  tab.press("ctrl+z")
+  expect tab.value("Notice for meeting 2") == ""
 }
 
 test "a paste in the midst of typing is a change of its own" {

@@ -35,19 +35,24 @@ fn show(note: Note) {
   desk.choose_handout(store.saved.meeting_of(note))
 }
 
-pub fn revise(note: Note) { store.change(guide => guide.revise(note), field: "note") }
+pub fn revise(note: Note, box: Str) {
+  store.change(guide => guide.revise(note), field: "note", box: box)
+}
 
 pub fn repin(note: Note, chapter: Int) {
   moved = Note { ..note, chapter }
-  revise(moved)
+  revise(moved, "chapter")
   show(moved)
 }
 
 // If the number turns out not to be a chapter's, the note mustn't be left at its first digit.
 pub fn type_pin(note: Note, digit: Str, time: F64) {
   typed = match @typed_pin.take() {
-    some(begun) if time - begun.time <= longest_pause_ms =>
-      TypedPin { digits: begun.digits + digit, from: begun.from, time }
+    some(begun) if time - begun.time <= longest_pause_ms => TypedPin {
+      digits: begun.digits + digit,
+      from: begun.from,
+      time,
+    }
     else => TypedPin { digits: digit, from: note.chapter, time }
   }
 
@@ -55,7 +60,10 @@ pub fn type_pin(note: Note, digit: Str, time: F64) {
     repin(note, chapter)
   } else {
     repin(note, typed.from)
-    toasts.show("There’s no chapter {typed.digits}, so the note stays where it was.", kind: :warning)
+    toasts.show(
+      "There’s no chapter {typed.digits}, so the note stays where it was.",
+      kind: :warning,
+    )
   }
 
   @typed_pin = typed
@@ -67,11 +75,11 @@ pub fn ask_at(question: Note, meeting: Int) {
   desk.choose_handout(meeting)
 }
 
-// A note that's closed with nothing in it is thrown away.
+// A note that's closed with nothing in it is thrown away, as part of the change that emptied it.
 pub fn close() {
   id = @open_id.take() else return
   if store.saved.notes.any(note => note.id == id and note.is_blank()) {
-    store.change(guide => guide.unpin(id), field: "note")
+    store.change(guide => guide.unpin(id), field: "note", box: copy store.last_box else "")
   }
 
   store.end_step()

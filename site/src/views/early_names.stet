@@ -2,6 +2,7 @@
 import icons { Icon }
 import widgets/combobox { MultiSelect, Option }
 
+import ../rules/guide { Guide }
 import ../rules/note { Note }
 import ../rules/overruling { Printings, Spot, spots_in, surroundings }
 import ../rules/passage { Passage, Piece }
@@ -9,6 +10,7 @@ import ../rules/proofreading
 import ../rules/words { words_of }
 import ../state/desk
 import ../state/store
+import ./undo_keys
 
 pub view EarlyNames(note: Note) {
   printings = Printings.of_note(desk.guide, note)
@@ -127,17 +129,40 @@ view EverydayButton(name: Str) {
 }
 
 pub view EverydayWords() {
+  // A word isn't in the guide until it's entered, so only the browser can undo or redo its typing.
+  var typed = ""
+  var typed_over: Guide? = none
+
+  fn leave_typing_to_browser(key: KeyEvent) {
+    direction = undo_keys.direction_of(key) else return
+    is_retyping = direction == :forward and @typed_over == store.saved
+    if not @typed.is_empty() or is_retyping { key.stop_propagation() }
+  }
+
   <hgroup>
     <h2>"Everyday words"</h2>
     <p>
       "If Rose has yet to appear, “rose” is blanked too. Words that are listed here are printed wherever they’re in lower case."
     </p>
   </hgroup>
-  <MultiSelect
-    aria-label="Everyday words"
-    chosen={desk.guide.everyday_words.map(word => Option { value: word, label: word })}
-    options={[]}
-    allows_custom
-    on.change={store.change(guide => guide.everyday_words = value.map(option => option.value))}
-  />
+  <div
+    on.keydown={leave_typing_to_browser(event)}
+    on.beforeinput={event.stop_propagation()}
+    on.focusout={@typed_over = none}
+  >
+    <MultiSelect
+      aria-label="Everyday words"
+      chosen={desk.guide.everyday_words.map(word => Option { value: word, label: word })}
+      options={[]}
+      allows_custom
+      on.search={
+        @typed = value
+        if not value.is_empty() { @typed_over = store.saved }
+      }
+      on.change={
+        @typed_over = none
+        store.change(guide => guide.everyday_words = value.map(option => option.value))
+      }
+    />
+  </div>
 }

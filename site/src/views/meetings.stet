@@ -1,4 +1,5 @@
 // When the group meets, and how many times.
+import browser
 import icons { Icon }
 import time
 import widgets/toasts
@@ -11,6 +12,7 @@ import ../state/planning
 import ../state/store
 import ../wording
 import ./early_names { Blanks }
+import ./undo_keys
 
 pub view Meetings() {
   <div class="stack">
@@ -54,12 +56,7 @@ view MeetingCard(index: Int, meeting: Meeting) {
         <Icon name={icons.trash_2}/><span class="wide-only">"Remove"</span>
       </button>
     </header>
-    <input
-      type="date"
-      aria-label="Date of meeting {number}"
-      value={meeting.date}
-      on.change={describe(index, value, meeting.notice)}
-    />
+    <DateField index={index} meeting={meeting}/>
     if planning.amount_for(index) is some(amount) { <span class="amount muted">{amount}</span> }
     <input
       id="notice-{index}"
@@ -67,7 +64,7 @@ view MeetingCard(index: Int, meeting: Meeting) {
       aria-label="Notice for meeting {number}"
       placeholder="A notice for the top of the handout"
       value={meeting.notice.text}
-      on.input={describe(index, meeting.date, meeting.notice.reworded(value))}
+      on.input={describe(index, meeting.date, meeting.notice.reworded(value), "notice")}
     />
     <div class="blanks">
       <Blanks
@@ -79,8 +76,36 @@ view MeetingCard(index: Int, meeting: Meeting) {
   </section>
 }
 
-fn describe(index: Int, date: time.Date?, notice: Passage) {
-  store.change(guide => guide.describe_meeting(index, date, notice), field: "meeting {index}")
+view DateField(index: Int, meeting: Meeting) {
+  // Half a date isn't in the guide, so Ctrl+Z only has to show the meeting's date again.
+  fn undo_half_a_date(key: KeyEvent) {
+    direction = undo_keys.direction_of(key) else return
+    input = document.active_element?.as<HTMLInputElement>() else return
+    if input.validity.valid { return }
+    key.prevent_default()
+    key.stop_propagation()
+    if direction == :back {
+      input.value = meeting.date.map(date => "{date}") else ""
+      Window.report_change("date-{index}")
+    }
+  }
+
+  <input
+    id="date-{index}"
+    type="date"
+    aria-label="Date of meeting {index + 1}"
+    value={meeting.date}
+    on.change={describe(index, value, meeting.notice, "date")}
+    on.keydown={undo_half_a_date(event)}
+  />
+}
+
+fn describe(index: Int, date: time.Date?, notice: Passage, box: Str) {
+  store.change(
+    guide => guide.describe_meeting(index, date, notice),
+    field: "meeting {index}",
+    box: box,
+  )
 }
 
 fn remove(index: Int) {

@@ -31,7 +31,7 @@ pub view NewGuide(on.close) {
   }
 
   <dialog.Dialog aria-label="A new guide" on.close={on.close()}>
-    <form on.submit={start_blank()}>
+    <form on.submit={start_blank()} on.beforeinput={event.stop_propagation()}>
       <hgroup>
         <h2>"A new guide"</h2>
         <p>

@@ -76,7 +76,7 @@ view NoteForm(note: Note) {
       <textarea
         autofocus={not @needs_name}
         value={note.text.text}
-        on.input={notebook.revise(Note { ..note, text: note.text.reworded(value) })}
+        on.input={notebook.revise(Note { ..note, text: note.text.reworded(value) }, "text")}
       ></textarea>
     </label>
     if note.subject is :quotation(speaker) { <SpeakerField note={note} speaker={speaker}/> }
@@ -97,7 +97,10 @@ view NameField(note: Note, person: Person, name: Passage, ...input) {
     <input
       aria-label="Name from this chapter on"
       value={name.text}
-      on.input={notebook.revise(Note { ..note, subject: :character(person, name.reworded(value)) })}
+      on.input={notebook.revise(
+        Note { ..note, subject: :character(person, name.reworded(value)) },
+        "name",
+      )}
       ...
     />
     <small>
@@ -115,7 +118,7 @@ view SpeakerField(note: Note, speaker: Person?) {
     "Said by"
     <select
       value={speaker}
-      on.change={notebook.revise(Note { ..note, subject: :quotation(value) })}
+      on.change={notebook.revise(Note { ..note, subject: :quotation(value) }, "speaker")}
     >
       <option value="">"Don’t say"</option>
       for person in desk.people { <option value="{person}">{desk.full_name(person)}</option> }

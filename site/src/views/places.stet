@@ -18,6 +18,9 @@ data Draft { index: Int, edition: Edition, chapter: Int, text: Text }
 
 var draft: Draft? = none
 
+// A draft that Ctrl+Z has taken back, which can be put back while the guide is as it then was.
+var withdrawn: (Draft, Guide)? = none
+
 // A field sends no change when the page is closed or printed.
 task enter_on_leaving {
   loop {
@@ -101,7 +104,38 @@ fn typed_in(index: Int, chapter: Int) -> Text? {
   if @draft?.index == index and @draft?.chapter == chapter { @draft?.text } else { none }
 }
 
+// These two return false if the change that's due is in the guide's history, and not a draft.
+pub fn undo_draft() -> Bool {
+  typed = copy (@draft else return false)
+
+  // A new place goes into the history, from where it can be put back after she has left its box.
+  if typed.is_new_place() {
+    enter_draft()
+    return false
+  }
+
+  @withdrawn = (typed, store.saved)
+  @draft = none
+  true
+}
+
+pub fn redo_draft() -> Bool {
+  // Nothing comes after what she's typing now.
+  if @draft is not none { return true }
+  (typed, guide) = copy (@withdrawn else return false)
+  if guide != store.saved { return false }
+  @draft = typed
+  @withdrawn = none
+  true
+}
+
+fn Draft.is_new_place(self) -> Bool {
+  place = @edition.medium.read_place(@text) catch _ { return false }
+  place != @edition.start_of(@chapter)
+}
+
 pub fn enter_draft() {
+  @withdrawn = none
   Draft { index, edition, chapter, text } = @draft.take() else return
   if store.saved.editions.get(index) != edition {
     return refuse("“{text}” wasn’t entered, since its edition was changed in another tab.")

@@ -17,7 +17,7 @@ pub view TopBar() {
       aria-label="Undo"
       data-tip="Undo"
       disabled={not store.can_undo}
-      on.click={store.step_back()}
+      on.click={store.step(:back)}
     >
       <Icon name={icons.undo_2}/>
     </button>
@@ -26,7 +26,7 @@ pub view TopBar() {
       aria-label="Redo"
       data-tip="Redo"
       disabled={not store.can_redo}
-      on.click={store.step_forward()}
+      on.click={store.step(:forward)}
     >
       <Icon name={icons.redo_2}/>
     </button>

@@ -2,6 +2,10 @@ import widgets/dialog
 import widgets/toasts
 import widgets/tooltips
 
+import ./clicks
+import ./rules/guide { Guide }
+import ./rules/passage { Passage }
+import ./state/notebook
 import ./state/rescue
 import ./state/store
 import ./views/fore_edge { ForeEdge }
@@ -12,6 +16,14 @@ import ./views/unread_guides { UnreadGuides }
 import ./views/workspace { Workspace }
 
 claim before rescue.erase(_) { dialog.confirm returned true }
+
+// The second click of a double click never allows, takes back, removes or deletes anything.
+claim before Passage.allowing { clicks.is_first returned true }
+claim before Passage.taking_back { clicks.is_first returned true }
+claim before Guide.remove_edition { clicks.is_first returned true }
+claim before Guide.remove_chapter { clicks.is_first returned true }
+claim before Guide.cancel_meeting { clicks.is_first returned true }
+claim before notebook.delete { clicks.is_first returned true }
 
 view Page() {
   <div

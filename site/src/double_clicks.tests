@@ -1,6 +1,9 @@
+import json
 import test_tabs { BrowserTab, css, open_tab, wait }
 
 import ./reading { bookmarks, on_sheet, questions }
+import ./rules/guide { Cover, Guide }
+import ./rules/passage { Passage, Piece }
 
 with test_tabs
 
@@ -42,4 +45,61 @@ test "a double click on a bin removes one edition, meeting or chapter, and two c
   wait(2s)
   tab.click("Remove Large print")
   expect on_sheet(tab, ".stretches dt") == ["Audiobook"]
+}
+
+// Each thing that can be allowed or removed has another like it, which could take its place.
+fn guide_with_twins() -> Guide {
+  var guide = Guide(Cover {}, 9, 3)
+  text = Passage("Ann, rose, ivy, May and June").allowing(Piece { start: 0, words: "Ann" })
+  for name in ["Rose", "Ivy", "May", "June"] {
+    guide.pin(9, :character(guide.newcomer(), Passage(name)))
+  }
+
+  for index in 0..3 {
+    guide.add_edition("Edition {index}", :print)
+    guide.pin(4, :question, "Why?")
+    guide.everyday_words.push("fern")
+  }
+
+  guide.describe_meeting(0, none, text)
+  guide
+}
+
+test "on any button that allows or removes, a double click does just what one click does" {
+  set_time_limit(5m)
+  (section, button) = each(
+    ("Meetings", css(".early-name:nth-child(1) button")),
+    ("Meetings", css(".early-name:nth-child(2) button", text: "Print it here")),
+    ("Meetings", css(".early-name:nth-child(2) button", text: "It’s an everyday word")),
+    ("Meetings", "Remove meeting 1"),
+    ("Editions", css(".editions > :first-child button")),
+    ("Book", "Remove chapter 1"),
+    ("Notes", "Delete"),
+    ("Characters", css(".chip:first-child .chip-remove")),
+  )
+  at_first = json.encode(guide_with_twins())
+  results = ["once", "twice"].map(how => {
+    tab = open_tab("/", browser: how)
+    tab.store(:unsent, "guide", at_first)
+    tab.click(css("#note-4"))
+    tab.click(section)
+    if how == "once" { tab.click(button) } else { tab.double_click(button) }
+    tab.stored(:unsent, "guide")
+  })
+
+  expect results[0] != at_first and results[1] == results[0]
+}
+
+test "a key presses a bin, and quick clicks on Undo, Redo and the arrows all count" {
+  tab = open_tab("/")
+  tab.double_click("Next meeting")
+  expect tab.is_visible("Handout 3 of 5")
+  tab.double_click("Previous meeting")
+  expect tab.is_visible("Handout 1 of 5")
+  tab.click("Meetings")
+  for _ in 0..2 { tab.press_in("Remove meeting 1", "enter") }
+  tab.double_click("Undo")
+  expect bookmarks(tab).size == 5
+  tab.double_click("Redo")
+  expect bookmarks(tab).size == 3
 }

@@ -134,6 +134,9 @@ box, even if it hasn't been entered yet.
 - While a dialog is open, or an everyday word is being written, Ctrl+Z works only on what's typed there.
 - Half a date can be taken back, but not put back.
 
+**A double click never allows or removes anything but what its first click was on.** On any button that allows,
+takes back, removes or deletes, it does what one click does. Quick clicks on Undo, Redo and the arrows all count.
+
 **While an unreadable guide is kept, the page says so and she can download it.** Each such text has its
 own warning, which stays through edits, reloads and opening another guide, until she discards that text
 and confirms it. Downloading discards nothing, and Undo doesn't bring back what was discarded.

@@ -2,6 +2,7 @@
 import icons { Icon }
 import widgets/toasts
 
+import ../clicks
 import ../rules/guide { Cover, WhyChapterStays }
 import ../rules/passage { Passage }
 import ../state/desk
@@ -79,7 +80,7 @@ view ChapterRow(chapter: Int, title: Passage) {
     <button
       class="ghost icon small"
       aria-label="Remove chapter {chapter}"
-      on.click={remove(chapter)}
+      on.click={if clicks.is_first(event) { remove(chapter) }}
     >
       <Icon name={icons.trash_2}/>
     </button>

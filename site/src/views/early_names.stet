@@ -1,7 +1,9 @@
 // Warnings of names that are blanked, and the ways to say that one is innocent.
+import browser
 import icons { Icon }
 import widgets/combobox { MultiSelect, Option }
 
+import ../clicks
 import ../rules/guide { Guide }
 import ../rules/note { Note }
 import ../rules/overruling { Printings, Spot, spots_in, surroundings }
@@ -42,7 +44,7 @@ pub view EarlyNames(note: Note) {
 fn revise(note: Note) { store.change(guide => guide.revise(note)) }
 
 // Lists a text's blanks and what's allowed in it. A row keeps its place and its button when it's
-// allowed, so the focus stays, and a double click can't allow the next blank too.
+// allowed, so the focus stays.
 pub view Blanks(
   passage: Passage,
   printings: Printings,
@@ -73,9 +75,12 @@ pub view Blanks(
         <button
           class="link"
           aria-description="“{spot.piece.words}”. {which}{before}{spot.piece.words}{after}"
-          on.click={on.change(
-            if is_allowed { passage.taking_back(spot.piece) } else { passage.allowing(spot.piece) }
-          )}
+          on.click={
+            if not clicks.is_first(event) { return }
+            on.change(
+              if is_allowed { passage.taking_back(spot.piece) } else { passage.allowing(spot.piece) }
+            )
+          }
         >
           if is_allowed { "Take it back" } else { "Print it here" }
         </button>
@@ -122,7 +127,7 @@ fn rank(piece: Piece, starts: Map<Text, List<Size>>) -> Text {
 
 view EverydayButton(name: Str) {
   if words_of(name) is [word] and word.is_lower_case {
-    <button class="link" on.click={store.change(guide => guide.everyday_words.push(name))}>
+    <button class="link" on.click={if clicks.is_first(event) { store.change(guide => guide.everyday_words.push(name)) }}>
       "It’s an everyday word"
     </button>
   }
@@ -149,6 +154,7 @@ pub view EverydayWords() {
     on.keydown={leave_typing_to_browser(event)}
     on.beforeinput={event.stop_propagation()}
     on.focusout={@typed_over = none}
+    on.mount={stop_second_clicks(element)}
   >
     <MultiSelect
       aria-label="Everyday words"
@@ -165,4 +171,9 @@ pub view EverydayWords() {
       }
     />
   </div>
+}
+
+// A word's × doesn't tell us of its click, so the second of a double click mustn't reach it.
+fn stop_second_clicks(element: HTMLElement) {
+  element.on_click(click => if click.detail > 1 { click.stop_propagation() }, capture: true)
 }

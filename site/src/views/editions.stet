@@ -2,6 +2,7 @@
 import icons { Icon }
 import widgets/toasts
 
+import ../clicks
 import ../rules/edition { Edition, Medium }
 import ../rules/overruling { Printings }
 import ../state/desk
@@ -61,7 +62,7 @@ view EditionCard(index: Int, edition: Edition) {
     <button
       class="ghost icon small"
       aria-label="Remove {wording.edition_name(edition.name.text)}"
-      on.click={remove(index, edition.name.text)}
+      on.click={if clicks.is_first(event) { remove(index, edition.name.text) }}
     >
       <Icon name={icons.trash_2}/>
     </button>

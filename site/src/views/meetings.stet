@@ -4,6 +4,7 @@ import icons { Icon }
 import time
 import widgets/toasts
 
+import ../clicks
 import ../rules/overruling { Printings }
 import ../rules/passage { Passage }
 import ../rules/schedule { Meeting }
@@ -51,7 +52,7 @@ view MeetingCard(index: Int, meeting: Meeting) {
         class="ghost small"
         aria-label="Remove meeting {number}"
         disabled={desk.guide.meeting_count() == 1}
-        on.click={remove(index)}
+        on.click={if clicks.is_first(event) { remove(index) }}
       >
         <Icon name={icons.trash_2}/><span class="wide-only">"Remove"</span>
       </button>

@@ -2,6 +2,7 @@
 import icons { Icon }
 import locale
 
+import ../clicks
 import ../rules/cast
 import ../rules/note { Kind, Note, Person }
 import ../rules/passage { Passage }
@@ -83,7 +84,7 @@ view NoteForm(note: Note) {
     <ChapterField note={note}/>
     if note.subject is :question { <MeetingField note={note}/> }
     <div class="row end">
-      <button type="button" class="ghost" on.click={notebook.delete(note)}>
+      <button type="button" class="ghost" on.click={if clicks.is_first(event) { notebook.delete(note) }}>
         <Icon name={icons.trash_2}/>"Delete"
       </button>
       <button>"Done"</button>

@@ -1,5 +1,9 @@
 // The editions' names on paper.
+import json
+import random
 import test_tabs { BrowserTab, css, open_tab }
+
+import ../rules/guide { Cover, Guide }
 
 with test_tabs
 
@@ -42,4 +46,57 @@ test "two longer names are whole too, there and in next time, and stay on the pa
   expect are_single_lines(tab, ".stretches dt") and tab.count(css(".paper .stretches dt")) == 6
   expect tab.bounding_boxes(css(".paper .next-stops dt")).all(box => box.height < 28.0)
   expect not tab.overflows_horizontally(css("html, .paper, .paper dl"))
+}
+
+const edition_names: List<Text> = [
+  "CD",
+  "Hardback",
+  "Large print",
+  "Mass-market",
+  "Unabridged audiobook",
+  "Sesquicentennial",
+  "The library’s own rebound copy of the first illustrated edition",
+  "Llanfairpwllgwyngyllgogerychwyrndrobwllllantysiliogogogoch",
+]
+
+fn guide_with_editions(count: Int) -> Guide {
+  var guide = Guide(Cover {}, 2, 2), rng = random.new(count)
+  for index in 0..count {
+    guide.add_edition(edition_names[rng.below(edition_names.size)], :audio)
+    for chapter in 1..=3 { guide.set_start(index, chapter, chapter * 36000) }
+  }
+
+  guide
+}
+
+fn expect_names_apart(tab: BrowserTab, list: Str, stop: Str, type_size: F64) {
+  line = tab.bounding_box(css(".paper {list}"))
+  names = tab.bounding_boxes(css(".paper {list} dt"))
+  stops = tab.bounding_boxes(css(".paper {list} {stop}"))
+  for index, name in names {
+    // No word is broken in a name that's on one line, or need be in one that has the whole width.
+    expect name.height < 1.5 * type_size or name.width > line.width - 1.0
+    expect (stops[index].x - name.x).abs() < 1.0 and stops[index].height < 2.0 * type_size
+    expect (stops[index].y - (name.y + name.height)).abs() < 1.0
+    if names.get(index + 1) is some(next) and next.y == name.y {
+      expect next.x - (name.x + name.width) > 0.8 * type_size
+    }
+  }
+}
+
+test "with any number of editions, the names stand apart, and only one that fills a line is broken" {
+  set_time_limit(5m)
+  (is_large, type_size) = each((true, 21.3), (false, 14.0))
+  tab = open_tab("/")
+  if is_large { tab.click("Large type") }
+  for count in [1, 2, 3, 4, 5, 6, 7, 9, 12, 30] {
+    tab.store(:unsent, "guide", json.encode(guide_with_editions(count)))
+    for paper in Paper.all {
+      print_on(tab, paper)
+      expect tab.count(css(".paper .stretches dt")) == count
+      expect_names_apart(tab, ".stretches", ".stop", type_size)
+      expect_names_apart(tab, ".next-stops", "dd", type_size)
+      expect not tab.overflows_horizontally(css("html, .paper dl, .paper dt"))
+    }
+  }
 }

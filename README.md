@@ -134,6 +134,9 @@ box, even if it hasn't been entered yet.
 - While a dialog is open, or an everyday word is being written, Ctrl+Z works only on what's typed there.
 - Half a date can be taken back, but not put back.
 
+**On paper, the editions' names stand apart, each with its own stop,** however many there are, and in either size
+of type. A word is broken only if it's wider than a whole line.
+
 **A double click never allows or removes anything but what its first click was on.** On any button that allows,
 takes back, removes or deletes, it does what one click does. Quick clicks on Undo, Redo and the arrows all count.
 

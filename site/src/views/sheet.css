@@ -52,8 +52,12 @@ h3::before, h3::after { content: ""; flex: 1; border-top: 1px solid var(--rule) 
 .where-to-stop h3 { margin-bottom: 0.3em }
 .where-to-stop h3::before, .where-to-stop h3::after { border: 0 }
 .instruction { font-style: italic; text-wrap: balance }
-.stretches { display: flex; flex-wrap: wrap; justify-content: center; gap: 0 }
-.stretches > div { flex: 1 1 6.2em; margin-top: 0.8em }
+.stretches { display: flex; flex-wrap: wrap; justify-content: center; gap: 0 1.5em }
+
+/* An edition goes on to the next line sooner than have its name squeezed. */
+.stretches > div { flex: 1 1 6.2em; min-width: fit-content; margin-top: 0.8em }
+:is(.stretches, .next-stops) > div { break-inside: avoid }
+
 .stretches dt { font-size: 0.7em; letter-spacing: 0.12em }
 .stop { font-size: 1.55em; line-height: 1.2; font-variant-numeric: lining-nums }
 .stop .unit { font-size: 0.6em; font-style: italic }
@@ -112,6 +116,7 @@ footer {
 
 .large { --faded-ink: var(--ink) }
 .large .portraits { columns: 1 }
+.large .stretches > div { flex-basis: 9em }
 
 .large :is(.group, .notice, h3, .stretches dt, .start, .stop .unit, .portrait dd, figcaption, small, footer, .next-stops) {
   font-size: 1em;

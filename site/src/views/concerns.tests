@@ -1,6 +1,6 @@
-import test_tabs { css, open_tab }
+import test_tabs { BrowserTab, css, open_tab }
 
-import ../reading { names, stops, whole_sheet }
+import ../reading { names, on_sheet, stops, whole_sheet }
 
 with test_tabs
 
@@ -84,4 +84,41 @@ test "a later name that's written into an early one is blanked or pointed out" {
     large_print_gap,
     "“Edmund” is part of a later name, but prints because a name on chapter 1 has it.",
   ]
+}
+
+fn open_with_hardback(chapter: Int, pages: [Int]) -> BrowserTab {
+  tab = open_tab("/")
+  tab.click("Editions")
+  tab.click("Remove Large print")
+  tab.paste("Hardback, chapter {chapter}", pages.map(page => "{page}").join("\n"))
+  tab
+}
+
+fn to_check(tab: BrowserTab) -> List<Text> {
+  tab.click(css(".to-check"))
+  listed = tab.texts(css(".concern"))
+  tab.press("escape")
+  listed
+}
+
+fn out_of_order(chapters: [Int]) -> List<Text> {
+  chapters.map(chapter => "Hardback: chapter {chapter}’s start is out of order.")
+}
+
+test "a handout that runs into a second volume lists the places where the pages start again" {
+  tab = open_with_hardback(13, [1, 18, 36, 61, 75, 94, 119, 140, 157, 182, 204, 225, 241])
+  tab.click("Meeting 3")
+  expect stops(tab)[0] == "page 36" and on_sheet(tab, ".start")[0] == "from page 196"
+  expect tab.is_visible("2 things to check") and to_check(tab) == out_of_order([12, 13])
+  tab.click("Meeting 2")
+  expect tab.is_visible("3 things to check")
+  tab.click("Meeting 4")
+  expect tab.is_visible("Ready to print")
+}
+
+test "a first handout that stops before it starts lists the same places as the slip" {
+  tab = open_with_hardback(1, [203, 221])
+  expect tab.is_visible("2 things to check") and to_check(tab) == out_of_order([2, 3])
+  tab.click("Slips")
+  expect to_check(tab) == out_of_order([2, 3])
 }

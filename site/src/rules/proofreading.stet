@@ -1,7 +1,7 @@
 // What the librarian would want to know before she prints a handout or a slip.
 import ./edition { Edition }
 import ./guide { Guide }
-import ./handout { veil_for }
+import ./handout { handout_for, veil_for }
 import ./name { Name }
 import ./note { Note }
 import ./slip { slip_veil }
@@ -19,6 +19,15 @@ pub type Concern =
   | no_questions
 
 pub fn concerns_for(guide: Guide, meeting: Int) -> List<Concern> {
+  require 0 <= meeting < guide.meeting_count()
+
+  // A handout with a stop before its start is never ready to print.
+  claim every stretch in handout_for(guide, meeting).stretches {
+    if stretch.start is some(start) and stretch.stop is some(stop) and stop < start {
+      not result.is_empty()
+    }
+  }
+
   var concerns = place_concerns(guide, meeting) + name_concerns(guide, meeting)
   if guide.questions_at(meeting).is_empty() { concerns.push(:no_questions) }
   concerns

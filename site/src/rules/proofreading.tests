@@ -179,6 +179,24 @@ test "a slip with a gap for an amount always has something to check" (places: [u
   }
 }
 
+test "a handout with a stop before its start lists a place out of order on the way, and none twice" (
+  places: [u8?; 7],
+) {
+  guide = paged(places.map(place => place.map(known => Place(known))))
+  for meeting in 0..3 {
+    handout = handout_for(guide, meeting)
+    (some(start), some(stop)) =
+      (handout.stretches[0].start, handout.stretches[0].stop) else continue
+    if stop >= start { continue }
+    concerns = concerns_for(guide, meeting)
+    expect concerns.all(concern => concerns.count(other => other == concern) == 1)
+    expect concerns.any(concern => {
+      concern is :out_of_order(0, chapter)
+        and handout.first_chapter <= chapter <= handout.last_chapter + 1
+    })
+  }
+}
+
 test "a question's blanks are things to check on just the handout that it's put off to" {
   var guide = Guide(Cover {}, 4, 4)
   guide.pin(1, :question, "Who is Silas?")

@@ -102,8 +102,9 @@ place is missing, or the stop is before the start.
 
 - "Next time" gives each edition's stop and amount for the next meeting. The editions' names are blanked
   there as they are on the rest of that handout.
-- A gap or a place out of order on a slip or in "Next time" is a thing to check. If a stop is before its
-  start and each is in order with its own neighbours, the places out of order between them are listed.
+- A gap or a place out of order on a handout, on a slip or in "Next time" is a thing to check. If a stop is
+  before its start and each is in order with its own neighbours, the places out of order between them are
+  listed. So **a handout with a stop before its start is never "Ready to print".**
 
 **Evening out never moves a held ribbon, leaves a meeting without a chapter, or loses or repeats a
 question.** It makes the sum of the squares of the amounts least, in exact pages or seconds. In a tie

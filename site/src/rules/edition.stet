@@ -40,6 +40,36 @@ pub fn Edition.is_out_of_order_at(self, chapter: Int) -> Bool {
   not (before <= place <= after)
 }
 
+pub spec fn Edition.stops_before_start(self, first: Int, last: Int) -> Bool {
+  @places[first - 1] is some(start) and @places[last] is some(stop) and stop < start
+}
+
+// If a run of chapters stops before it starts, one of them is out of order. Those after `first` and
+// before `next` are gaps.
+pub proof fn turns_back_on_the_way(edition: Edition, first: Int, next: Int, last: Int) {
+  require 1 <= first < next <= last + 1 <= edition.places.size
+  require edition.stops_before_start(first, last)
+  require every gap in first..next - 1 { edition.places[gap] is none }
+  claim any chapter in first..=last { edition.is_out_of_order_at(chapter) }
+
+  if edition.places[next - 1] is none {
+    turns_back_on_the_way(edition, first, next + 1, last)
+  } else if edition.stops_before_start(first, next - 1) {
+    first_known(edition.places[first..], next - 1 - first)
+    prove edition.is_out_of_order_at(first)
+  } else {
+    turns_back_on_the_way(edition, next, next + 1, last)
+  }
+}
+
+proof fn first_known(places: [Place?], at: Int) {
+  require 0 <= at < places.size and places[at] is not none
+  require every gap in 0..at { places[gap] is none }
+  claim places.filter_map(other => other).first() == places[at]
+
+  if at > 0 { first_known(places[1..], at - 1) }
+}
+
 // Returns the first chapter whose start is missing or out of order.
 pub fn Edition.first_fault(self) -> Int? {
   claim (result is none) == every index, place in @places {

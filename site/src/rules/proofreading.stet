@@ -1,5 +1,5 @@
 // What the librarian would want to know before she prints a handout or a slip.
-import ./edition { Edition }
+import ./edition { Edition, turns_back_on_the_way }
 import ./guide { Guide }
 import ./handout { handout_for, veil_for }
 import ./name { Name }
@@ -22,9 +22,11 @@ pub fn concerns_for(guide: Guide, meeting: Int) -> List<Concern> {
   require 0 <= meeting < guide.meeting_count()
 
   // A handout with a stop before its start is never ready to print.
-  claim every stretch in handout_for(guide, meeting).stretches {
-    if stretch.start is some(start) and stretch.stop is some(stop) and stop < start {
-      not result.is_empty()
+  claim if handout_for(guide, meeting) returns handout {
+    every stretch in handout.stretches {
+      if stretch.start is some(start) and stretch.stop is some(stop) and stop < start {
+        not result.is_empty()
+      }
     }
   }
 
@@ -47,16 +49,31 @@ pub fn slip_concerns_for(guide: Guide, index: Int) -> List<Concern> {
 }
 
 fn place_concerns(guide: Guide, meeting: Int) -> List<Concern> {
+  claim every edition in guide.editions {
+    if runs_backward(edition, guide, meeting) { not result.is_empty() }
+  }
+
   if guide.editions.is_empty() { return [:no_editions] }
   var concerns = List<Concern>()
   schedule = guide.schedule
   for index, edition in guide.editions {
+    invariant every done in 0..index {
+      if runs_backward(guide.editions[done], guide, meeting) { not concerns.is_empty() }
+    }
+
     concerns += faults_at(edition, index, schedule.first_chapter(meeting))
-    concerns += faults_at(edition, index, schedule.bookmark(meeting) + 1)
+    concerns += faults_in_row(guide, index, meeting)
     if not schedule.is_last(meeting) { concerns += faults_in_row(guide, index, meeting + 1) }
   }
 
   concerns
+}
+
+spec fn runs_backward(edition: Edition, guide: Guide, meeting: Int) -> Bool {
+  edition.stops_before_start(
+    guide.schedule.first_chapter(meeting),
+    guide.schedule.bookmark(meeting),
+  )
 }
 
 fn faults_at(edition: Edition, index: Int, chapter: Int) -> List<Concern> {
@@ -66,6 +83,11 @@ fn faults_at(edition: Edition, index: Int, chapter: Int) -> List<Concern> {
 
 // Returns what's wrong with a meeting's stop and its amount. Its start is left to the caller.
 fn faults_in_row(guide: Guide, index: Int, meeting: Int) -> List<Concern> {
+  claim if runs_backward(guide.editions[index], guide, meeting) {
+    guide.editions[index].is_out_of_order_at(guide.schedule.first_chapter(meeting))
+      or not result.is_empty()
+  }
+
   edition = guide.editions[index]
   (first, last) = (guide.schedule.first_chapter(meeting), guide.schedule.bookmark(meeting))
   var faults = faults_at(edition, index, last + 1)
@@ -73,7 +95,12 @@ fn faults_in_row(guide: Guide, index: Int, meeting: Int) -> List<Concern> {
 
   // A stop can be before its start although each is in order with its own neighbours.
   if has_sound_ends and edition.amount_of(first, last) is none {
+    proof turns_back_on_the_way(edition, first, first + 1, last)
     for chapter in first + 1..=last {
+      invariant if faults.is_empty() {
+        every done in first + 1..chapter { not edition.is_out_of_order_at(done) }
+      }
+
       if edition.is_out_of_order_at(chapter) { faults.push(:out_of_order(index, chapter)) }
     }
   }

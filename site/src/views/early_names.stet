@@ -78,7 +78,11 @@ pub view Blanks(
           on.click={
             if not clicks.is_first(event) { return }
             on.change(
-              if is_allowed { passage.taking_back(spot.piece) } else { passage.allowing(spot.piece) }
+              if is_allowed {
+                passage.taking_back(spot.piece)
+              } else {
+                passage.allowing(spot.piece)
+              }
             )
           }
         >
@@ -127,7 +131,12 @@ fn rank(piece: Piece, starts: Map<Text, List<Size>>) -> Text {
 
 view EverydayButton(name: Str) {
   if words_of(name) is [word] and word.is_lower_case {
-    <button class="link" on.click={if clicks.is_first(event) { store.change(guide => guide.everyday_words.push(name)) }}>
+    <button
+      class="link"
+      on.click={
+        if clicks.is_first(event) { store.change(guide => guide.everyday_words.push(name)) }
+      }
+    >
       "It’s an everyday word"
     </button>
   }

@@ -84,7 +84,11 @@ view NoteForm(note: Note) {
     <ChapterField note={note}/>
     if note.subject is :question { <MeetingField note={note}/> }
     <div class="row end">
-      <button type="button" class="ghost" on.click={if clicks.is_first(event) { notebook.delete(note) }}>
+      <button
+        type="button"
+        class="ghost"
+        on.click={if clicks.is_first(event) { notebook.delete(note) }}
+      >
         <Icon name={icons.trash_2}/>"Delete"
       </button>
       <button>"Done"</button>

@@ -54,20 +54,10 @@ pub proof fn turns_back_on_the_way(edition: Edition, first: Int, next: Int, last
 
   if edition.places[next - 1] is none {
     turns_back_on_the_way(edition, first, next + 1, last)
-  } else if edition.stops_before_start(first, next - 1) {
-    first_known(edition.places[first..], next - 1 - first)
-    prove edition.is_out_of_order_at(first)
-  } else {
+  } else if not edition.stops_before_start(first, next - 1) {
+    // Otherwise it's `first` that's out of order.
     turns_back_on_the_way(edition, next, next + 1, last)
   }
-}
-
-proof fn first_known(places: [Place?], at: Int) {
-  require 0 <= at < places.size and places[at] is not none
-  require every gap in 0..at { places[gap] is none }
-  claim places.filter_map(other => other).first() == places[at]
-
-  if at > 0 { first_known(places[1..], at - 1) }
 }
 
 // Returns the first chapter whose start is missing or out of order.

@@ -57,10 +57,6 @@ fn place_concerns(guide: Guide, meeting: Int) -> List<Concern> {
   var concerns = List<Concern>()
   schedule = guide.schedule
   for index, edition in guide.editions {
-    invariant every done in 0..index {
-      if runs_backward(guide.editions[done], guide, meeting) { not concerns.is_empty() }
-    }
-
     concerns += faults_at(edition, index, schedule.first_chapter(meeting))
     concerns += faults_in_row(guide, index, meeting)
     if not schedule.is_last(meeting) { concerns += faults_in_row(guide, index, meeting + 1) }

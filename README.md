@@ -16,8 +16,8 @@ to put in each copy beforehand. It opens with a guide to an invented novel, *The
 - **Slips** shows the slip that goes in each edition's copies, with every meeting's pages.
 - **Print** what's in the preview, in ordinary or large type: one handout, one slip or all the slips.
   The button above it lists any gaps, places out of order and blanked names, and leads to each.
-- The guide is saved in this browser as you go, and the last 200 steps can be undone until the page is
-  reloaded. The page holds one guide, so use **Download** and **Open** to keep several.
+- The guide is saved in this browser as you go, and the last 200 steps can be undone until the page
+  is reloaded. The page holds one guide, so use **Download** and **Open** to keep several.
 - If a saved guide can't be read, a warning offers to download its text, exactly as it was stored.
 
 It's written in Stet, whose pages are experimental, and has been tried only in Chromium.
@@ -32,12 +32,14 @@ It's written in Stet, whose pages are experimental, and has been tried only in C
 **Nothing pinned beyond the bookmark is on that meeting's handout, even a name.** Later notes and
 chapter titles are left out. If a later name is written in an earlier note, a chapter's title, a
 notice or an edition's name, it prints as ——— unless she overrules that, and the editor says so.
+[Limits](#limits) has the names that get past this.
 
 - That covers the whole name and each capitalised word of it, whatever their case or accents, but not
   an initial or a word such as "Mrs" by itself. A compound such as "O’Hara", "Jin-soo" or "de Winter"
-  is one blank. A word that's listed as an everyday one, such as "rose", is let through in lower case.
+  is one blank. A word that's listed as an everyday one, such as "rose", is let through in lower case,
+  unless it stands beside another word of that name.
 - A name that ends in lower case, such as "Edmund thorne" or "Old woman", counts as capitalised, unless
-  it has a possessive or a word such as "the".
+  it has a possessive or a word such as "the". So do the words of a name with no capitals at all.
 - A word that's also in a name that readers know prints, so Nell Garrity is still Nell although she'll
   be Nell Thorne. If the known name has it in lower case, as in "The woman in grey", it prints only in
   lower case. The note that gives the known name says so. "Edmund the lodger" is also listed among the
@@ -49,11 +51,12 @@ notice or an edition's name, it prints as ——— unless she overrules that, a
   "Mrs Nell Thorne" hides "Nell Thorne" and "Mrs Thorne" from readers who know a Nell and a Thorne.
 - An aside in a name makes nothing known, so "The lodger (Edmund)" prints as "The lodger (———)". An
   aside is in brackets, or follows any mark but a full stop, a quotation mark, "&" or a hyphen that
-  joins two words.
+  joins two words. It does print if that whole name is repeated beyond the bookmark.
 
-**A number that's typed in "Pinned to" pins the note to just that chapter.** If the book has no such chapter,
-the note stays where it was, and the page says so. A pause of over a second begins a new number. While the list
-is dropped down, the keys are the browser's: it marks a line that starts with them, and she chooses from there.
+**A number that's typed in "Pinned to" pins the note to just that chapter.** If the book has no such
+chapter, the note stays where it was, and the page says so. A pause of over a second begins a new number.
+While the list is dropped down, the keys are the browser's: it marks a line that starts with them, and she
+chooses from there.
 
 **She can overrule a blank,** since the page can't tell "Will Nell stay?" from a spoiler. Each blank is
 listed under its text in the editor, with the words around it and **Print it here**. A chapter's title
@@ -84,7 +87,8 @@ nothing put off prints as it did before there was that choice.
   turns the preview to that handout. The counts above the ribbons follow it, and so does the number of
   questions that a ribbon is said to have moved.
 - She chooses a meeting and not a chapter. The choice outlasts moving a ribbon, evening out, pinning the
-  question elsewhere, and splitting or removing another meeting. Choosing its own meeting cancels it.
+  question elsewhere, and splitting or removing another meeting. Choosing its own meeting cancels it,
+  unless that's the last.
 - If the chosen meeting is split, the choice stays with the half that keeps the date and notice. If it's
   removed, the choice passes to the meeting that takes its chapters.
 - **A question is never asked before its chapter is read.** While its chapter is beyond the chosen
@@ -126,20 +130,21 @@ as if every character's name were still to come, so an everyday word in lower ca
 - An edition's name is one text, so what she allows in it prints on its slip and on the handouts alike.
   A name that's written out whole is always blanked on the slip, even one that every handout prints.
 
-**Ctrl+Z never takes back an earlier change while a later one stands.** Wherever the focus is, it takes back her
-latest change, and Ctrl+Shift+Z or Ctrl+Y puts that back. A paste is one change, and so is a run of typing in one
-box, even if it hasn't been entered yet.
+**Ctrl+Z never takes back an earlier change while a later one stands.** Wherever the focus is, it takes
+back her latest change, and Ctrl+Shift+Z or Ctrl+Y puts that back. A paste is one change, and so is a run
+of typing in one box, even if it hasn't been entered yet.
 
-- The Undo and Redo buttons take a run of changes to one note, or to one meeting's date and notice, in one press.
-  Ctrl+Z goes through those box by box.
+- The Undo and Redo buttons take a run of changes to one note, or to one meeting's date and notice, in one
+  press. Ctrl+Z goes through those box by box.
 - While a dialog is open, or an everyday word is being written, Ctrl+Z works only on what's typed there.
 - Half a date can be taken back, but not put back.
 
-**On paper, the editions' names stand apart, each with its own stop,** however many there are, and in either size
-of type. A word is broken only if it's wider than a whole line.
+**On paper, the editions' names stand apart, each with its own stop,** however many there are, and in
+either size of type. A word is broken only if it's wider than a whole line.
 
-**A double click never allows or removes anything but what its first click was on.** On any button that allows,
-takes back, removes or deletes, it does what one click does. Quick clicks on Undo, Redo and the arrows all count.
+**A double click never allows or removes anything but what its first click was on.** On any button that
+allows, takes back, removes or deletes, it does what one click does. Quick clicks on Undo, Redo and the
+arrows all count.
 
 **While an unreadable guide is kept, the page says so and she can download it.** Each such text has its
 own warning, which stays through edits, reloads and opening another guide, until she discards that text
@@ -158,6 +163,19 @@ and confirms it. Downloading discards nothing, and Undo doesn't bring back what 
 - A name counts as written out whole without its asides, and whatever punctuation is between its words.
   So while a May Welland is to come, "in May. Welland" can't be allowed. A compound's parts count as
   words, so nor can "Jin-soo", if that's all of someone's name. She has to reword those.
+- A two-letter name's plural prints, as "the Wus" does with Mei Wu to come.
+- A lower-case word in a later description prints, as "heir" does for "Edmund, the heir", unless the
+  description has no capitals: "the man from the sea" blanks "man", "from" and "sea".
+- "Mrs Edmund Thorne" makes a later "Edmund Thorne" known.
+- An aside prints if its whole name is repeated later, as when "The lodger, Edmund" is pinned both before
+  and beyond the bookmark.
+- "It's an everyday word" doesn't help with a pair of a name's words, such as "old; will" with Old Will
+  Stone to come. **Print it here** does.
+- An **Ask at** choice can't be cancelled while the question's own meeting is the last.
+- Undo goes back 200 steps. Each change that Ctrl+Z would take back by itself counts as one.
+- Pasted titles lose their blank lines, and fill several chapters only in **Book**.
+- Dates aren't things to check, even if they run backward.
+- Only a slip's first page names its edition.
 
 ## What's proved, and what's only tested
 
@@ -188,6 +206,8 @@ the screen or on paper is only tested, and so is that the page never stops with 
   start, and is a gap just when a place is missing or the stop is before the start.
 - Every text and name on it has been through the blanking, except the book's title, its author and the
   group's name.
+- If it gives any edition a stop before its start, it has something to check (`concerns_for`). Which places
+  are listed, and that the page then doesn't say "Ready to print", are only tested.
 
 **Proved of every slip** ([slip_promises.stet](site/src/rules/slip_promises.stet)):
 
@@ -255,19 +275,26 @@ and [renumbering.stet](site/src/rules/renumbering.stet)):
   always the words at that place, and rewording a text leaves nothing allowed in it. Allowing one blank, or
   taking one back, changes no other.
 
-**Proved of the page:** it runs the code that discards an unreadable guide only after she has confirmed.
-That the right text goes, and that the others stay on offer, is only tested.
+**Proved of the page** ([app.stet](site/src/app.stet)):
+
+- It runs the code that discards an unreadable guide only after she has confirmed. That the right text goes,
+  and that the others stay on offer, is only tested.
+- It allows a blank, takes one back, removes an edition, a meeting or a chapter, or runs a note's **Delete**
+  only after checking that the click isn't the second of a double click. That one click does each of those is
+  only tested, and so are double clicks on the everyday words' buttons.
 
 **The rest is only tested:**
 
 - Reading and writing pages and times, rounding to minutes, and opening older guides.
-- The things to check and the editor's other warnings. So "Ready to print" isn't proved.
+- The other things to check, and the editor's warnings. So it isn't proved that "Ready to print" means that
+  nothing is wrong.
 - What the controls offer, such as the words for "Print it here" and the meetings for "Ask at", and which
   text, question, meeting, chapter or edition each one acts on.
-- The amounts and counts above the ribbons, and dragging, saving, Undo and printing.
+- The amounts and counts above the ribbons, and dragging, typing in "Pinned to", saving, Undo, Ctrl+Z and
+  printing. The editions' names are measured at the widths of A4 and Letter.
 
 That each slip starts its own page was checked by hand, since the tests' browser doesn't split a printout
-into pages. [REVIEWS.md](REVIEWS.md) has the bugs that a review found in what isn't proved.
+into pages. [REVIEWS.md](REVIEWS.md) has what two reviews found, all of which is now mended or among the limits.
 
 ## The code
 
@@ -277,6 +304,8 @@ has what it draws, each with its styles and tests beside it.
 The page uses Stet's look, panes, data table, undo, tabs, menus, dialogs, toasts, tooltips, shortcuts,
 MultiSelect, file button and icons. It leaves these parts that might have fitted:
 
+- Shortcuts' `Listener` leaves Ctrl+Z to the browser in a box, so the page takes only its names for the keys.
+- List keys' typeahead matches the start of a label, and "Pinned to" needs the exact number.
 - The range slider has two thumbs, and a book needs a ribbon for each meeting. The ribbons use
   sortable's `dragging` instead.
 - Sortable lists aren't needed, since notes go in the book's order.

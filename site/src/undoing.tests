@@ -1,7 +1,7 @@
 import random
 import test_tabs { BrowserTab, css, open_tab }
 
-import ./reading { bookmarks, names, stops }
+import ./reading { bookmarks, names, on_sheet, stops }
 
 with test_tabs
 
@@ -212,4 +212,64 @@ test "in a dialog Ctrl+Z takes back typing there, and leaves the guide behind it
   expect tab.value("The book’s title") == ""
   tab.click("Cancel")
   expect titles(tab, [1]) == ["Arrival"]
+}
+
+test "Ctrl+Z and Ctrl+Y work while no box has the focus" {
+  tab = open_tab("/")
+  tab.click("Editions")
+  tab.click("Remove Audiobook")
+  expect tab.is_visible("Audiobook removed. Undo brings it back.")
+  tab.click(css(".preview .sheet h2"))
+  expect tab.count(css("input:focus")) == 0
+  tab.press("ctrl+z")
+  expect stops(tab) == ["page 99", "page 117", "page 176", "3:13:35"]
+  tab.press("ctrl+y")
+  expect stops(tab) == ["page 99", "page 117", "page 176"]
+}
+
+fn second_meeting(tab: BrowserTab) -> List<Text> {
+  [tab.value("Date of meeting 2"), tab.value("Notice for meeting 2")]
+}
+
+test "Ctrl+Z takes a meeting's date and notice one at a time, and the Undo button takes both" {
+  tab = open_tab("/")
+  tab.click("Meetings")
+  tab.type("Date of meeting 2", "2027-01-22")
+  tab.type("Notice for meeting 2", "Upstairs")
+  tab.press("ctrl+z")
+  expect second_meeting(tab) == ["2027-01-22", ""]
+  tab.press("ctrl+shift+z")
+  expect second_meeting(tab) == ["2027-01-22", "Upstairs"]
+  tab.click("Undo")
+  expect second_meeting(tab) == ["2027-01-21", ""] and tab.is_disabled("Undo")
+}
+
+test "a note that's emptied and closed is gone, and one Ctrl+Z brings back its words" {
+  tab = open_tab("/")
+  tab.click(css("#chapter-3 .question .summary"))
+  tab.type("What to ask", "")
+  tab.click("Done")
+  expect tab.count(css("#chapter-3 .note.question")) == 0
+  expect on_sheet(tab, ".questions small") == ["ch. 1", "ch. 5"]
+  tab.press("ctrl+z")
+  expect tab.texts(css("#chapter-3 .question .summary span"))
+    == ["Is Miss Harrowby’s second place at table hope, habit or reproach?"]
+  expect tab.is_disabled("Undo")
+}
+
+test "Undo goes back 200 steps, and no further" {
+  set_time_limit(5m)
+  tab = open_tab("/")
+  tab.click("Editions")
+  for page in 601..=801 {
+    tab.type("Paperback, end", "{page}")
+    tab.press("enter")
+  }
+
+  for page in reverse 601..801 {
+    tab.click("Undo")
+    expect tab.value("Paperback, end") == "{page}"
+  }
+
+  expect tab.is_disabled("Undo")
 }

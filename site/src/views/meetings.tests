@@ -1,6 +1,6 @@
 import test_tabs { open_tab }
 
-import ../reading { bookmarks, on_sheet, questions }
+import ../reading { bookmarks, on_sheet, questions, stops }
 
 with test_tabs
 
@@ -27,4 +27,19 @@ test "when every other meeting is removed, the one that's left has all of the qu
   for number in [5, 1, 2, 2] { tab.click("Remove meeting {number}") }
   expect bookmarks(tab) == ["24"] and questions(tab).size == 17
   expect tab.is_disabled("Remove meeting 1")
+}
+
+test "when the last meeting is removed, the one before keeps its own date and ends the book" {
+  tab = open_tab("/")
+  tab.click("Meetings")
+  tab.click("Remove meeting 5")
+  expect tab.is_visible(
+    "Meeting removed. Its chapters and questions have passed to the one before."
+  )
+  tab.click("Meeting 4")
+  expect on_sheet(tab, ".occasion") == ["Meeting 4 of 4 · Thursday, February 4, 2027"]
+  expect on_sheet(tab, ".where-to-stop h3") == ["Read chapters 15 to 24"]
+  expect questions(tab).size == 7 and stops(tab)[0] == "page 478"
+  expect on_sheet(tab, ".notice").is_empty()
+  expect on_sheet(tab, "footer") == ["This is our last meeting on this book."]
 }

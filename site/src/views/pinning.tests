@@ -80,3 +80,16 @@ test "the arrow keys and the list go on working, before and after a number is ty
   tab.type("Pinned to", "20. Spring Tide")
   expect tab.count(css("#chapter-20 .note.open")) == 1
 }
+
+test "a number that isn't a chapter's is refused with a reason, and a pause begins a new number" {
+  tab = open_the_heirs_note()
+  type_pin(tab, "27")
+  expect tab.value("Pinned to") == "15"
+  expect tab.is_visible("There’s no chapter 27, so the note stays where it was.")
+  for digit in ["1", "6"] {
+    wait(2s)
+    type_pin(tab, digit)
+  }
+
+  expect tab.count(css("#chapter-6 .note.open")) == 1 and tab.is_visible("Handout 2 of 5")
+}

@@ -89,3 +89,20 @@ test "a character's notes are under their own name, with the new ones after the 
   expect names(tab)[1] == "The lodger" and on_sheet(tab, ".portrait .earlier")[1] == earlier
   expect on_sheet(tab, ".portrait dd")[1] == "{earlier} He corrects the tide tables from memory."
 }
+
+test "an edition or a person with no name is still printed, under a stand-in" {
+  tab = open_tab("/")
+  tab.click("Editions")
+  tab.type("Name of edition 1", "")
+  expect on_sheet(tab, ".stretches dt")[0] == "Unnamed edition" and stops(tab)[0] == "page 99"
+  expect on_sheet(tab, ".next-stops dt")[0] == "Unnamed edition, stop at"
+  tab.click("Slips")
+  expect on_sheet(tab, ".edition-name") == ["Unnamed edition"]
+  tab.click("Notes")
+  tab.click("Add a character note to chapter 2")
+  tab.click("Someone new")
+  tab.type("What a reader now knows", "Seen at the window.")
+  expect tab.is_visible("Handout 1 of 5")
+  expect names(tab)[3..5] == ["Mrs Garrity", "Someone not yet named"]
+  expect on_sheet(tab, ".portrait dd")[4] == "Seen at the window."
+}

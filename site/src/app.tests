@@ -1,6 +1,6 @@
 import test_tabs { css, open_tab }
 
-import ./reading { bookmarks, whole_sheet }
+import ./helpers { bookmarks, whole_sheet }
 
 with test_tabs
 

@@ -1,7 +1,7 @@
 import json
 import test_tabs { BrowserTab, css, open_tab, wait }
 
-import ./reading { bookmarks, on_sheet, questions }
+import ./helpers { bookmarks, on_sheet, open_with, questions }
 import ./rules/guide { Cover, Guide }
 import ./rules/passage { Passage, Piece }
 
@@ -77,17 +77,16 @@ test "on any button that allows or removes, a double click does just what one cl
     ("Notes", "Delete"),
     ("Characters", css(".chip:first-child .chip-remove")),
   )
-  at_first = json.encode(guide_with_twins())
+  guide = guide_with_twins()
   results = ["once", "twice"].map(how => {
-    tab = open_tab("/", browser: how)
-    tab.store(:unsent, "guide", at_first)
+    tab = open_with(guide, browser: how)
     tab.click(css("#note-4"))
     tab.click(section)
     if how == "once" { tab.click(button) } else { tab.double_click(button) }
     tab.stored(:unsent, "guide")
   })
 
-  expect results[0] != at_first and results[1] == results[0]
+  expect results[0] != json.encode(guide) and results[1] == results[0]
 }
 
 test "a key presses a bin, and quick clicks on Undo, Redo and the arrows all count" {

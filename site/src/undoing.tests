@@ -1,7 +1,7 @@
 import random
 import test_tabs { BrowserTab, css, open_tab }
 
-import ./reading { bookmarks, names, on_sheet, stops }
+import ./helpers { bookmarks, names, on_sheet, stops }
 
 with test_tabs
 

@@ -1,6 +1,6 @@
 import test_tabs { css, open_tab }
 
-import ../reading { bookmarks, on_sheet, questions, stops, whole_sheet }
+import ../helpers { bookmarks, on_sheet, questions, stops, whole_sheet }
 
 with test_tabs
 

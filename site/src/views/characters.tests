@@ -1,6 +1,6 @@
 import test_tabs { css, open_tab }
 
-import ../reading { questions }
+import ../helpers { questions }
 
 with test_tabs
 

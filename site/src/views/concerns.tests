@@ -1,6 +1,6 @@
 import test_tabs { BrowserTab, css, open_tab }
 
-import ../reading { names, on_sheet, stops, whole_sheet }
+import ../helpers { names, on_sheet, stops, whole_sheet }
 
 with test_tabs
 

@@ -1,8 +1,6 @@
-import json
 import test_tabs { BrowserTab, css, open_tab }
 
-import ../opening { open_file }
-import ../reading { names, on_sheet, questions }
+import ../helpers { names, on_sheet, open_elsewhere, open_with, questions }
 import ../rules/guide { Cover, Guide }
 
 with test_tabs
@@ -16,12 +14,6 @@ fn guide_with(known: Str, to_come: Str, asked: [Str]) -> Guide {
   guide.pin(3, :character(1, Passage(to_come)))
   for question in asked { guide.pin(1, :question, question) }
   guide
-}
-
-fn open_with(guide: Guide) -> BrowserTab {
-  tab = open_tab("/")
-  tab.store(:unsent, "guide", json.encode(guide))
-  tab
 }
 
 fn button_by(words: Str) -> Text { css(".early-name button[aria-description*='{words}']") }
@@ -83,10 +75,7 @@ test "what's allowed outlasts ribbons, chapters, a reload, and Download and Open
   expect questions(tab) == [asked]
   tab.reload()
   expect questions(tab) == [asked]
-  tab.click("Download")
-  other = open_tab("/", browser: "home")
-  open_file(other, "guide.json", tab.downloads()[0].text())
-  other.click("Open it")
+  other = open_elsewhere(tab)
   expect questions(other) == [asked] and other.is_visible("Take it back")
 }
 

@@ -1,6 +1,6 @@
 import test_tabs { css, open_tab }
 
-import ../reading { on_sheet, stops }
+import ../helpers { on_sheet, stops }
 
 with test_tabs
 

@@ -1,39 +1,34 @@
 import test_tabs { BrowserTab, css, open_tab }
 
-import ../reading { amounts, bookmarks, held, names, questions, stops, whole_sheet }
+import ../helpers {
+  amounts, bookmarks, drag_ribbon, held, names, point_after, pull_ribbon, questions,
+  sample_bookmarks, stops, whole_sheet,
+}
 
 with test_tabs
 
 const third = "Bookmark for meeting 3"
-const at_first: List<Text> = ["5", "10", "14", "19", "24"]
-
-// Takes hold of the third ribbon and moves it along by this many of the sample's 24 chapters.
-fn pull_third_to(tab: BrowserTab, chapters: F64) {
-  tab.hover(third)
-  tab.pointer_down()
-  tab.point_at(css("#book"), tab.bounding_box(css("#book")).width * chapters / 24.0, 70.0)
-}
 
 test "the handout follows a ribbon while it's dragged, and the drag is one step to undo" {
   tab = open_tab("/")
-  pull_third_to(tab, 14.4)
+  pull_ribbon(tab, 3, 14.4)
   expect names(tab)[1] == "The lodger" and not whole_sheet(tab).contains("Edmund")
-  tab.point_at(css("#book"), tab.bounding_box(css("#book")).width * 14.6 / 24.0, 70.0)
+  point_after(tab, 14.6)
   expect names(tab)[1] == "Edmund Thorne" and whole_sheet(tab).contains("Edmund")
   expect stops(tab) == ["page 298", "page 357", "page 526", "9:53:21"]
-  tab.point_at(css("#book"), tab.bounding_box(css("#book")).width, 70.0)
+  point_after(tab, 24.0)
   tab.pointer_up()
   expect bookmarks(tab) == ["5", "10", "18", "19", "24"]
   expect tab.texts(css(".news"))
     == ["Meeting 3 now stops after chapter 18. 3 questions moved from meeting 4."]
   tab.click("Undo")
-  expect bookmarks(tab) == at_first and tab.is_disabled("Undo")
+  expect bookmarks(tab) == sample_bookmarks and tab.is_disabled("Undo")
   expect not tab.has_text(css(".news"), "now stops")
 }
 
 test "the amounts follow a ribbon while it's dragged" {
   tab = open_tab("/")
-  pull_third_to(tab, 15.0)
+  pull_ribbon(tab, 3, 15.0)
   expect amounts(tab) == ["96 pages", "97 pages", "102 pages", "79 pages", "101 pages"]
 }
 
@@ -41,18 +36,17 @@ test "a held ribbon can still be dragged, and stays held" {
   tab = open_tab("/")
   tab.click(third)
   tab.click("Hold ribbon 3")
-  pull_third_to(tab, 12.0)
-  tab.pointer_up()
+  drag_ribbon(tab, 3, 12.0)
   expect held(tab) == ["3"] and tab.attribute(third, "aria-valuetext") == "after chapter 12, held"
 }
 
 test "Escape puts a dragged ribbon back" {
   tab = open_tab("/")
-  pull_third_to(tab, 12.0)
+  pull_ribbon(tab, 3, 12.0)
   expect bookmarks(tab)[2] == "12"
   tab.press("escape")
   tab.pointer_up()
-  expect bookmarks(tab) == at_first and tab.is_disabled("Undo")
+  expect bookmarks(tab) == sample_bookmarks and tab.is_disabled("Undo")
 }
 
 test "the keys move a ribbon, and the counts of questions follow" {
@@ -62,7 +56,7 @@ test "the keys move a ribbon, and the counts of questions follow" {
   expect tab.texts(css(".news"))
     == ["Meeting 3 now stops after chapter 13. 1 question moved to meeting 4."]
   tab.press("ctrl+z")
-  expect bookmarks(tab) == at_first
+  expect bookmarks(tab) == sample_bookmarks
   tab.press("ctrl+shift+z")
   tab.reload()
   expect bookmarks(tab) == ["5", "10", "13", "19", "24"]
@@ -96,7 +90,7 @@ test "two tabs keep each other's moves, and neither can undo the other's" {
 
 test "a drag is abandoned if another tab removes its meeting" {
   (tab, other) = (open_tab("/"), open_tab("/"))
-  pull_third_to(tab, 12.0)
+  pull_ribbon(tab, 3, 12.0)
   other.click("Meetings")
   other.click("Remove meeting 3")
   tab.pointer_up()

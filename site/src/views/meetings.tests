@@ -1,6 +1,6 @@
 import test_tabs { open_tab }
 
-import ../reading { bookmarks, on_sheet, questions, stops }
+import ../helpers { bookmarks, on_sheet, questions, stops }
 
 with test_tabs
 

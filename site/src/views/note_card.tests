@@ -1,6 +1,6 @@
 import test_tabs { css, open_tab, role }
 
-import ../reading { names, on_sheet, questions, whole_sheet }
+import ../helpers { names, on_sheet, questions, whole_sheet }
 
 with test_tabs
 

@@ -1,7 +1,6 @@
-import json
 import test_tabs { BrowserTab, css, open_tab, wait }
 
-import ../reading { names }
+import ../helpers { names, open_with, question_counts }
 import ../rules/guide { Cover, Guide }
 import ../rules/passage { Passage }
 
@@ -39,8 +38,7 @@ test "typing 12 pins a question to chapter 12, and the counts follow" {
   type_pin(tab, "12")
   tab.click("Done")
   expect tab.has_text(css("#chapter-12"), "second place at table")
-  expect tab.texts(css(".band small")).map(text => "{text.words().list()[3]}")
-    == ["2", "4", "4", "4", "3"]
+  expect question_counts(tab) == [2, 4, 4, 4, 3]
 }
 
 test "any number that's typed pins a note to just that chapter, or leaves it if there's none" {
@@ -52,8 +50,7 @@ test "any number that's typed pins a note to just that chapter, or leaves it if 
     guide.pin(chapter, :character(0, Passage("")), "On {chapter}")
   }
 
-  tab = open_tab("/")
-  tab.store(:unsent, "guide", json.encode(guide))
+  tab = open_with(guide)
   tab.click(section)
   tab.click(css(".summary", showing: "On 15"))
   var expected = 15

@@ -1,15 +1,14 @@
-import json
 import test_tabs { BrowserTab, css, open_tab }
 
-import ../opening { open_file }
-import ../reading { amounts, bookmarks, held, names, questions }
+import ../helpers {
+  amounts, bookmarks, held, names, open_elsewhere, open_with, questions, sample_bookmarks,
+}
 import ../rules/guide { Cover, Guide }
 
 with test_tabs
 
 const gap = "amount not known"
 const even_out = "Even out the reading"
-const at_first: List<Text> = ["5", "10", "14", "19", "24"]
 
 test "each meeting shows its amount in the edition that she plans by, the first by default" {
   tab = open_tab("/")
@@ -75,10 +74,7 @@ test "a hold stays with its stop through a split, a new chapter, and Download an
   tab.click("Book")
   tab.click("Insert a chapter before chapter 1")
   expect held(tab) == ["4"] and bookmarks(tab)[3] == "15"
-  tab.click("Download")
-  other = open_tab("/", browser: "home")
-  open_file(other, "guide.json", tab.downloads()[0].text())
-  other.click("Open it")
+  other = open_elsewhere(tab)
   expect held(other) == ["4"] and bookmarks(other)[3] == "15"
   other.click("Meetings")
   other.click("Remove meeting 4")
@@ -112,7 +108,7 @@ test "evening out moves the ribbons and their questions, as one step to undo" {
   tab.click(even_out)
   expect tab.is_visible("The reading is already as even as it can be, so nothing moved.")
   tab.click("Undo")
-  expect bookmarks(tab) == at_first and tab.is_disabled("Undo")
+  expect bookmarks(tab) == sample_bookmarks and tab.is_disabled("Undo")
 }
 
 test "a hold outlasts a reload, and evening out does its best around it" {
@@ -146,19 +142,13 @@ test "a gap or a place out of order stops evening out, and the first one is name
   tab.type("Plan by", "Large print")
   tab.click(even_out)
   expect tab.is_visible("Large print: chapter 11’s start is missing, so nothing moved.")
-  expect bookmarks(tab) == at_first and tab.is_disabled("Undo")
+  expect bookmarks(tab) == sample_bookmarks and tab.is_disabled("Undo")
   tab.click("Show me")
   expect tab.is_focused("Large print, chapter 11")
   tab.type("Large print, chapter 3", "720")
   tab.click(even_out)
   expect tab.is_visible("Large print: chapter 3’s start is out of order, so nothing moved.")
-  expect bookmarks(tab) == at_first
-}
-
-fn open_with(guide: Guide) -> BrowserTab {
-  tab = open_tab("/")
-  tab.store(:unsent, "guide", json.encode(guide))
-  tab
+  expect bookmarks(tab) == sample_bookmarks
 }
 
 test "with no edition, evening out says why nothing moves" {

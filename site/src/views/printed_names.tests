@@ -1,22 +1,11 @@
 // The editions' names on paper.
-import json
 import random
 import test_tabs { BrowserTab, css, open_tab }
 
+import ../helpers { PaperSize, print_on, store_guide }
 import ../rules/guide { Cover, Guide }
 
 with test_tabs
-
-// The width in pixels between the margins that style.css gives.
-table Paper | width: Int {
-  a4        | 612
-  letter    | 634
-}
-
-fn print_on(tab: BrowserTab, paper: Paper) {
-  tab.resize(paper.width, 900)
-  tab.set_printing(true)
-}
 
 // A line of large type is 16 points, or 21.3 pixels, and 27.3 with its leading.
 fn are_single_lines(tab: BrowserTab, selector: Str) -> Bool {
@@ -26,7 +15,7 @@ fn are_single_lines(tab: BrowserTab, selector: Str) -> Bool {
 test "in large type the sample's names are whole, each over its own stop" {
   tab = open_tab("/")
   tab.click("Large type")
-  print_on(tab, each(Paper.a4, Paper.letter))
+  print_on(tab, each(PaperSize.a4, PaperSize.letter))
   expect tab.texts(css(".paper .stretches :is(dt, .stop)")) == [
     "Hardback", "page 99", "Paperback", "page 117", "Large print", "page 176", "Audiobook",
     "3:13:35",
@@ -42,7 +31,7 @@ test "two longer names are whole too, there and in next time, and stay on the pa
   tab.type("Name of edition 5", "Anniversary hardback")
   tab.click("Add an audiobook")
   tab.type("Name of edition 6", "Unabridged audiobook")
-  print_on(tab, each(Paper.a4, Paper.letter))
+  print_on(tab, each(PaperSize.a4, PaperSize.letter))
   expect are_single_lines(tab, ".stretches dt") and tab.count(css(".paper .stretches dt")) == 6
   expect tab.bounding_boxes(css(".paper .next-stops dt")).all(box => box.height < 28.0)
   expect not tab.overflows_horizontally(css("html, .paper, .paper dl"))
@@ -90,8 +79,8 @@ test "with any number of editions, the names stand apart, and only one that fill
   tab = open_tab("/")
   if is_large { tab.click("Large type") }
   for count in [1, 2, 3, 4, 5, 6, 7, 9, 12, 30] {
-    tab.store(:unsent, "guide", json.encode(guide_with_editions(count)))
-    for paper in Paper.all {
+    store_guide(tab, guide_with_editions(count))
+    for paper in PaperSize.all {
       print_on(tab, paper)
       expect tab.count(css(".paper .stretches dt")) == count
       expect_names_apart(tab, ".stretches", ".stop", type_size)

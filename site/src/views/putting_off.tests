@@ -2,8 +2,7 @@
 // and 21, 23 and 24.
 import test_tabs { BrowserTab, css, open_tab }
 
-import ../opening { open_file }
-import ../reading { bookmarks, on_sheet, questions }
+import ../helpers { bookmarks, drag_ribbon, on_sheet, open_elsewhere, question_counts, questions }
 
 with test_tabs
 
@@ -28,10 +27,6 @@ fn asked(tab: BrowserTab, number: Int) -> Text {
   on_sheet(tab, "ol.questions > li small").map(it => it.replace("ch. ", "")).join("; ")
 }
 
-fn counts(tab: BrowserTab) -> List<Int?> {
-  tab.texts(css(".band small")).map(it => it.cut_text("· ").1?.cut(' ').0.to_int())
-}
-
 fn offered(tab: BrowserTab) -> List<Text> { tab.texts(css(".note.open label:last-of-type option")) }
 
 fn where_asked(tab: BrowserTab) -> List<Text> { tab.texts(css(".summary .asked-at")) }
@@ -42,9 +37,11 @@ test "a question moves to the chosen handout, the counts follow, and one Undo br
   expect tab.is_visible("Handout 2 of 5")
   expect tab.texts(css("#chapter-3 .asked-at")) == ["Asked at meeting 2 · Jan 21"]
   expect asked(tab, 1) == "1; 5" and asked(tab, 2) == "3, carried over; 7; 8; 9; 10"
-  expect counts(tab) == [2, 5, 3, 4, 3] and where_asked(tab).size == 1
+  expect question_counts(tab) == [2, 5, 3, 4, 3] and where_asked(tab).size == 1
   tab.click("Undo")
-  expect counts(tab) == [3, 4, 3, 4, 3] and where_asked(tab).is_empty() and tab.is_disabled("Undo")
+  expect question_counts(tab) == [3, 4, 3, 4, 3]
+    and where_asked(tab).is_empty()
+    and tab.is_disabled("Undo")
 }
 
 test "a name is blanked, and a thing to check, as on the handout that prints the question" {
@@ -80,10 +77,7 @@ test "questions go in the book's order, are saved and downloaded, and can be bro
   expect asked(tab, 3) == third
   tab.reload()
   expect asked(tab, 3) == third
-  tab.click("Download")
-  other = open_tab("/", browser: "home")
-  open_file(other, "guide.json", tab.downloads()[0].text())
-  other.click("Open it")
+  other = open_elsewhere(tab)
   expect asked(other, 3) == third
   put_off(other, 5, 1)
   expect asked(other, 1) == "3; 5" and where_asked(other) == ["Asked at meeting 3 · Jan 28"]
@@ -102,24 +96,17 @@ test "only a question has the choice, of its own meeting and each later one" {
   expect tab.is_visible("Pinned to") and not tab.is_visible("Ask at")
 }
 
-fn drag_first_ribbon_to(tab: BrowserTab, chapter: F64) {
-  tab.hover("Bookmark for meeting 1")
-  tab.pointer_down()
-  tab.point_at(css("#book"), tab.bounding_box(css("#book")).width * chapter / 24.0, 70.0)
-  tab.pointer_up()
-}
-
 test "a ribbon passes over a question that's put off, without moving it or canceling the choice" {
   set_time_limit(120s)
   tab = open_tab("/")
   open_question(tab, 3)
   tab.type("Ask at", meetings[1])
-  drag_first_ribbon_to(tab, 2.0)
+  drag_ribbon(tab, 1, 2.0)
   expect tab.texts(css(".news"))
     == ["Meeting 1 now stops after chapter 2. 1 question moved to meeting 2."]
   expect asked(tab, 2) == "3; 5; 7; 8; 9; 10"
   expect offered(tab) == meetings[1..] and tab.value("Ask at") == "1"
-  drag_first_ribbon_to(tab, 5.0)
+  drag_ribbon(tab, 1, 5.0)
   expect tab.texts(css(".news"))
     == ["Meeting 1 now stops after chapter 5. 1 question moved from meeting 2."]
   expect asked(tab, 1) == "1; 5" and asked(tab, 2) == "3, carried over; 7; 8; 9; 10"

@@ -1,6 +1,6 @@
 import test_tabs { open_tab }
 
-import ../reading { names, next_stops, on_sheet, questions, stops, whole_sheet }
+import ../helpers { names, next_stops, on_sheet, questions, stops, whole_sheet }
 import ../sample { sample_guide }
 
 with test_tabs

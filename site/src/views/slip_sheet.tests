@@ -1,7 +1,6 @@
-import json
 import test_tabs { BrowserTab, css, open_tab }
 
-import ../reading { on_sheet, whole_sheet }
+import ../helpers { on_sheet, print_on, pull_ribbon, store_guide, whole_sheet }
 import ../rules/guide { Guide }
 import ../rules/passage { Passage, Piece }
 import ../sample { sample_guide }
@@ -43,9 +42,7 @@ test "the hardback's slip has the cover, its own name and a row for each meeting
 
 test "a slip follows the ribbons and the meetings" {
   tab = open_slip("Hardback")
-  tab.hover("Bookmark for meeting 1")
-  tab.pointer_down()
-  tab.point_at(css("#book"), tab.bounding_box(css("#book")).width * 2.0 / 24.0, 70.0)
+  pull_ribbon(tab, 1, 2.0)
   expect rows(tab)[0] == "1 Jan 14, 2027 | 1 to 2 | page 3 | page 40 | 37 pages"
   tab.pointer_up()
   tab.click("Meetings")
@@ -109,18 +106,16 @@ fn twelve_meetings() -> Guide {
 }
 
 // Inside the margins, A4 is the narrower paper and US Letter is the shorter.
-const page_width = 612
-const page_height = 903.0
+const letter_height = 903.0
 
 test "twelve meetings fit on a page, and large type is larger but no wider" {
   set_time_limit(120s)
   tab = open_slip("Audiobook")
-  tab.store(:unsent, "guide", json.encode(twelve_meetings()))
+  store_guide(tab, twelve_meetings())
   expect rows(tab).size == 12
-  tab.resize(page_width, 900)
-  tab.set_printing(true)
+  print_on(tab, :a4)
   ordinary = tab.bounding_box(css(".sheet")).height
-  expect ordinary <= page_height
+  expect ordinary <= letter_height
   tab.set_printing(false)
   tab.click("Large type")
   tab.set_printing(true)
@@ -185,7 +180,7 @@ test "an allowed word is blanked on the slip once it's part of a whole name" {
   guide.rename_edition(0, Passage("Nell Gwyn cover").allowing(Piece { start: 0, words: "Nell" }))
   guide.pin(1, :character(guide.newcomer(), Passage("Nell Gwyn")))
   tab = open_slip("Hardback")
-  tab.store(:unsent, "guide", json.encode(guide))
+  store_guide(tab, guide)
   tab.click("Editions")
   expect name_on_slip(tab) == "——— cover"
   expect tab.texts(css(".early-name span"))[1]

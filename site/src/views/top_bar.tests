@@ -1,7 +1,6 @@
 import test_tabs { css, open_tab }
 
-import ../opening { open_file }
-import ../reading { bookmarks, on_sheet, whole_sheet }
+import ../helpers { bookmarks, offer_download, on_sheet, open_file, whole_sheet }
 
 with test_tabs
 
@@ -29,12 +28,11 @@ test "a new guide starts empty and says what it lacks, and Undo brings back the 
 test "a guide that's downloaded opens in another browser, once that's confirmed" {
   tab = open_tab("/")
   tab.press_in("Bookmark for meeting 1", "right")
-  tab.click("Download")
   other = open_tab("/", browser: "home")
-  open_file(other, "guide.json", tab.downloads()[0].text())
+  offer_download(tab, other)
   other.click("Cancel")
   expect bookmarks(other)[0] == "5"
-  open_file(other, "guide.json", tab.downloads()[0].text())
+  offer_download(tab, other)
   other.click("Open it")
   expect bookmarks(other)[0] == "6" and whole_sheet(other) == whole_sheet(tab)
 }
@@ -44,10 +42,4 @@ test "a file that isn't a guide changes nothing" {
   open_file(tab, "recipes.json", `{"soup": 1}`)
   expect tab.is_visible("recipes.json isn’t a guide that this page can read.")
   expect tab.is_disabled("Undo")
-}
-
-test "a saved guide that can't be read is reported" {
-  tab = open_tab("/")
-  tab.store(:unsent, "guide", "damaged")
-  expect tab.has_text(css(".alert"), "can’t be read")
 }

@@ -2,7 +2,7 @@ import json
 import random
 import test_tabs { BrowserTab, css, open_tab }
 
-import ../opening { open_file }
+import ../helpers { open_file }
 import ../rules/guide { Cover, Guide }
 
 with test_tabs
@@ -15,6 +15,12 @@ fn damage(tab: BrowserTab) -> Text {
   tab.store(:unsent, "guide", damaged)
   tab.reload()
   damaged
+}
+
+test "a saved guide that can't be read is reported" {
+  tab = open_tab("/")
+  tab.store(:unsent, "guide", "damaged")
+  expect tab.has_text(css(".alert"), "can’t be read")
 }
 
 test "the warning about a guide that can't be read outlasts an edit and a reload" {

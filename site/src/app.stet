@@ -7,7 +7,7 @@ import ./rules/guide { Guide }
 import ./rules/passage { Passage }
 import ./state/notebook
 import ./state/rescue
-import ./state/store
+import ./state/undoing
 import ./views/fore_edge { ForeEdge }
 import ./views/papers { Papers }
 import ./views/top_bar { TopBar }
@@ -31,8 +31,8 @@ view Page() {
     on.keydown={undo_keys.press(event)}
     on.beforeinput={undo_keys.replace_browsers_undo(event)}
     // A paste is a change of its own, apart from any typing before or after it.
-    on.paste={store.end_typing()}
-    on.input={if event.input_type == "insertFromPaste" { store.end_typing() }}
+    on.paste={undoing.end_change()}
+    on.input={if event.input_type == "insertFromPaste" { undoing.end_change() }}
   >
     <TopBar/>
     <UnreadGuides/>

@@ -4,6 +4,7 @@ import widgets/toasts
 import ../rules/note { Note, Subject }
 import ./desk
 import ./store
+import ./undoing { NotePart }
 
 // A longer pause than this between two digits begins a new number, as in the browser's own lists.
 const longest_pause_ms = 1000.0
@@ -19,7 +20,7 @@ pub live kind_in_hand =
 
 pub fn add(chapter: Int, subject: Subject) {
   close()
-  store.change(guide => guide.pin(chapter, subject), field: "note")
+  store.change(guide => guide.pin(chapter, subject), origin: :note(:adding))
   show(store.saved.notes.last() else return)
 }
 
@@ -35,13 +36,13 @@ fn show(note: Note) {
   desk.choose_handout(store.saved.meeting_of(note))
 }
 
-pub fn revise(note: Note, box: Str) {
-  store.change(guide => guide.revise(note), field: "note", box: box)
+pub fn revise(note: Note, part: NotePart) {
+  store.change(guide => guide.revise(note), origin: :note(part))
 }
 
 pub fn repin(note: Note, chapter: Int) {
   moved = Note { ..note, chapter }
-  revise(moved, "chapter")
+  revise(moved, :chapter)
   show(moved)
 }
 
@@ -75,14 +76,14 @@ pub fn ask_at(question: Note, meeting: Int) {
   desk.choose_handout(meeting)
 }
 
-// A note that's closed with nothing in it is thrown away, as part of the change that emptied it.
+// A note that's closed with nothing in it is thrown away.
 pub fn close() {
   id = @open_id.take() else return
   if store.saved.notes.any(note => note.id == id and note.is_blank()) {
-    store.change(guide => guide.unpin(id), field: "note", box: copy store.last_box else "")
+    store.change(guide => guide.unpin(id), origin: :note(:discarding))
   }
 
-  store.end_step()
+  undoing.end_step()
 }
 
 pub fn delete(note: Note) {

@@ -40,21 +40,21 @@ view CoverFields(cover: Cover) {
       "Title"
       <input
         value={cover.title}
-        on.input={store.change(it => it.cover.title = copy value, field: "title")}
+        on.input={store.change(it => it.cover.title = copy value, origin: :book_title)}
       />
     </label>
     <label>
       "Author"
       <input
         value={cover.author}
-        on.input={store.change(it => it.cover.author = copy value, field: "author")}
+        on.input={store.change(it => it.cover.author = copy value, origin: :author)}
       />
     </label>
     <label>
       "Library or group"
       <input
         value={cover.group}
-        on.input={store.change(it => it.cover.group = copy value, field: "group")}
+        on.input={store.change(it => it.cover.group = copy value, origin: :group)}
       />
     </label>
   </div>

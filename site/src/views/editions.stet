@@ -53,7 +53,7 @@ view EditionCard(index: Int, edition: Edition) {
       value={edition.name.text}
       on.input={store.change(
         guide => guide.rename_edition(index, edition.name.reworded(value)),
-        field: "edition {index}",
+        origin: :edition_name(index),
       )}
     />
     if edition.gap_count() > 0 {

@@ -11,6 +11,7 @@ import ../rules/schedule { Meeting }
 import ../state/desk
 import ../state/planning
 import ../state/store
+import ../state/undoing { MeetingBox }
 import ../wording
 import ./early_names { Blanks }
 import ./undo_keys
@@ -65,7 +66,7 @@ view MeetingCard(index: Int, meeting: Meeting) {
       aria-label="Notice for meeting {number}"
       placeholder="A notice for the top of the handout"
       value={meeting.notice.text}
-      on.input={describe(index, meeting.date, meeting.notice.reworded(value), "notice")}
+      on.input={describe(index, meeting.date, meeting.notice.reworded(value), :notice)}
     />
     <div class="blanks">
       <Blanks
@@ -96,17 +97,13 @@ view DateField(index: Int, meeting: Meeting) {
     type="date"
     aria-label="Date of meeting {index + 1}"
     value={meeting.date}
-    on.change={describe(index, value, meeting.notice, "date")}
+    on.change={describe(index, value, meeting.notice, :date)}
     on.keydown={undo_half_a_date(event)}
   />
 }
 
-fn describe(index: Int, date: time.Date?, notice: Passage, box: Str) {
-  store.change(
-    guide => guide.describe_meeting(index, date, notice),
-    field: "meeting {index}",
-    box: box,
-  )
+fn describe(index: Int, date: time.Date?, notice: Passage, box: MeetingBox) {
+  store.change(guide => guide.describe_meeting(index, date, notice), origin: :meeting(index, box))
 }
 
 fn remove(index: Int) {

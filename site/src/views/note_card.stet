@@ -77,7 +77,7 @@ view NoteForm(note: Note) {
       <textarea
         autofocus={not @needs_name}
         value={note.text.text}
-        on.input={notebook.revise(Note { ..note, text: note.text.reworded(value) }, "text")}
+        on.input={notebook.revise(Note { ..note, text: note.text.reworded(value) }, :words)}
       ></textarea>
     </label>
     if note.subject is :quotation(speaker) { <SpeakerField note={note} speaker={speaker}/> }
@@ -104,7 +104,7 @@ view NameField(note: Note, person: Person, name: Passage, ...input) {
       value={name.text}
       on.input={notebook.revise(
         Note { ..note, subject: :character(person, name.reworded(value)) },
-        "name",
+        :name,
       )}
       ...
     />
@@ -123,7 +123,7 @@ view SpeakerField(note: Note, speaker: Person?) {
     "Said by"
     <select
       value={speaker}
-      on.change={notebook.revise(Note { ..note, subject: :quotation(value) }, "speaker")}
+      on.change={notebook.revise(Note { ..note, subject: :quotation(value) }, :speaker)}
     >
       <option value="">"Don’t say"</option>
       for person in desk.people { <option value="{person}">{desk.full_name(person)}</option> }

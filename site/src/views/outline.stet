@@ -49,7 +49,7 @@ pub view ChapterTitle(chapter: Int, title: Passage, ...input) {
     value={title.text}
     on.input={store.change(
       guide => guide.set_chapter_title(chapter, title.reworded(value)),
-      field: "title {chapter}",
+      origin: :chapter_title(chapter),
     )}
     ...
   />

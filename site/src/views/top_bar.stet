@@ -3,7 +3,7 @@ import uploads
 
 import ../state/desk
 import ../state/shelf
-import ../state/store
+import ../state/undoing
 import ../wording
 import ./new_guide { NewGuide }
 
@@ -16,8 +16,8 @@ pub view TopBar() {
       class="ghost icon"
       aria-label="Undo"
       data-tip="Undo"
-      disabled={not store.can_undo}
-      on.click={store.step(:back)}
+      disabled={not undoing.can_undo}
+      on.click={undoing.press_button(:back)}
     >
       <Icon name={icons.undo_2}/>
     </button>
@@ -25,8 +25,8 @@ pub view TopBar() {
       class="ghost icon"
       aria-label="Redo"
       data-tip="Redo"
-      disabled={not store.can_redo}
-      on.click={store.step(:forward)}
+      disabled={not undoing.can_redo}
+      on.click={undoing.press_button(:forward)}
     >
       <Icon name={icons.redo_2}/>
     </button>

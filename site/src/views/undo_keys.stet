@@ -3,7 +3,7 @@
 import page
 import widgets/shortcuts { Command }
 
-import ../state/store { Direction }
+import ../state/undoing { Direction }
 import ./places
 
 const commands = [
@@ -39,5 +39,5 @@ pub fn replace_browsers_undo(input: TextEvent) {
 
 fn move(direction: Direction) {
   is_done = if direction == :back { places.undo_draft() } else { places.redo_draft() }
-  if not is_done { _ = store.move(direction) }
+  if not is_done { _ = undoing.go_one_change(direction) }
 }

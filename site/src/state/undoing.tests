@@ -1,7 +1,7 @@
 import random
 import test_tabs { BrowserTab, css, open_tab }
 
-import ./helpers { bookmarks, names, on_sheet, stops }
+import ../helpers { bookmarks, names, on_sheet, stops }
 
 with test_tabs
 
@@ -272,4 +272,26 @@ test "Undo goes back 200 steps, and no further" {
   }
 
   expect tab.is_disabled("Undo")
+}
+
+test "the Undo button keeps apart two meetings' notices, and two chapters' titles" {
+  (section, first, second) = each(
+    ("Meetings", "Notice for meeting 2", "Notice for meeting 3"),
+    ("Book", "Title of chapter 1", "Title of chapter 2"),
+  )
+  tab = open_tab("/")
+  tab.click(section)
+  shown = tab.value(second)
+  for box in [first, second] { tab.type(box, "Upstairs") }
+  tab.click("Undo")
+  expect tab.value(first) == "Upstairs" and tab.value(second) == shown
+}
+
+test "throwing away an empty note doesn't join a change that was made elsewhere" {
+  tab = open_tab("/")
+  tab.click("Add a question to chapter 2")
+  tab.type("Title of chapter 1", "Arrival")
+  tab.click("Done")
+  tab.press("ctrl+z")
+  expect tab.count(css("#chapter-2 .note.question")) == 1 and titles(tab, [1]) == ["Arrival"]
 }

@@ -11,7 +11,6 @@ import ./state/undoing
 import ./views/fore_edge { ForeEdge }
 import ./views/papers { Papers }
 import ./views/top_bar { TopBar }
-import ./views/undo_keys
 import ./views/unread_guides { UnreadGuides }
 import ./views/workspace { Workspace }
 
@@ -28,8 +27,8 @@ claim before notebook.delete { clicks.is_first returned true }
 view Page() {
   <div
     class="app"
-    on.keydown={undo_keys.press(event)}
-    on.beforeinput={undo_keys.replace_browsers_undo(event)}
+    on.keydown={undoing.press_key(event)}
+    on.beforeinput={undoing.replace_browsers_undo(event)}
     // A paste is a change of its own, apart from any typing before or after it.
     on.paste={undoing.end_change()}
     on.input={if event.input_type == "insertFromPaste" { undoing.end_change() }}

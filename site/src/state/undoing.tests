@@ -295,3 +295,24 @@ test "throwing away an empty note doesn't join a change that was made elsewhere"
   tab.press("ctrl+z")
   expect tab.count(css("#chapter-2 .note.question")) == 1 and titles(tab, [1]) == ["Arrival"]
 }
+
+test "a half-written everyday word keeps Ctrl+Z only while its box has the focus" {
+  tab = open_tab("/")
+  tab.press_in("Bookmark for meeting 1", "right")
+  tab.click("Characters")
+  tab.type("Everyday words", "ro")
+  tab.focus("Bookmark for meeting 2")
+  for _ in 0..2 { tab.press("ctrl+z") }
+  expect bookmarks(tab)[0] == "5" and tab.is_disabled("Undo")
+}
+
+test "an everyday word that's lost when the editor is drawn afresh doesn't keep Ctrl+Z" {
+  tab = open_tab("/")
+  tab.press_in("Bookmark for meeting 1", "right")
+  tab.click("Characters")
+  tab.type("Everyday words", "ro")
+  tab.resize(390, 800)
+  expect tab.value("Everyday words") == ""
+  tab.press_in("Everyday words", "ctrl+z")
+  expect bookmarks(tab)[0] == "5"
+}

@@ -4,15 +4,15 @@ import icons { Icon }
 import widgets/combobox { MultiSelect, Option }
 
 import ../clicks
-import ../rules/guide { Guide }
 import ../rules/note { Note }
 import ../rules/overruling { Printings, Spot, spots_in, surroundings }
 import ../rules/passage { Passage, Piece }
 import ../rules/proofreading
 import ../rules/words { words_of }
 import ../state/desk
+import ../state/drafts
 import ../state/store
-import ./undo_keys
+import ../state/undoing
 
 pub view EarlyNames(note: Note) {
   printings = Printings.of_note(desk.guide, note)
@@ -143,16 +143,6 @@ view EverydayButton(name: Str) {
 }
 
 pub view EverydayWords() {
-  // A word isn't in the guide until it's entered, so only the browser can undo or redo its typing.
-  var typed = ""
-  var typed_over: Guide? = none
-
-  fn leave_typing_to_browser(key: KeyEvent) {
-    direction = undo_keys.direction_of(key) else return
-    is_retyping = direction == :forward and @typed_over == store.saved
-    if not @typed.is_empty() or is_retyping { key.stop_propagation() }
-  }
-
   <hgroup>
     <h2>"Everyday words"</h2>
     <p>
@@ -160,22 +150,23 @@ pub view EverydayWords() {
     </p>
   </hgroup>
   <div
-    on.keydown={leave_typing_to_browser(event)}
-    on.beforeinput={event.stop_propagation()}
-    on.focusout={@typed_over = none}
-    on.mount={stop_second_clicks(element)}
+    id="everyday-words"
+    // A word isn't in the guide until it's entered, so only the browser can undo its typing.
+    on.beforeinput={undoing.keep_browsers_undo(event)}
+    on.focusout={drafts.leave_word()}
+    on.mount={
+      drafts.clear_word()
+      stop_second_clicks(element)
+    }
   >
     <MultiSelect
       aria-label="Everyday words"
       chosen={desk.guide.everyday_words.map(word => Option { value: word, label: word })}
       options={[]}
       allows_custom
-      on.search={
-        @typed = value
-        if not value.is_empty() { @typed_over = store.saved }
-      }
+      on.search={drafts.type_word(value)}
       on.change={
-        @typed_over = none
+        drafts.leave_word()
         store.change(guide => guide.everyday_words = value.map(option => option.value))
       }
     />

@@ -1,5 +1,4 @@
 // When the group meets, and how many times.
-import browser
 import icons { Icon }
 import time
 import widgets/toasts
@@ -14,7 +13,6 @@ import ../state/store
 import ../state/undoing { MeetingBox }
 import ../wording
 import ./early_names { Blanks }
-import ./undo_keys
 
 pub view Meetings() {
   <div class="stack">
@@ -58,7 +56,13 @@ view MeetingCard(index: Int, meeting: Meeting) {
         <Icon name={icons.trash_2}/><span class="wide-only">"Remove"</span>
       </button>
     </header>
-    <DateField index={index} meeting={meeting}/>
+    <input
+      id="date-{index}"
+      type="date"
+      aria-label="Date of meeting {number}"
+      value={meeting.date}
+      on.change={describe(index, value, meeting.notice, :date)}
+    />
     if planning.amount_for(index) is some(amount) { <span class="amount muted">{amount}</span> }
     <input
       id="notice-{index}"
@@ -76,30 +80,6 @@ view MeetingCard(index: Int, meeting: Meeting) {
       />
     </div>
   </section>
-}
-
-view DateField(index: Int, meeting: Meeting) {
-  // Half a date isn't in the guide, so Ctrl+Z only has to show the meeting's date again.
-  fn undo_half_a_date(key: KeyEvent) {
-    direction = undo_keys.direction_of(key) else return
-    input = document.active_element?.as<HTMLInputElement>() else return
-    if input.validity.valid { return }
-    key.prevent_default()
-    key.stop_propagation()
-    if direction == :back {
-      input.value = meeting.date.map(date => "{date}") else ""
-      Window.report_change("date-{index}")
-    }
-  }
-
-  <input
-    id="date-{index}"
-    type="date"
-    aria-label="Date of meeting {index + 1}"
-    value={meeting.date}
-    on.change={describe(index, value, meeting.notice, :date)}
-    on.keydown={undo_half_a_date(event)}
-  />
 }
 
 fn describe(index: Int, date: time.Date?, notice: Passage, box: MeetingBox) {

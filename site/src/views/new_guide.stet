@@ -5,6 +5,7 @@ import ../rules/guide { Cover, Guide }
 import ../sample { sample_guide }
 import ../state/shelf
 import ../state/store
+import ../state/undoing
 
 // War and Peace has 361 chapters, so a number beyond this is a slip that would swamp the page.
 type Count = Int where 1 <= it <= 500, "Enter a number from 1 to 500."
@@ -31,7 +32,8 @@ pub view NewGuide(on.close) {
   }
 
   <dialog.Dialog aria-label="A new guide" on.close={on.close()}>
-    <form on.submit={start_blank()} on.beforeinput={event.stop_propagation()}>
+    // What's typed here isn't in the guide, so only the browser can undo it.
+    <form on.submit={start_blank()} on.beforeinput={undoing.keep_browsers_undo(event)}>
       <hgroup>
         <h2>"A new guide"</h2>
         <p>

@@ -2,32 +2,15 @@
 import fields
 import extra/data_table
 import extra/data_table/clipboard_text
-import widgets/toasts
 
 import ../rules/edition { Edition }
 import ../rules/guide { Guide }
 import ../state/desk
-import ../state/store
+import ../state/drafts { PlaceDraft }
 import ../wording
 
 pub data Row { chapter: Int, name: Text }
 pub Row is fields.Fields
-
-// What's been typed in a field and not yet entered, with the edition as it then was.
-data Draft { index: Int, edition: Edition, chapter: Int, text: Text }
-
-var draft: Draft? = none
-
-// A draft that Ctrl+Z has taken back, which can be put back while the guide is as it then was.
-var withdrawn: (Draft, Guide)? = none
-
-// A field sends no change when the page is closed or printed.
-task enter_on_leaving {
-  loop {
-    await Window.wait_for(["pagehide", "visibilitychange", "beforeprint"])
-    enter_draft()
-  }
-}
 
 pub view PlaceTable() {
   live columns = columns_for(desk.guide.editions)
@@ -77,6 +60,7 @@ view PlaceField(index: Int, edition: Edition, chapter: Int) {
   place = edition.start_of(chapter)
   is_end = chapter == edition.places.size
   is_out_of_order = edition.is_out_of_order_at(chapter)
+  entered = place.map(known => edition.medium.write(known)) else ""
   row_name = if is_end { "end" } else { "chapter {chapter}" }
 
   <input
@@ -88,10 +72,10 @@ view PlaceField(index: Int, edition: Edition, chapter: Int) {
     inputmode={if edition.medium == :print { "numeric" } else { "text" }}
     placeholder={if edition.medium == :print { "page" } else { "h:mm:ss" }}
     autocomplete="off"
-    value={typed_in(index, chapter) else place.map(known => edition.medium.write(known)) else ""}
-    on.input={@draft = Draft { index, edition, chapter, text: value }}
-    on.change={enter_draft()}
-    on.blur={enter_draft()}
+    value={drafts.place_typed_in(index, chapter) else entered}
+    on.input={drafts.type_place(PlaceDraft { index, edition, chapter, text: value })}
+    on.change={drafts.enter_place()}
+    on.blur={drafts.enter_place()}
     on.keydown.enter={
       _ = edition.medium.read_place(value) catch _ { return }
       if not is_end { Window.focus("place-{index}-{chapter + 1}") }
@@ -100,74 +84,10 @@ view PlaceField(index: Int, edition: Edition, chapter: Int) {
   />
 }
 
-fn typed_in(index: Int, chapter: Int) -> Text? {
-  if @draft?.index == index and @draft?.chapter == chapter { @draft?.text } else { none }
-}
-
-// These two return false if the change that's due is in the guide's history, and not a draft.
-pub fn undo_draft() -> Bool {
-  typed = copy (@draft else return false)
-
-  // A new place goes into the history, from where it can be put back after she has left its box.
-  if typed.is_new_place() {
-    enter_draft()
-    return false
-  }
-
-  @withdrawn = (typed, store.saved)
-  @draft = none
-  true
-}
-
-pub fn redo_draft() -> Bool {
-  // Nothing comes after what she's typing now.
-  if @draft is not none { return true }
-  (typed, guide) = copy (@withdrawn else return false)
-  if guide != store.saved { return false }
-  @draft = typed
-  @withdrawn = none
-  true
-}
-
-fn Draft.is_new_place(self) -> Bool {
-  place = @edition.medium.read_place(@text) catch _ { return false }
-  place != @edition.start_of(@chapter)
-}
-
-pub fn enter_draft() {
-  @withdrawn = none
-  Draft { index, edition, chapter, text } = @draft.take() else return
-  if store.saved.editions.get(index) != edition {
-    return refuse("“{text}” wasn’t entered, since its edition was changed in another tab.")
-  }
-
-  enter(index, chapter, [text])
-}
-
 fn paste(index: Int, chapter: Int, pasted: TextEvent) {
   rows = clipboard_text.read(pasted.text)
   if rows.size < 2 { return }
   pasted.prevent_default()
-  if rows.any(row => row.size != 1) { return refuse("Paste one column at a time.") }
-  enter(index, chapter, rows.map(row => row[0]))
+  if rows.any(row => row.size != 1) { return drafts.refuse("Paste one column at a time.") }
+  drafts.enter_places(index, chapter, rows.map(row => row[0]))
 }
-
-// Fills an edition's column from this chapter down, with all of the entries or with none.
-fn enter(index: Int, chapter: Int, entries: [Text]) {
-  edition = copy store.saved.editions[index]
-  room = edition.places.size - (chapter - 1)
-  if entries.size > room {
-    return refuse("That’s {entries.size} rows, with room for only {room}.")
-  }
-
-  places = entries.map(entry => edition.medium.read_place(entry)) catch error {
-    return refuse("“{error.typed}” wasn’t entered. {edition.medium.hint}")
-  }
-
-  @draft = none
-  store.change(guide => {
-    for offset, place in places { guide.set_start(index, chapter + offset, place) }
-  })
-}
-
-fn refuse(reason: Str) { toasts.show(reason, kind: :warning, duration: 8s) }

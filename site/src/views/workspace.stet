@@ -2,8 +2,8 @@
 import extra/panes { Pane, Panes }
 
 import ../state/desk
+import ../state/drafts
 import ./editor { Editor }
-import ./places
 import ./preview { Preview }
 
 const least_width = 400
@@ -22,7 +22,7 @@ pub view Workspace() {
       if has_room_for_both() == @is_wide { continue }
 
       // The editor is about to be drawn afresh.
-      places.enter_draft()
+      drafts.enter_place()
       @is_wide = not @is_wide
     }
   }

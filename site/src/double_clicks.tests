@@ -11,7 +11,7 @@ with test_tabs
 fn ask_about_halifax(tab: BrowserTab) {
   tab.click("Add a question to chapter 3")
   tab.type("What to ask", "Is Halifax where Edmund went?")
-  tab.click(css(".early-name button[aria-description^='“Halifax”']"))
+  tab.click(css(".name-warning button[aria-description^='“Halifax”']"))
   tab.type("Ask at", "Meeting 2 · Jan 21")
   tab.click("Done")
 }
@@ -68,9 +68,9 @@ fn guide_with_twins() -> Guide {
 test "on any button that allows or removes, a double click does just what one click does" {
   set_time_limit(5m)
   (section, button) = each(
-    ("Meetings", css(".early-name:nth-child(1) button")),
-    ("Meetings", css(".early-name:nth-child(2) button", text: "Print it here")),
-    ("Meetings", css(".early-name:nth-child(2) button", text: "It’s an everyday word")),
+    ("Meetings", css(".name-warning:nth-child(1) button")),
+    ("Meetings", css(".name-warning:nth-child(2) button", text: "Print it here")),
+    ("Meetings", css(".name-warning:nth-child(2) button", text: "It’s an everyday word")),
     ("Meetings", "Remove meeting 1"),
     ("Editions", css(".editions > :first-child button")),
     ("Book", "Remove chapter 1"),

@@ -120,7 +120,7 @@ fn name_concerns(guide: Guide, meeting: Int) -> List<Concern> {
   for note in guide.known_at(meeting) {
     // Only the notes on characters are printed on more than one handout.
     if note.kind() != :character and guide.meeting_of(note) != meeting { continue }
-    for name in early_names(note, veil) { concerns.push(:name_in_note(name, note)) }
+    for name in blanked_names(note, veil) { concerns.push(:name_in_note(name, note)) }
     for name in doubtful_names(note, veil) { concerns.push(:name_in_description(name, note)) }
   }
 
@@ -128,7 +128,7 @@ fn name_concerns(guide: Guide, meeting: Int) -> List<Concern> {
 }
 
 // Returns the names in a note that the veil blanks, each once.
-fn early_names(note: Note, veil: Veil) -> List<Text> {
+fn blanked_names(note: Note, veil: Veil) -> List<Text> {
   var names = List<Text>()
   for name in veil.hidden_in(note.typed_name()) + veil.hidden_in(note.text) {
     if not names.has(name) { names.push(name) }

@@ -247,7 +247,7 @@ pub fn told_plurals(known: [Name]) -> Set<Text> {
   plurals
 }
 
-// Returns as much of an early name as readers can be taken to know.
+// Returns as much of a known name as readers can be taken to know.
 fn told_of(name: Name, later_names: [List<Text>]) -> List<Word> {
   claim every word in result { name.main_words.has(word) }
 

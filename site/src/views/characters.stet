@@ -3,7 +3,7 @@ import ../rules/cast
 import ../rules/note { Person }
 import ../state/desk
 import ../wording
-import ./early_names { EverydayWords }
+import ./everyday_words { EverydayWords }
 import ./note_card { NoteCard }
 
 pub view Characters() {

@@ -22,7 +22,7 @@ test "a name that's also a word is blanked until it's listed as an everyday one"
   expect questions(tab).last() == "Does ——— hear the ——— sing?"
   tab.click("It’s an everyday word")
   expect questions(tab).last() == "Does ——— hear the dunnock sing?"
-  expect tab.texts(css(".early-name span")) == [
+  expect tab.texts(css(".name-warning span")) == [
     "“Dunnock” isn’t known by meeting 1, so it prints as a blank.",
     "“Judith Pell” isn’t known by meeting 2, so it prints as a blank.",
   ]

@@ -70,12 +70,12 @@ test "a later name that's written into an early one is blanked or pointed out" {
   tab.click(css("#chapter-1 .summary", showing: "The lodger"))
   tab.type("Name from this chapter on", "The lodger (Edmund)")
   expect names(tab)[1] == "The lodger (———)" and not whole_sheet(tab).contains("Edmund")
-  expect tab.texts(css("#chapter-1 .early-name span"))
+  expect tab.texts(css("#chapter-1 .name-warning span"))
     == ["“Edmund” isn’t known by meeting 1, so it prints as a blank."]
 
   tab.type("Name from this chapter on", "Edmund Smith")
   expect names(tab)[1] == "Edmund Smith" and tab.is_visible("1 thing to check")
-  expect tab.texts(css("#chapter-1 .early-name span"))
+  expect tab.texts(css("#chapter-1 .name-warning span"))
     == ["“Edmund” is part of a later name too. It prints, since readers know it from this one."]
 
   tab.type("Name from this chapter on", "The lodger Edmund")

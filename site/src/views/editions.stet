@@ -8,7 +8,7 @@ import ../rules/overruling { Printings }
 import ../state/desk
 import ../state/store
 import ../wording
-import ./early_names { Blanks }
+import ./blanks { Blanks }
 import ./places { PlaceTable }
 
 pub view Editions() {

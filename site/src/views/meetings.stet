@@ -12,7 +12,7 @@ import ../state/planning
 import ../state/store
 import ../state/undoing { MeetingBox }
 import ../wording
-import ./early_names { Blanks }
+import ./blanks { Blanks }
 
 pub view Meetings() {
   <div class="stack">

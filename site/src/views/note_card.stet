@@ -9,7 +9,7 @@ import ../rules/passage { Passage }
 import ../state/desk
 import ../state/notebook
 import ../wording
-import ./early_names { EarlyNames }
+import ./note_warnings { NoteWarnings }
 
 pub view NoteCard(note: Note) {
   is_open = notebook.open_id == note.id
@@ -24,7 +24,7 @@ pub view NoteCard(note: Note) {
         if where_asked(note) is some(where_it_is) { <small class="asked-at">{where_it_is}</small> }
       </button>
     }
-    <EarlyNames note={note}/>
+    <NoteWarnings note={note}/>
   </div>
 }
 

@@ -7,7 +7,7 @@ import ../rules/passage { Passage }
 import ../state/desk
 import ../state/notebook
 import ../state/store
-import ./early_names { Blanks }
+import ./blanks { Blanks }
 import ./note_card { NoteCard }
 
 pub view Outline() {

@@ -49,7 +49,7 @@ test "a name is blanked, and a thing to check, as on the handout that prints the
   tab = open_tab("/")
   put_off(tab, 9, 3)
   expect questions(tab)[0].ends_with("Why might ——— have hidden it there?")
-  expect tab.texts(css("#chapter-9 .early-name span"))
+  expect tab.texts(css("#chapter-9 .name-warning span"))
     == ["“Judith Pell” isn’t known by meeting 3, so it prints as a blank."]
   tab.click("Meeting 2")
   expect tab.is_visible("1 thing to check")
@@ -60,7 +60,7 @@ test "a name is blanked, and a thing to check, as on the handout that prints the
 
   tab.type("Ask at", meetings[3])
   expect questions(tab)[0].ends_with("Why might Judith Pell have hidden it there?")
-  expect tab.count(css("#chapter-9 .early-name")) == 0
+  expect tab.count(css("#chapter-9 .name-warning")) == 0
 
   // What's left on the first three is the gap in the large print.
   for number in 1..=5 {

@@ -154,7 +154,7 @@ test "a name that every handout prints is blanked on the slip, until she allows 
   tab.click("1 thing to check")
   tab.click("“Nell” isn’t known yet, so it’s blanked in the name of edition 2.")
   expect tab.is_focused("Name of edition 2")
-  expect tab.texts(css(".early-name span"))
+  expect tab.texts(css(".name-warning span"))
     == ["“Nell” isn’t known before the book is begun, so it prints as a blank on the slip."]
   tab.click("Print it here")
   expect name_on_slip(tab) == "Film cover with Nell" and tab.is_visible("Ready to print")
@@ -167,7 +167,7 @@ test "a blank on both the slip and a handout is listed once, and allowed on both
   tab = open_slip("Hardback")
   tab.click("Editions")
   tab.type("Name of edition 1", "Judith cover")
-  expect tab.texts(css(".early-name span"))
+  expect tab.texts(css(".name-warning span"))
     == ["“Judith” isn’t known by meeting 1, so it prints as a blank."]
   tab.click("Print it here")
   expect name_on_slip(tab) == "Judith cover"
@@ -183,6 +183,6 @@ test "an allowed word is blanked on the slip once it's part of a whole name" {
   store_guide(tab, guide)
   tab.click("Editions")
   expect name_on_slip(tab) == "——— cover"
-  expect tab.texts(css(".early-name span"))[1]
+  expect tab.texts(css(".name-warning span"))[1]
     == "You allowed “Nell” here, but it’s blanked on the slip with the rest of a name."
 }

@@ -16,7 +16,7 @@ fn guide_with(known: Str, to_come: Str, asked: [Str]) -> Guide {
   guide
 }
 
-fn button_by(words: Str) -> Text { css(".early-name button[aria-description*='{words}']") }
+fn button_by(words: Str) -> Text { css(".name-warning button[aria-description*='{words}']") }
 
 fn allow_the_first_will() -> BrowserTab {
   asked = ["Will Dorothea marry Will?", "Will she stay?"]
@@ -29,9 +29,9 @@ fn allow_the_first_will() -> BrowserTab {
 test "she can tell two blanks apart, and allow just one" {
   tab = allow_the_first_will()
   expect questions(tab) == ["Will Dorothea marry ———?", "——— she stay?"]
-  expect tab.texts(css(".early-name small"))
+  expect tab.texts(css(".name-warning small"))
     == ["1 of 2: Will Dorothea marry Will?", "2 of 2: Will Dorothea marry Will?", "Will she stay?"]
-  expect tab.texts(css(".early-name span"))[0] == "“Will” prints here, since you allowed it."
+  expect tab.texts(css(".name-warning span"))[0] == "“Will” prints here, since you allowed it."
   expect tab.is_focused("Take it back") and tab.is_visible("2 things to check")
 }
 
@@ -91,7 +91,7 @@ test "an allowed word is blanked again once it's part of a whole later name" {
   expect questions(tab) == ["——— be trusted?"]
   expect tab.is_visible("1 thing to check") and not tab.is_visible("Print it here")
   expect tab.is_visible("Take it back")
-    and tab.texts(css(".question .early-name span")) == [
+    and tab.texts(css(".question .name-warning span")) == [
       "“May Welland” isn’t known by meeting 1, so it prints as a blank.",
       "You allowed “May” here, but it’s blanked for meeting 1 with the rest of a later name.",
     ]
@@ -186,5 +186,5 @@ test "a title that isn't printed has no blank, but still shows what's allowed in
   tab.click("Notes")
   tab.press_in("Bookmark for meeting 1", "left")
   tab.click("Take it back")
-  expect tab.count(css(".early-name")) == 0
+  expect tab.count(css(".name-warning")) == 0
 }

@@ -2,14 +2,16 @@
 import ./guide { Guide }
 import ./note { Note }
 import ./passage { Passage, Piece }
-import ./veil { Veil }
+import ./veil { Blank, Veil }
 import ./words { Word }
 
 // An allowed piece is overridden while it's in a later name that's written out whole.
 pub type Standing = blanked | whole_name | allowed | overridden
 
-// `meeting` is the first at which the piece stands so, or none if it does only on a slip.
-pub data Spot { piece: Piece, standing: Standing, meeting: Int? }
+pub type Printed = on_handout(meeting: Int) | on_slip
+
+// `printed` is the first handout on which the piece stands so, or the slip if there's none.
+pub data Spot { piece: Piece, standing: Standing, printed: Printed }
 
 // The meetings whose handouts print a text, from `first` up to but not including `end`.
 pub data Printings { first: Int, end: Int }
@@ -38,30 +40,30 @@ pub fn spots_in(
   veils: [Veil],
   slip_veil: Veil? = none,
 ) -> List<Spot> {
-  var printed = List<(Int?, List<(Piece, Bool)>)>()
+  var first_printed = Map<Blank, Printed>()
   for meeting in printings.first..printings.end {
     blanks = veils[meeting].blanks_in(passage)
 
     // Readers only learn more, so there are none at the later meetings either.
     if blanks.is_empty() { break }
-    printed.push((meeting, blanks))
+    for blank in blanks { _ = first_printed.get_or_insert(blank, :on_handout(meeting)) }
   }
 
-  if slip_veil is some(veil) { printed.push((none, veil.blanks_in(passage))) }
-  var spots = List<Spot>(), listed = Set<(Piece, Bool)>()
-  for (meeting, blanks) in printed {
-    for (piece, is_whole) in blanks {
-      if listed.has((piece, is_whole)) { continue }
-      listed.add((piece, is_whole))
-      spots.push(Spot { piece, standing: if is_whole { :whole_name } else { :blanked }, meeting })
-    }
+  if slip_veil is some(veil) {
+    for blank in veil.blanks_in(passage) { _ = first_printed.get_or_insert(blank, :on_slip) }
   }
+
+  var spots = first_printed.map((blank, printed) => Spot {
+    piece: blank.piece,
+    standing: if blank.is_whole_name { :whole_name } else { :blanked },
+    printed,
+  })
 
   for piece in passage.allowed {
     name = spots.first_where(spot => spot.standing == :whole_name and spot.piece.overlaps(piece))
     spots.push(match name {
-      some(whole) => Spot { piece, standing: :overridden, meeting: whole.meeting }
-      none => Spot { piece, standing: :allowed, meeting: printings.first }
+      some(whole) => Spot { piece, standing: :overridden, printed: whole.printed }
+      none => Spot { piece, standing: :allowed, printed: :on_handout(printings.first) }
     })
   }
 

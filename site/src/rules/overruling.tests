@@ -69,7 +69,8 @@ test "a word that shares its blank with a whole name can be allowed by itself" {
 test "a later handout's shorter blank is offered too, and gives nothing else away" {
   var guide = guide_with("Will Dorothea stay?", ["Nell", "Dorothea Brooke", "Will Ladislaw"])
   expect listed(guide) == ["blanked Will Dorothea", "blanked Will"]
-  expect spots(guide, guide.notes[0].text).map(spot => spot.meeting) == [0, 1]
+  expect spots(guide, guide.notes[0].text).map(spot => spot.printed)
+    == [:on_handout(0), :on_handout(1)]
   allow(edit guide, 1)
   expect printed(guide) == "Will ——— stay?" and printed(guide, meeting: 1) == "Will Dorothea stay?"
 }
@@ -114,9 +115,9 @@ test "once she has allowed all that's offered, every handout blanks whole names 
 
   for meeting in 0..4 {
     (veil, text) = (veil_for(guide, meeting), guide.notes[0].text)
-    whole_names = veil.blanks_in(Passage(text.text)).filter(((_, is_whole)) => is_whole)
+    whole_names = veil.blanks_in(Passage(text.text)).filter(blank => blank.is_whole_name)
     expect veil.blanks_in(text) == whole_names
-    expect veil.hidden_in(text) == whole_names.map(((piece, _)) => piece.words)
+    expect veil.hidden_in(text) == whole_names.map(blank => blank.piece.words)
     expect (printed(guide, meeting: meeting) == text.text) == whole_names.is_empty()
   }
 }

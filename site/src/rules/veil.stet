@@ -125,15 +125,20 @@ pub fn Veil.hidden_in(self, passage: Passage) -> List<Text> {
   @hidden_spans(passage).map(((start, end)) => "{passage.text[start..end]}")
 }
 
-// Returns each blank, and whether it's a whole name. One that has other words too is cut in pieces.
-pub fn Veil.blanks_in(self, passage: Passage) -> List<(Piece, Bool)> {
+// The words that a blank stands for.
+pub data Blank { piece: Piece, is_whole_name: Bool }
+
+// A blank that has a whole name and other words too is cut in pieces.
+pub fn Veil.blanks_in(self, passage: Passage) -> List<Blank> {
   words = words_of(passage.text)
   marks = @marks_in(passage, words)
   if not marks.has(true) { return [] }
   whole = marks_of_phrases(words, @wholes)
-  [true, false].flat_map(is_whole => {
-    spans_of(words, List.filled_by(words.size, at => marks[at] and whole[at] == is_whole))
-      .map(((start, end)) => (Piece { start, words: passage.text[start..end] }, is_whole))
+  [true, false].flat_map(is_whole_name => {
+    spans_of(words, List.filled_by(words.size, at => marks[at] and whole[at] == is_whole_name))
+      .map(((start, end)) => {
+        Blank { piece: Piece { start, words: passage.text[start..end] }, is_whole_name }
+      })
   })
 }
 

@@ -67,7 +67,7 @@ pub view NameWarning(icon: icons.Drawing, message: Str, children: view(), ...p) 
 
 fn describe(spot: Spot) -> Text {
   words = "“{spot.piece.words}”"
-  index = spot.meeting
+  :on_handout(index) = spot.printed
     else return if spot.standing == :overridden {
       "You allowed {words} here, but it’s blanked on the slip with the rest of a name."
     } else {

@@ -61,7 +61,7 @@ pub proof fn turns_back_on_the_way(edition: Edition, first: Int, next: Int, last
 }
 
 // Returns the first chapter whose start is missing or out of order.
-pub fn Edition.first_fault(self) -> Int? {
+pub fn Edition.first_place_to_check(self) -> Int? {
   claim (result is none) == every index, place in @places {
     place is some(here) and (index == 0 or (@places[index - 1] is some(before) and before <= here))
   }

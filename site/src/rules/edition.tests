@@ -24,13 +24,13 @@ test "two places that run backward are both out of order, even across a gap" {
   expect [1, 2, 3, 4, 5, 6].filter(chapter => edition.is_out_of_order_at(chapter)) == [3, 5]
 }
 
-test "the first fault is a gap or a place out of order, whichever comes first" {
+test "the first place to check is a gap or a place out of order, whichever comes first" {
   editions: List<List<Place?>> = [[5, 5, 9, 9], [5, 7, 9, none], [5, 9, 7, none], [none, 9, 7, 8]]
-  faults = editions.map(places => {
-    Edition { name: Passage(""), medium: :print, places }.first_fault()
+  firsts = editions.map(places => {
+    Edition { name: Passage(""), medium: :print, places }.first_place_to_check()
   })
 
-  expect faults == [none, 4, 2, 1]
+  expect firsts == [none, 4, 2, 1]
 }
 
 fn amount(medium: Medium, start: Place?, stop: Place?) -> Text? {

@@ -267,7 +267,7 @@ pub fn Guide.set_held(edit self, meeting: Int, is_held: Bool) {
 }
 
 pub fn Guide.can_even_out_by(self, edition: Int) -> Bool {
-  @editions.get(edition) is some(chosen) and chosen.first_fault() is none
+  @editions.get(edition) is some(chosen) and chosen.first_place_to_check() is none
 }
 
 // Moves the bookmarks that aren't held, to share out an edition's pages or time as evenly as it

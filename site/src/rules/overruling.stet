@@ -1,7 +1,6 @@
 // What the editor lists under a text: its blanks, and what the librarian has allowed in it.
-import ./guide { Guide }
-import ./note { Note }
 import ./passage { Passage, Piece }
+import ./printings { Printings }
 import ./veil { Blank, Veil }
 import ./words { Word }
 
@@ -12,24 +11,6 @@ pub type Printed = on_handout(meeting: Int) | on_slip
 
 // `printed` is the first handout on which the piece stands so, or the slip if there's none.
 pub data Spot { piece: Piece, standing: Standing, printed: Printed }
-
-// The meetings whose handouts print a text, from `first` up to but not including `end`.
-pub data Printings { first: Int, end: Int }
-
-pub fn Printings.only(meeting: Int) -> Printings { Printings { first: meeting, end: meeting + 1 } }
-
-pub fn Printings.of_note(guide: Guide, note: Note) -> Printings {
-  first = guide.meeting_of(note)
-  Printings {
-    first,
-    end: if note.kind() == :character { guide.meeting_count() } else { first + 1 },
-  }
-}
-
-pub fn Printings.of_title(guide: Guide, chapter: Int) -> Printings {
-  first = guide.schedule.meeting_for(chapter)
-  Printings { first, end: first + Int(guide.schedule.bookmark(first) == chapter) }
-}
 
 // `veils` has one for each meeting. Where "Will Dorothea" is one blank, a later handout may blank
 // only "Will", and she can then allow that without giving Dorothea away. A text that's on a slip

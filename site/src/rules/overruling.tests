@@ -1,5 +1,6 @@
-import ./guide { Cover }
+import ./guide { Cover, Guide }
 import ./handout { handout_for, veil_for }
+import ./note { Note }
 import ./words { words_of }
 
 // Each chapter has a meeting and one of the names. The text is in the first of those notes.

@@ -4,8 +4,10 @@ import ./guide { Guide }
 import ./handout { handout_for, veil_for }
 import ./name { Name }
 import ./note { Note }
+import ./printings { Printings }
 import ./slip { slip_veil }
 import ./veil { Veil }
+import ./words { is_in_lower_case }
 
 pub type Concern =
   | no_editions
@@ -36,12 +38,8 @@ pub fn concerns_for(guide: Guide, meeting: Int) -> List<Concern> {
 }
 
 pub fn slip_concerns_for(guide: Guide, index: Int) -> List<Concern> {
-  edition = guide.editions[index]
-  var concerns = faults_at(edition, index, 1)
-
-  // Each meeting starts where the one before it stopped.
-  for meeting in 0..guide.meeting_count() { concerns += faults_in_row(guide, index, meeting) }
-  for name in slip_veil(guide).hidden_in(edition.name) {
+  var concerns = concerns_in_edition(guide, index, 0, guide.meeting_count() - 1)
+  for name in slip_veil(guide).hidden_in(guide.editions[index].name) {
     concerns.push(:name_in_edition(name, index))
   }
 
@@ -54,14 +52,11 @@ fn place_concerns(guide: Guide, meeting: Int) -> List<Concern> {
   }
 
   if guide.editions.is_empty() { return [:no_editions] }
-  var concerns = List<Concern>()
-  schedule = guide.schedule
-  for index, edition in guide.editions {
-    concerns += faults_at(edition, index, schedule.first_chapter(meeting))
-    concerns += faults_in_row(guide, index, meeting)
-    if not schedule.is_last(meeting) { concerns += faults_in_row(guide, index, meeting + 1) }
-  }
 
+  // "Next time" gives the next meeting's stop and amount.
+  last = min(meeting + 1, guide.meeting_count() - 1)
+  var concerns = List<Concern>()
+  for index, _ in guide.editions { concerns += concerns_in_edition(guide, index, meeting, last) }
   concerns
 }
 
@@ -72,36 +67,61 @@ spec fn runs_backward(edition: Edition, guide: Guide, meeting: Int) -> Bool {
   )
 }
 
-fn faults_at(edition: Edition, index: Int, chapter: Int) -> List<Concern> {
+// Returns what's wrong with an edition's starts, stops and amounts, from one meeting to another.
+fn concerns_in_edition(guide: Guide, index: Int, first: Int, last: Int) -> List<Concern> {
+  claim every meeting in first..=last {
+    if runs_backward(guide.editions[index], guide, meeting) { not result.is_empty() }
+  }
+
+  edition = guide.editions[index]
+  schedule = guide.schedule
+  var concerns = concerns_at(edition, index, schedule.first_chapter(first))
+
+  // Each meeting starts where the one before it stopped.
+  for meeting in first..=last {
+    invariant if concerns.is_empty() {
+      not edition.is_out_of_order_at(schedule.first_chapter(meeting))
+        and every done in first..meeting { not runs_backward(edition, guide, done) }
+    }
+
+    bookmark = schedule.bookmark(meeting)
+    concerns += concerns_at(edition, index, bookmark + 1)
+    concerns += concerns_between(edition, index, schedule.first_chapter(meeting), bookmark)
+  }
+
+  concerns
+}
+
+fn concerns_at(edition: Edition, index: Int, chapter: Int) -> List<Concern> {
   if edition.start_of(chapter) is none { return [:gap(index, chapter)] }
   if edition.is_out_of_order_at(chapter) { [:out_of_order(index, chapter)] } else { [] }
 }
 
-// Returns what's wrong with a meeting's stop and its amount. Its start is left to the caller.
-fn faults_in_row(guide: Guide, index: Int, meeting: Int) -> List<Concern> {
-  claim if runs_backward(guide.editions[index], guide, meeting) {
-    guide.editions[index].is_out_of_order_at(guide.schedule.first_chapter(meeting))
+// A run of chapters can stop before it starts, although there's nothing to check at either end.
+// Only then does this return the places out of order on the way.
+fn concerns_between(edition: Edition, index: Int, first: Int, last: Int) -> List<Concern> {
+  require 1 <= first <= last < edition.places.size
+  claim if edition.stops_before_start(first, last) {
+    edition.is_out_of_order_at(first)
+      or edition.is_out_of_order_at(last + 1)
       or not result.is_empty()
   }
 
-  edition = guide.editions[index]
-  (first, last) = (guide.schedule.first_chapter(meeting), guide.schedule.bookmark(meeting))
-  var faults = faults_at(edition, index, last + 1)
-  has_sound_ends = faults.is_empty() and faults_at(edition, index, first).is_empty()
+  if edition.amount_of(first, last) is not none { return [] }
+  at_ends = concerns_at(edition, index, first) + concerns_at(edition, index, last + 1)
+  if not at_ends.is_empty() { return [] }
 
-  // A stop can be before its start although each is in order with its own neighbours.
-  if has_sound_ends and edition.amount_of(first, last) is none {
-    proof turns_back_on_the_way(edition, first, first + 1, last)
-    for chapter in first + 1..=last {
-      invariant if faults.is_empty() {
-        every done in first + 1..chapter { not edition.is_out_of_order_at(done) }
-      }
-
-      if edition.is_out_of_order_at(chapter) { faults.push(:out_of_order(index, chapter)) }
+  proof turns_back_on_the_way(edition, first, first + 1, last)
+  var concerns = List<Concern>()
+  for chapter in first + 1..=last {
+    invariant if concerns.is_empty() {
+      every done in first + 1..chapter { not edition.is_out_of_order_at(done) }
     }
+
+    if edition.is_out_of_order_at(chapter) { concerns.push(:out_of_order(index, chapter)) }
   }
 
-  faults
+  concerns
 }
 
 fn name_concerns(guide: Guide, meeting: Int) -> List<Concern> {
@@ -118,8 +138,7 @@ fn name_concerns(guide: Guide, meeting: Int) -> List<Concern> {
   }
 
   for note in guide.known_at(meeting) {
-    // Only the notes on characters are printed on more than one handout.
-    if note.kind() != :character and guide.meeting_of(note) != meeting { continue }
+    if not Printings.of_note(guide, note).has(meeting) { continue }
     for name in blanked_names(note, veil) { concerns.push(:name_in_note(name, note)) }
     for name in doubtful_names(note, veil) { concerns.push(:name_in_description(name, note)) }
   }
@@ -139,8 +158,7 @@ fn blanked_names(note: Note, veil: Veil) -> List<Text> {
 
 // Returns the pieces of later names that print because this note's name makes them known.
 pub fn shared_names(note: Note, veil: Veil) -> List<Text> {
-  given = note.given_name() else return []
-  veil.shared_in(given).map(word => "{given[word.start..word.end]}")
+  veil.shared_in(note.given_name() else return [])
 }
 
 // "Nell Garrity" is surely meant to be known. But "Edmund the lodger" may be a slip, and the page
@@ -148,7 +166,5 @@ pub fn shared_names(note: Note, veil: Veil) -> List<Text> {
 fn doubtful_names(note: Note, veil: Veil) -> List<Text> {
   given = note.given_name() else return []
   if not Name(given).is_description() { return [] }
-  veil.shared_in(given)
-    .filter(word => not word.is_lower_case)
-    .map(word => "{given[word.start..word.end]}")
+  shared_names(note, veil).filter(name => not is_in_lower_case(name))
 }

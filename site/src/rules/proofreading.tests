@@ -72,3 +72,16 @@ test "a question's blanks are things to check on just the handout that it's put 
     == [:no_questions, blank, :no_questions]
   expect [0, 1, 2].all(meeting => concerns_for(guide, meeting).size == 2)
 }
+
+test "a later name's word in a description is a thing to check only if it has a capital" {
+  (name, shared, is_doubtful) = each(
+    ("Edmund the lodger", "Edmund", true),
+    ("The man in grey", "grey", false),
+    ("Edmund Smith", "Edmund", false),
+  )
+  var guide = Guide(Cover {}, 2, 2)
+  guide.pin(1, :character(0, Passage(name)))
+  guide.pin(2, :character(1, Passage("Edmund Thomas Grey")))
+  expect shared_names(guide.notes[0], veil_for(guide, 0)) == [shared]
+  expect name_concerns(guide, 0).has(:name_in_description(shared, guide.notes[0])) == is_doubtful
+}

@@ -142,13 +142,14 @@ pub fn Veil.blanks_in(self, passage: Passage) -> List<Blank> {
   })
 }
 
-// Returns the words of a known name that print although a later name has them too.
-pub fn Veil.shared_in(self, name: Str) -> List<Word> {
+// Returns, as written, the words of a known name that print although a later name has them too.
+pub fn Veil.shared_in(self, name: Str) -> List<Text> {
   if @shared_parts.is_empty() { return [] }
   words = words_of(name)
-  var shared = List<Word>()
+  var shared = List<Text>()
   for index, is_hidden in @marks(words) {
-    if not is_hidden and @shared_parts.has(words[index].folded) { shared.push(words[index]) }
+    word = words[index]
+    if not is_hidden and @shared_parts.has(word.folded) { shared.push(name[word.start..word.end]) }
   }
 
   shared

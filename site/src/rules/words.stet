@@ -69,9 +69,11 @@ fn link_across(gap: Str) -> Link {
 fn is_invisible(character: Char) -> Bool { unicode.is_default_ignorable(character) }
 
 fn word_from(letters: Str, start: Size, end: Size, link: Link) -> Word {
-  is_lower_case = unicode.lower_simple(letters) == letters
+  is_lower_case = is_in_lower_case(letters)
   Word { start, end, folded: text_search.fold(letters), is_lower_case, link }
 }
+
+pub fn is_in_lower_case(text: Str) -> Bool { unicode.lower_simple(text) == text }
 
 pub fn folded(words: [Word]) -> List<Text> { words.map(word => word.folded) }
 

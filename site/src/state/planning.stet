@@ -32,9 +32,9 @@ pub fn even_out() {
     kind: :warning,
   )
   index = @edition_index
-  if chosen.first_fault() is some(chapter) {
-    fault = if chosen.start_of(chapter) is none { "missing" } else { "out of order" }
-    return point_out("{desk.place_name(index, chapter)} is {fault}", index, chapter)
+  if chosen.first_place_to_check() is some(chapter) {
+    state = if chosen.start_of(chapter) is none { "missing" } else { "out of order" }
+    return point_out("{desk.place_name(index, chapter)} is {state}", index, chapter)
   }
 
   before = copy store.saved.schedule
@@ -47,10 +47,10 @@ pub fn even_out() {
   toasts.show("The reading is evened out. Undo puts the ribbons back.", kind: :success)
 }
 
-action point_out(fault: Text, index: Int, chapter: Int) {
+action point_out(concern: Text, index: Int, chapter: Int) {
   overlap if running
 
-  if await toasts.show_with_button("{fault}, so nothing moved.", "Show me", kind: :warning) {
+  if await toasts.show_with_button("{concern}, so nothing moved.", "Show me", kind: :warning) {
     desk.show_place(index, chapter)
   }
 }

@@ -2,8 +2,9 @@
 import icons { Icon }
 
 import ../clicks
-import ../rules/overruling { Printings, Spot, spots_in, surroundings }
+import ../rules/overruling { Spot, spots_in, surroundings }
 import ../rules/passage { Passage, Piece }
+import ../rules/printings { Printings }
 import ../rules/words { words_of }
 import ../state/desk
 import ../state/store

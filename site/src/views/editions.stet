@@ -4,7 +4,7 @@ import widgets/toasts
 
 import ../clicks
 import ../rules/edition { Edition, Medium }
-import ../rules/overruling { Printings }
+import ../rules/printings { Printings }
 import ../state/desk
 import ../state/store
 import ../wording

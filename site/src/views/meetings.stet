@@ -4,8 +4,8 @@ import time
 import widgets/toasts
 
 import ../clicks
-import ../rules/overruling { Printings }
 import ../rules/passage { Passage }
+import ../rules/printings { Printings }
 import ../rules/schedule { Meeting }
 import ../state/desk
 import ../state/planning

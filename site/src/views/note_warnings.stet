@@ -2,7 +2,7 @@
 import icons
 
 import ../rules/note { Note }
-import ../rules/overruling { Printings }
+import ../rules/printings { Printings }
 import ../rules/proofreading
 import ../state/desk
 import ../state/store

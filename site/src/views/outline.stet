@@ -2,8 +2,8 @@
 import icons { Icon }
 import widgets/menus
 
-import ../rules/overruling { Printings }
 import ../rules/passage { Passage }
+import ../rules/printings { Printings }
 import ../state/desk
 import ../state/notebook
 import ../state/store

@@ -1,9 +1,9 @@
 @media screen {
   .app { display: flex; flex-direction: column; height: 100dvh; min-height: 34rem }
-  .paper { display: none }
+  .print-copy { display: none }
 }
 
-/* The editor is full of spoilers, so all that's printed is the copy of the preview in .paper. */
+/* The editor is full of spoilers, so all that's printed is a copy of the preview. */
 @media print {
-  .app > :global(:not(.paper)) { display: none !important }
+  .app > :global(:not(.print-copy)) { display: none !important }
 }

@@ -8,8 +8,8 @@ import ./rules/passage { Passage }
 import ./state/notebook
 import ./state/rescue
 import ./state/undoing
+import ./views/chosen_sheets { ChosenSheets }
 import ./views/fore_edge { ForeEdge }
-import ./views/papers { Papers }
 import ./views/top_bar { TopBar }
 import ./views/unread_guides { UnreadGuides }
 import ./views/workspace { Workspace }
@@ -21,7 +21,7 @@ claim before Passage.allowing { clicks.is_first returned true }
 claim before Passage.taking_back { clicks.is_first returned true }
 claim before Guide.remove_edition { clicks.is_first returned true }
 claim before Guide.remove_chapter { clicks.is_first returned true }
-claim before Guide.cancel_meeting { clicks.is_first returned true }
+claim before Guide.remove_meeting { clicks.is_first returned true }
 claim before notebook.delete { clicks.is_first returned true }
 
 view Page() {
@@ -37,7 +37,7 @@ view Page() {
     <UnreadGuides/>
     <ForeEdge/>
     <Workspace/>
-    <div class="paper"><Papers id="paper"/></div>
+    <div class="print-copy"><ChosenSheets id="print-copy"/></div>
     <dialog.ConfirmDialog/>
     <toasts.ToastList/>
     <tooltips.Tooltips/>

@@ -18,7 +18,7 @@ test "large type is printed larger" {
   tab = open_tab("/")
   heights = [0, 1].map(_ => {
     tab.set_printing(true)
-    height = tab.bounding_box(css(".paper .author")).height
+    height = tab.bounding_box(css(".print-copy .author")).height
     tab.set_printing(false)
     tab.click("Large type")
     height

@@ -98,7 +98,7 @@ pub fn Medium.write_amount(self, amount: Amount) -> Text {
 
 pub data NotAPlace { typed: Text }
 
-// Reads what the librarian typed, where a blank leaves a gap.
+// Reads what the librarian typed, where an empty box leaves a gap.
 pub fn Medium.read_place(self, typed: Str) -> Place? {
   text = typed.trim()
   if text.is_empty() { return none }

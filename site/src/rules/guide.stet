@@ -59,14 +59,14 @@ pub fn Guide.known_at(self, meeting: Int) -> List<Note> {
   require 0 <= meeting < @meeting_count()
   claim is_in_reading_order(result)
   claim every note in result {
-    @notes.has(note) and note.chapter <= @schedule.bookmark(meeting) and not note.is_blank()
+    @notes.has(note) and note.chapter <= @schedule.bookmark(meeting) and not note.is_empty()
   }
 
   claim every note in @notes {
-    if note.chapter <= @schedule.bookmark(meeting) and not note.is_blank() { result.has(note) }
+    if note.chapter <= @schedule.bookmark(meeting) and not note.is_empty() { result.has(note) }
   }
 
-  pinned_between(@notes, 1, @schedule.bookmark(meeting)).filter(note => not note.is_blank())
+  pinned_between(@notes, 1, @schedule.bookmark(meeting)).filter(note => not note.is_empty())
 }
 
 // Returns the meeting whose handout first has a note. A question waits for its chapter to be read,
@@ -295,7 +295,7 @@ pub fn Guide.split_meeting(edit self, meeting: Int) {
   @notes = @notes.map(note => note.rescheduled(meeting + 1, 1))
 }
 
-pub fn Guide.cancel_meeting(edit self, meeting: Int) {
+pub fn Guide.remove_meeting(edit self, meeting: Int) {
   claim identical(self, Guide { ..old self, schedule: @schedule, notes: @notes })
   claim differ_only_in_choices(@notes, old @notes)
   claim @meeting_count() == old @meeting_count() - 1
@@ -305,7 +305,7 @@ pub fn Guide.cancel_meeting(edit self, meeting: Int) {
   // The next meeting takes over this one's index, and so its choices. If there's no next, they go
   // back to the one before.
   first_to_move = if @schedule.is_last(meeting) { meeting } else { meeting + 1 }
-  @schedule.cancel(meeting)
+  @schedule.remove(meeting)
   @notes = @notes.map(note => note.rescheduled(first_to_move, -1))
 }
 

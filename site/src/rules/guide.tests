@@ -94,7 +94,7 @@ test "a choice stays with its meeting, or passes to the one that takes its chapt
   (chosen, removed, asked) = each((2, 0, 1), (2, 1, 1), (2, 2, 2), (2, 3, 2), (3, 2, 2), (3, 3, 2))
   var guide = with_a_choice()
   guide.ask_at(0, chosen)
-  guide.cancel_meeting(removed)
+  guide.remove_meeting(removed)
   expect counts(guide) == List.filled_by(3, meeting => Int(meeting == asked))
 }
 
@@ -147,7 +147,7 @@ type Edit =
   | set_held(Bool)
   | even_out
   | split_meeting
-  | cancel_meeting
+  | remove_meeting
   | describe(time.Date?, Text)
 
 // Makes an edit if the page would offer it. `at` picks the chapter, meeting or note.
@@ -171,7 +171,7 @@ fn apply(edit guide: Guide, change: Edit, at: Int) {
     }
     :even_out => guide.even_out(0)
     :split_meeting => if guide.schedule.has_spare_chapter(meeting) { guide.split_meeting(meeting) }
-    :cancel_meeting => if guide.meeting_count() > 1 { guide.cancel_meeting(meeting) }
+    :remove_meeting => if guide.meeting_count() > 1 { guide.remove_meeting(meeting) }
     :describe(date, notice) => guide.describe_meeting(meeting, date, Passage(notice))
   }
 }

@@ -34,7 +34,7 @@ test "the lodger stays a lodger until the meeting where he's found out" {
   expect handout_for(tides(), 2).portraits[0].former_name is none
 }
 
-test "of two names on one chapter the one added last wins, and a blank one is no name" {
+test "of two names on one chapter the one added last wins, and an empty one is no name" {
   var guide = tides()
   for name in ["The painter", " Mr Smith ", "\u{a0}"] {
     guide.pin(2, :character(100, Passage(name)))

@@ -9,7 +9,7 @@ import ./passage { Passage }
 pub type Person = Int
 
 pub type Subject =
-  | character(person: Person, name: Passage)  // A blank name leaves them the one they had.
+  | character(person: Person, name: Passage)  // An empty name leaves them the one they had.
   | quotation(speaker: Person?)
   | question
 
@@ -39,7 +39,7 @@ pub fn Note.kind(self) -> Kind {
 
 pub fn Note.has_text(self) -> Bool { not @text.text.is_blank() }
 
-// A question that's still blank is never printed or counted.
+// A question that's still empty is never printed or counted.
 pub fn Note.is_question(self) -> Bool { @subject is :question and @has_text() }
 
 pub fn Note.person(self) -> Person? {
@@ -63,8 +63,8 @@ pub fn Note.given_name(self) -> Text? {
   if trimmed.is_empty() { none } else { trimmed }
 }
 
-pub fn Note.is_blank(self) -> Bool {
-  // A blank note is left off handouts and thrown away, so nothing may be written in it.
+pub fn Note.is_empty(self) -> Bool {
+  // An empty note is left off handouts and thrown away, so nothing may be written in it.
   claim if result { @text.text.is_blank() and @given_name() is none }
 
   not @has_text() and @given_name() is none

@@ -1,5 +1,5 @@
-// The brief's three rules, stated of whole handouts. `handout_for` claims each of those that
-// are about a single handout.
+// What a handout tells its readers, and what it doesn't. `handout_for` claims each promise that's
+// about a single handout.
 import ./cast { is_latest_naming, latest_name, latest_naming, names_beyond }
 import ./edition { Amount, Place }
 import ./guide { Guide }

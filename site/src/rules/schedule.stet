@@ -170,7 +170,7 @@ pub spec fn is_split_at(now: [Meeting], before: [Meeting], meeting: Int) -> Bool
 }
 
 // The meeting's chapters go to the next one, or to the one before if there's no next.
-pub fn Schedule.cancel(edit self, meeting: Int) {
+pub fn Schedule.remove(edit self, meeting: Int) {
   require 0 <= meeting < @meetings.size and @meetings.size > 1
   claim @meetings.size == old @meetings.size - 1 and @last_chapter() == old @last_chapter()
   claim lacks_only(@meetings, old @meetings, meeting)

@@ -31,10 +31,10 @@ test "a meeting that's split keeps its date and the first half of its chapters" 
     == [Meeting { bookmark: 8, date, notice: Passage("Upstairs") }, Meeting { bookmark: 10 }]
 }
 
-test "a canceled meeting's chapters go to a neighbour" {
+test "a removed meeting's chapters go to a neighbour" {
   var schedule = Schedule(12, 4)
-  schedule.cancel(1)
+  schedule.remove(1)
   expect bookmarks(schedule) == [3, 9, 12]
-  schedule.cancel(2)
+  schedule.remove(2)
   expect bookmarks(schedule) == [3, 12]
 }

@@ -102,6 +102,9 @@ pub fn telling_parts(later: [Name]) -> List<Text> {
   parts
 }
 
+// Each word of a name's `first_dozen` can be paired with each of those, and no other word with any.
+const most_pairs = 12 * 12
+
 // Adds the two-word forms of the later names, unless one known name has both words.
 pub fn with_pairs(phrases: [List<Text>], later: [Name], known: [Name]) -> List<List<Text>> {
   claim every phrase in phrases { result.has(phrase) }
@@ -111,11 +114,11 @@ pub fn with_pairs(phrases: [List<Text>], later: [Name], known: [Name]) -> List<L
   }
 
   // However long a name is, it adds only so much to the work of blanking a text.
-  claim result.size <= phrases.size + 150 * later.size
+  claim result.size <= phrases.size + most_pairs * later.size
 
   var secrets: List<List<Text>> = copy phrases
   for done, name in later {
-    invariant secrets.size <= phrases.size + 150 * done
+    invariant secrets.size <= phrases.size + most_pairs * done
     invariant every at in 0..done { has_pairs_of(secrets, later[at], known) }
 
     secrets += pairs_of(name, known)
@@ -128,7 +131,7 @@ pub fn with_pairs(phrases: [List<Text>], later: [Name], known: [Name]) -> List<L
 }
 
 fn pairs_of(name: Name, known: [Name]) -> List<List<Text>> {
-  claim has_pairs_of(result, name, known) and result.size <= 150
+  claim has_pairs_of(result, name, known) and result.size <= most_pairs
   claim every phrase in result { name.has_phrase(phrase) }
 
   var pairs = List<List<Text>>()

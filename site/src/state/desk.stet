@@ -21,22 +21,22 @@ pub table Section | label: Str {
 pub type Side = editor | handout
 
 // What's in the preview, which is also what's printed.
-pub type Papers = handout | one_slip | all_slips
+pub type Printout = handout | one_slip | all_slips
 
 pub var section = Section.notes
 pub var side = Side.handout
-pub var is_large_print = false
+pub var is_large_type = false
 var chosen_meeting = 0
-var chosen_papers = Papers.handout
+var chosen_printout = Printout.handout
 
 pub live guide = ribbon.previewed
 pub live meeting = min(@chosen_meeting, @guide.meeting_count() - 1)
 pub live handout = handout_for(@guide, @meeting)
 
 live slip_choice = edition_choice(store.saved.editions)
-pub live papers = if @guide.editions.is_empty() { Papers.handout } else { @chosen_papers }
+pub live printout = if @guide.editions.is_empty() { Printout.handout } else { @chosen_printout }
 
-pub live slip_editions: List<Int> = match @papers {
+pub live slip_editions: List<Int> = match @printout {
   :handout => []
   :one_slip => [@slip_choice.index]
   :all_slips => List.filled_by(@guide.editions.size, index => index)
@@ -68,22 +68,22 @@ pub fn show(wanted: Section) {
 
 pub fn show_handout() { @side = :handout }
 
-pub fn set_large_print(is_on: Bool) { @is_large_print = is_on }
+pub fn set_large_type(is_on: Bool) { @is_large_type = is_on }
 
 pub fn choose_meeting(index: Int) { @chosen_meeting = index }
 
-pub fn choose_papers(wanted: Papers) { @chosen_papers = wanted }
+pub fn choose_printout(wanted: Printout) { @chosen_printout = wanted }
 
 // None stands for all of the editions.
 pub fn choose_slip(edition: Int?) {
-  index = edition else return choose_papers(:all_slips)
+  index = edition else return choose_printout(:all_slips)
   @slip_choice.choose(index)
-  choose_papers(:one_slip)
+  choose_printout(:one_slip)
 }
 
 pub fn choose_handout(index: Int) {
   choose_meeting(index)
-  choose_papers(:handout)
+  choose_printout(:handout)
 }
 
 // Shows a meeting's handout, and scrolls to its notes if those are what's being edited.

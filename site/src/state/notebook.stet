@@ -16,7 +16,7 @@ pub var open_id: Int? = none
 var typed_pin: TypedPin? = none
 
 pub live kind_in_hand =
-  store.saved.notes.first_where(note => note.id == @open_id and not note.is_blank())?.kind()
+  store.saved.notes.first_where(note => note.id == @open_id and not note.is_empty())?.kind()
 
 pub fn add(chapter: Int, subject: Subject) {
   close()
@@ -79,7 +79,7 @@ pub fn ask_at(question: Note, meeting: Int) {
 // A note that's closed with nothing in it is thrown away.
 pub fn close() {
   id = @open_id.take() else return
-  if store.saved.notes.any(note => note.id == id and note.is_blank()) {
+  if store.saved.notes.any(note => note.id == id and note.is_empty()) {
     store.change(guide => guide.unpin(id), origin: :note(:discarding))
   }
 

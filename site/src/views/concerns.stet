@@ -8,7 +8,7 @@ import ../state/desk
 import ../state/notebook
 
 pub view Concerns() {
-  live concerns = if desk.papers == :handout {
+  live concerns = if desk.printout == :handout {
     concerns_for(desk.guide, desk.meeting)
   } else {
     desk.slip_editions.flat_map(edition => slip_concerns_for(desk.guide, edition))

@@ -88,6 +88,6 @@ fn describe(index: Int, date: time.Date?, notice: Passage, box: MeetingBox) {
 
 fn remove(index: Int) {
   heir = if index == desk.guide.meeting_count() - 1 { "the one before" } else { "the next" }
-  store.change(guide => guide.cancel_meeting(index))
+  store.change(guide => guide.remove_meeting(index))
   toasts.show("Meeting removed. Its chapters and questions have passed to {heir}.")
 }

@@ -24,7 +24,7 @@ pub view NewGuide(on.close) {
     on.close()
   }
 
-  fn start_blank() {
+  fn start_empty() {
     (some(chapter_count), some(meeting_count)) = (@chapters, @meetings) else return
     if @has_too_many_meetings { return }
     cover = Cover { title: @title.trim(), author: @author.trim(), group: store.saved.cover.group }
@@ -33,7 +33,7 @@ pub view NewGuide(on.close) {
 
   <dialog.Dialog aria-label="A new guide" on.close={on.close()}>
     // What's typed here isn't in the guide, so only the browser can undo it.
-    <form on.submit={start_blank()} on.beforeinput={undoing.keep_browsers_undo(event)}>
+    <form on.submit={start_empty()} on.beforeinput={undoing.keep_browsers_undo(event)}>
       <hgroup>
         <h2>"A new guide"</h2>
         <p>

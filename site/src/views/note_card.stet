@@ -61,11 +61,11 @@ table text_label(kind: Kind) -> Str {
 
 view NoteForm(note: Note) {
   var needs_name =
-    note.person() is some(person) and name_without(note, person) is none and note.is_blank()
+    note.person() is some(person) and name_without(note, person) is none and note.is_empty()
 
   fn finish() {
     notebook.close()
-    if not note.is_blank() { Window.focus("note-{note.id}") }
+    if not note.is_empty() { Window.focus("note-{note.id}") }
   }
 
   <form on.submit={finish()} on.keydown.escape={finish()}>

@@ -4,8 +4,8 @@ import icons { Icon }
 import ../state/desk
 import ../state/notebook
 import ../wording
+import ./chosen_sheets { ChosenSheets }
 import ./concerns { Concerns }
-import ./papers { Papers }
 
 pub view Preview() {
   // The handout scrolls to the part that's being written, once there's something there to see.
@@ -18,38 +18,38 @@ pub view Preview() {
   <section class="preview" aria-label="Preview">
     <div class="blotter">
       <header class="row dark">
-        <PapersSwitch/>
-        if desk.papers == :handout { <HandoutPicker/> } else { <SlipPicker/> }
+        <PrintoutSwitch/>
+        if desk.printout == :handout { <HandoutPicker/> } else { <SlipPicker/> }
         <label>
           <input
             type="checkbox"
             role="switch"
-            checked={desk.is_large_print}
-            on.change={desk.set_large_print(checked)}
+            checked={desk.is_large_type}
+            on.change={desk.set_large_type(checked)}
           />
           "Large type"
         </label>
         <Concerns/>
       </header>
-      <Papers id="preview"/>
+      <ChosenSheets id="preview"/>
     </div>
   </section>
 }
 
-view PapersSwitch() {
+view PrintoutSwitch() {
   <div class="segmented">
     <button
       class="small"
-      aria-pressed={desk.papers == :handout}
-      on.click={desk.choose_papers(:handout)}
+      aria-pressed={desk.printout == :handout}
+      on.click={desk.choose_printout(:handout)}
     >
       "Handouts"
     </button>
     <button
       class="small"
-      aria-pressed={desk.papers != :handout}
+      aria-pressed={desk.printout != :handout}
       disabled={desk.guide.editions.is_empty()}
-      on.click={desk.choose_papers(:one_slip)}
+      on.click={desk.choose_printout(:one_slip)}
     >
       "Slips"
     </button>
@@ -82,7 +82,7 @@ view HandoutPicker() {
 }
 
 view SlipPicker() {
-  chosen = if desk.papers == :one_slip { desk.slip_editions.first() } else { none }
+  chosen = if desk.printout == :one_slip { desk.slip_editions.first() } else { none }
 
   <select aria-label="Slip for" value={chosen} on.change={desk.choose_slip(value)}>
     for index, edition in desk.guide.editions key index {

@@ -9,14 +9,14 @@ with test_tabs
 
 // A line of large type is 16 points, or 21.3 pixels, and 27.3 with its leading.
 fn are_single_lines(tab: BrowserTab, selector: Str) -> Bool {
-  tab.bounding_boxes(css(".paper {selector}")).all(box => 25.0 < box.height < 28.0)
+  tab.bounding_boxes(css(".print-copy {selector}")).all(box => 25.0 < box.height < 28.0)
 }
 
 test "in large type the sample's names are whole, each over its own stop" {
   tab = open_tab("/")
   tab.click("Large type")
   print_on(tab, each(PaperSize.a4, PaperSize.letter))
-  expect tab.texts(css(".paper .stretches :is(dt, .stop)")) == [
+  expect tab.texts(css(".print-copy .stretches :is(dt, .stop)")) == [
     "Hardback", "page 99", "Paperback", "page 117", "Large print", "page 176", "Audiobook",
     "3:13:35",
   ]
@@ -32,9 +32,9 @@ test "two longer names are whole too, there and in next time, and stay on the pa
   tab.click("Add an audiobook")
   tab.type("Name of edition 6", "Unabridged audiobook")
   print_on(tab, each(PaperSize.a4, PaperSize.letter))
-  expect are_single_lines(tab, ".stretches dt") and tab.count(css(".paper .stretches dt")) == 6
-  expect tab.bounding_boxes(css(".paper .next-stops dt")).all(box => box.height < 28.0)
-  expect not tab.overflows_horizontally(css("html, .paper, .paper dl"))
+  expect are_single_lines(tab, ".stretches dt") and tab.count(css(".print-copy .stretches dt")) == 6
+  expect tab.bounding_boxes(css(".print-copy .next-stops dt")).all(box => box.height < 28.0)
+  expect not tab.overflows_horizontally(css("html, .print-copy, .print-copy dl"))
 }
 
 const edition_names: List<Text> = [
@@ -59,9 +59,9 @@ fn guide_with_editions(count: Int) -> Guide {
 }
 
 fn expect_names_apart(tab: BrowserTab, list: Str, stop: Str, type_size: F64) {
-  line = tab.bounding_box(css(".paper {list}"))
-  names = tab.bounding_boxes(css(".paper {list} dt"))
-  stops = tab.bounding_boxes(css(".paper {list} {stop}"))
+  line = tab.bounding_box(css(".print-copy {list}"))
+  names = tab.bounding_boxes(css(".print-copy {list} dt"))
+  stops = tab.bounding_boxes(css(".print-copy {list} {stop}"))
   for index, name in names {
     // No word is broken in a name that's on one line, or need be in one that has the whole width.
     expect name.height < 1.5 * type_size or name.width > line.width - 1.0
@@ -82,10 +82,10 @@ test "with any number of editions, the names stand apart, and only one that fill
     store_guide(tab, guide_with_editions(count))
     for paper in PaperSize.all {
       print_on(tab, paper)
-      expect tab.count(css(".paper .stretches dt")) == count
+      expect tab.count(css(".print-copy .stretches dt")) == count
       expect_names_apart(tab, ".stretches", ".stop", type_size)
       expect_names_apart(tab, ".next-stops", "dd", type_size)
-      expect not tab.overflows_horizontally(css("html, .paper dl, .paper dt"))
+      expect not tab.overflows_horizontally(css("html, .print-copy dl, .print-copy dt"))
     }
   }
 }

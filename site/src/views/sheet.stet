@@ -7,8 +7,8 @@ import ../rules/handout { Handout, Portrait }
 import ../wording
 
 // The section for each kind of note has an id such as "{id}-question".
-pub view Sheet(id: HtmlName, handout: Handout, is_large_print: Bool) {
-  <Paper is_large_print={is_large_print} aria-label="Handout for meeting {handout.number}">
+pub view HandoutSheet(id: HtmlName, handout: Handout, is_large_type: Bool) {
+  <Sheet is_large_type={is_large_type} aria-label="Handout for meeting {handout.number}">
     <Masthead handout={handout}/>
     <WhereToStop handout={handout}/>
     if not handout.portraits.is_empty() {
@@ -22,11 +22,12 @@ pub view Sheet(id: HtmlName, handout: Handout, is_large_print: Bool) {
     if not handout.quotations.is_empty() { <Quotations id="{id}-quotation" handout={handout}/> }
     if not handout.questions.is_empty() { <Questions id="{id}-question" handout={handout}/> }
     <NextTime handout={handout}/>
-  </Paper>
+  </Sheet>
 }
 
-pub view Paper(is_large_print: Bool, children: view(), ...article) {
-  <article class="sheet light" class.large={is_large_print} ...>children()</article>
+// The cream paper that a handout or a slip is drawn on.
+pub view Sheet(is_large_type: Bool, children: view(), ...article) {
+  <article class="sheet light" class.large={is_large_type} ...>children()</article>
 }
 
 pub view CoverLines(cover: Cover) {

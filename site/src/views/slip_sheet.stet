@@ -4,13 +4,13 @@ import locale
 import ../rules/edition { Medium }
 import ../rules/slip { Row, Slip }
 import ../wording
-import ./sheet { AmountOrGap, CoverLines, Paper, PlaceOrGap }
+import ./sheet { AmountOrGap, CoverLines, PlaceOrGap, Sheet }
 
-pub view SlipSheet(slip: Slip, is_large_print: Bool) {
+pub view SlipSheet(slip: Slip, is_large_type: Bool) {
   edition = wording.edition_name(slip.edition.text)
 
-  <Paper is_large_print={is_large_print} aria-label="Reading slip for {edition}">
-    <div class="slip" class.large={is_large_print}>
+  <Sheet is_large_type={is_large_type} aria-label="Reading slip for {edition}">
+    <div class="slip" class.large={is_large_type}>
       <header><CoverLines cover={slip.cover}/></header>
       <section class="copy">
         <h3>"Reading slip"</h3>
@@ -32,7 +32,7 @@ pub view SlipSheet(slip: Slip, is_large_print: Bool) {
         </tbody>
       </table>
     </div>
-  </Paper>
+  </Sheet>
 }
 
 view MeetingRow(row: Row, medium: Medium) {

@@ -44,7 +44,7 @@ pub view Workspace() {
         "Edit the guide"
       </button>
       <button aria-pressed={desk.side == :handout} on.click={desk.show_handout()}>
-        if desk.papers == :handout { "See the handout" } else { "See the slips" }
+        if desk.printout == :handout { "See the handout" } else { "See the slips" }
       </button>
     </div>
   }

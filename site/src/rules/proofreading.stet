@@ -47,6 +47,7 @@ pub fn slip_concerns_for(guide: Guide, index: Int) -> List<Concern> {
 }
 
 fn place_concerns(guide: Guide, meeting: Int) -> List<Concern> {
+  require 0 <= meeting < guide.meeting_count()
   claim every edition in guide.editions {
     if runs_backward(edition, guide, meeting) { not result.is_empty() }
   }
@@ -56,7 +57,14 @@ fn place_concerns(guide: Guide, meeting: Int) -> List<Concern> {
   // "Next time" gives the next meeting's stop and amount.
   last = min(meeting + 1, guide.meeting_count() - 1)
   var concerns = List<Concern>()
-  for index, _ in guide.editions { concerns += concerns_in_edition(guide, index, meeting, last) }
+  for index in 0..guide.editions.size {
+    invariant every done in 0..index {
+      if runs_backward(guide.editions[done], guide, meeting) { not concerns.is_empty() }
+    }
+
+    concerns += concerns_in_edition(guide, index, meeting, last)
+  }
+
   concerns
 }
 

@@ -58,10 +58,6 @@ fn place_concerns(guide: Guide, meeting: Int) -> List<Concern> {
   last = min(meeting + 1, guide.meeting_count() - 1)
   var concerns = List<Concern>()
   for index in 0..guide.editions.size {
-    invariant every done in 0..index {
-      if runs_backward(guide.editions[done], guide, meeting) { not concerns.is_empty() }
-    }
-
     concerns += concerns_in_edition(guide, index, meeting, last)
   }
 

@@ -1,8 +1,27 @@
 import test_tabs { css, open_tab }
 
-import ./helpers { bookmarks, whole_sheet }
+import ./helpers { bookmarks, drag_ribbon, names, on_sheet, questions, stops, whole_sheet }
 
 with test_tabs
+
+test "README.md's example goes as it's shown, from moving a ribbon to printing" {
+  tab = open_tab("/")
+  tab.click("Meeting 3")
+  expect on_sheet(tab, ".where-to-stop h3") == ["Read chapters 11 to 14"]
+  expect stops(tab)[0] == "page 273" and names(tab)[1] == "The lodger"
+  drag_ribbon(tab, 3, 15.0)
+  expect tab.texts(css(".news"))
+    == ["Meeting 3 now stops after chapter 15. 1 question moved from meeting 4."]
+  expect stops(tab)[0] == "page 298" and names(tab)[1] == "Edmund Thorne"
+  expect questions(tab)[3].starts_with("When did you first suspect who the lodger was?")
+  tab.click("1 thing to check")
+  tab.click("Large print: chapter 11’s start is missing, and prints as a gap.")
+  for key in ["3", "4", "6", "enter"] { tab.press(key) }
+  expect tab.is_visible("Ready to print")
+  tab.click("Print handout 3")
+  tab.set_printing(true)
+  expect tab.texts(css(".print-copy .start"))[2] == "from page 346"
+}
 
 test "the chosen handout is printed, and nothing of the editor is" {
   tab = open_tab("/")

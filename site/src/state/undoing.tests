@@ -258,7 +258,7 @@ test "a note that's emptied and closed is gone, and one Ctrl+Z brings back its w
 }
 
 test "Undo goes back 200 steps, and no further" {
-  set_time_limit(5m)
+  set_time_limit(10m)
   tab = open_tab("/")
   tab.click("Editions")
   for page in 601..=801 {

@@ -81,8 +81,7 @@ pub fn press_key(key: KeyEvent) {
   }
 }
 
-// The browser's own Undo comes as an input to a box, from its menus or from a key that's left to
-// it.
+// The browser's own Undo comes as an input to a box, from its menus or from a key we left it.
 pub fn replace_browsers_undo(input: TextEvent) {
   direction: Direction = match input.input_type {
     "historyUndo" => :back

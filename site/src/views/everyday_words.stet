@@ -15,6 +15,8 @@ pub view EverydayWords() {
       "If Rose has yet to appear, “rose” is blanked too. Words that are listed here are printed wherever they’re in lower case."
     </p>
   </hgroup>
+
+  // drafts.stet tells by this id whether the focus is here.
   <div
     id="everyday-words"
     // A word isn't in the guide until it's entered, so only the browser can undo its typing.

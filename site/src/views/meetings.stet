@@ -56,6 +56,7 @@ view MeetingCard(index: Int, meeting: Meeting) {
         <Icon name={icons.trash_2}/><span class="wide-only">"Remove"</span>
       </button>
     </header>
+    // drafts.stet looks for half a date by this id.
     <input
       id="date-{index}"
       type="date"
